@@ -7,10 +7,9 @@ pub const ants_per_notch = 2
 // No branch has a gap that's wider than this.
 const widest_gap = 12
 
-// `gap` is the number of open cells between the two spots.
-pub data Chain { from: Spot, to: Spot, direction: Direction, gap: Size }
-
-pub fn Chain.ants(self) -> Int { @gap * ants_per_notch }
+// `gap` is the number of open cells between the two spots. Hauling narrows it, but all the ants
+// stay on until they let go.
+pub data Chain { from: Spot, to: Spot, direction: Direction, gap: Size, ants: Size }
 
 // The chain's ends are on different sides, in line, and as far apart as it says.
 pub spec fn spans(branch: Branch, chain: Chain) -> Bool {
@@ -26,7 +25,11 @@ pub spec fn spans(branch: Branch, chain: Chain) -> Bool {
 // same side, or is touching already.
 pub fn cast(branch: Branch, from: Spot, direction: Direction) -> Chain? {
   claim if result is some(chain) {
-    spans(branch, chain) and chain.from == from and chain.direction == direction and chain.gap > 0
+    spans(branch, chain)
+      and chain.from == from
+      and chain.direction == direction
+      and chain.gap > 0
+      and chain.ants == chain.gap * 2
   }
 
   if not branch.has_spot(from) { return none }
@@ -34,7 +37,7 @@ pub fn cast(branch: Branch, from: Spot, direction: Direction) -> Chain? {
   for gap in 0..=widest_gap {
     to = branch.spot_at(start.step(direction, count: gap + 1)) else continue
     if gap == 0 or branch.are_one_side(from.leaf, to.leaf) { return none }
-    return Chain { from, to, direction, gap }
+    return Chain { from, to, direction, gap, ants: gap * ants_per_notch }
   }
 
   none

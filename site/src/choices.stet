@@ -11,7 +11,7 @@ pub fn chains(game: Game) -> List<Chain> {
   var found = List<Chain>()
   for leaf in 0..sides.size {
     for candidate in chain.all_from(game.branch, leaf) {
-      if candidate.ants() > game.colony.ants { continue }
+      if candidate.ants > game.colony.ants { continue }
       twin = found.find_where(other => {
         other.direction == candidate.direction
           and sides[other.from.leaf] == sides[leaf]

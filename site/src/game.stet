@@ -30,7 +30,9 @@ pub type Game {
 }
   // The colony never uses more silk or more ants than it has.
   claim @branch.seams.size <= @colony.silk
-  claim if @chain is some(held) { spans(@branch, held) and held.gap * 2 <= @colony.ants }
+  claim if @chain is some(held) {
+    spans(@branch, held) and held.gap * 2 <= held.ants <= @colony.ants
+  }
   // Without a chain, every leaf is where silk holds it.
   claim if @chain is none {
     every leaf in @branch.leaves { leaf.bend == leaf.held_bend }
@@ -52,7 +54,7 @@ pub fn Game.new(colony: Colony, take branch: Branch) -> Game {
 }
 
 pub fn Game.silk_left(self) -> Int { @colony.silk - @branch.seams.size }
-pub fn Game.idle_ants(self) -> Int { @colony.ants - (@chain?.ants() else 0) }
+pub fn Game.idle_ants(self) -> Int { @colony.ants - (@chain?.ants else 0) }
 
 pub fn Game.play(edit self, move: Move) {
   // A move that's refused changes nothing, and only a haul adds to the score.
@@ -77,7 +79,7 @@ fn Game.stretch(edit self, from: Spot, direction: Direction) {
 
   if @chain is not none { fail Refusal.chain_in_use }
   stretched = chain.cast(@branch, from, direction) else fail Refusal.nothing_to_grip
-  if stretched.ants() > @colony.ants { fail Refusal.too_few_ants(stretched.ants()) }
+  if stretched.ants > @colony.ants { fail Refusal.too_few_ants(stretched.ants) }
   @chain = stretched
 }
 

@@ -54,6 +54,7 @@ test "a chain takes two ants for each notch" {
   var game = row_of([(:young, 0), (:young, 3), (:young, 7)], ants: 5)
   expect game.play(:stretch(base(1), :east)) fails Refusal.too_few_ants(6)
   game.play(:stretch(base(1), :west))
+  game.play(:haul)
   expect game.idle_ants() == 1
   expect game.play(:stretch(base(0), :east)) fails Refusal.chain_in_use
 }
