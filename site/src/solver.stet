@@ -72,9 +72,9 @@ fn is_shorter(a: Line, b: Line) -> Bool {
 
 // The line after one more move, unless that's refused.
 fn Line.then(self, move: Move) -> Line? {
-  var game = @game
+  var game = copy @game
   game.play(move) catch _ { return none }
-  Line { game, moves: @moves + [move] }
+  Line { game, moves: copy @moves + [move] }
 }
 
 fn position(game: Game) -> Position {

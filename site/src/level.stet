@@ -1,0 +1,16 @@
+// One puzzle, and how a finished one is marked.
+import ./branch { Branch }
+import ./game { Colony, Game }
+import ./leaf { Leaf }
+
+// `par` is the fewest hauls that can make a nest.
+pub data Level { name: Text, lesson: Text, colony: Colony, par: Int, leaves: List<Leaf> }
+
+pub fn Level.start(self) -> Game {
+  Game(@colony, Branch.of(@leaves) else panic("the leaves of {@name} overlap"))
+}
+
+// A nest earns three stars at par, two for up to two hauls more, and otherwise one.
+pub fn Level.stars(self, hauls: Int) -> Int {
+  if hauls <= @par { 3 } else if hauls - 2 <= @par { 2 } else { 1 }
+}

@@ -1,0 +1,20 @@
+import ./chamber
+import ./solver
+
+test "each level can be finished in its par, and in no fewer hauls" {
+  level = all[each(0..all.size)]
+  var game = level.start()
+  expect chamber.largest(game.branch) is none
+  :solved(moves) = solver.solve(game) else panic("{level.name} can't be solved")
+  for move in moves { game.play(move) }
+  expect game.nest() is not none and game.hauls == level.par
+}
+
+test "no two levels share a name, which is what a score is saved under" {
+  expect Set.of(all.map(level => level.name)).size == all.size
+}
+
+test "stars go by hauls over par" {
+  expect all[0].par == 3
+  expect [3, 4, 5, 6, 40].map(hauls => all[0].stars(hauls)) == [3, 2, 2, 1, 1]
+}
