@@ -1,0 +1,25 @@
+// Steps that the page's tests share.
+import test_tabs { BrowserTab, TestColor, css, open_blank_tab }
+import ./camera { Camera, frame_of }
+import ./hex { Cell }
+import ./levels
+import ./point { Point, center_of }
+
+// Every frame has to be drawn, so the tests run at a low rate.
+pub fn open_game() -> BrowserTab {
+  tab = open_blank_tab()
+  tab.set_frame_rate(10)
+  tab.visit("/")
+  tab
+}
+
+// Where a place in a level's picture is on the canvas.
+pub fn pixel_of(tab: BrowserTab, level: Size, place: Point) -> Point {
+  box = tab.bounding_box(css("#branch"))
+  Camera(frame_of(levels.all[level].leaves), Point { x: box.width, y: box.height }).to_canvas(place)
+}
+
+pub fn color_of(tab: BrowserTab, level: Size, cell: Cell) -> TestColor {
+  pixel = pixel_of(tab, level, center_of(cell))
+  tab.color_at(css("#branch"), pixel.x, pixel.y)
+}

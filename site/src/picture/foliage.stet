@@ -1,0 +1,54 @@
+// Draws a leaf and its stem.
+import browser
+import ../leaf { Age }
+import ../point { Point, curve, pitch, tangent }
+import ./blade { Blade }
+import ./pen { Pen, dot, line, shape, stroke_path, tapered }
+
+pub data Colors { light: Str, dark: Str, vein: Str, rim: Str }
+
+pub table colors_of(age: Age) -> Colors {
+  :young => Colors { light: "#cde566", dark: "#a5c943", vein: "#eef9b4", rim: "#6f9427" }
+  :grown => Colors { light: "#4cb35c", dark: "#2f914b", vein: "#a9e39c", rim: "#1b6336" }
+  :old   => Colors { light: "#b9763c", dark: "#96552b", vein: "#e6bb7c", rim: "#5f3418" }
+}
+
+pub fn draw_blade(pen: Pen, blade: Blade, colors: Colors) {
+  outline = blade.outline()
+  shape(pen, outline.map(point => point + Point { x: 3.0, y: 6.0 }), "rgb(0 14 8 / 0.35)")
+  shape(pen, outline, colors.light)
+  stroke_path(pen, colors.rim, 3.0)
+  shape(pen, outline, colors.light)
+  shape(pen, blade.midrib + blade.right.reversed(), colors.dark)
+  draw_veins(pen, blade, colors.vein)
+  shape(pen, tapered(blade.midrib, 4.5, 0.4), colors.vein)
+}
+
+fn draw_veins(pen: Pen, blade: Blade, color: Str) {
+  pen.begin_path()
+  for i in 1..blade.midrib.size - 6 by 3 {
+    add_vein(pen, blade, blade.left, i)
+    add_vein(pen, blade, blade.right, i + 1)
+  }
+
+  stroke_path(pen, "{color}80", 1.1)
+}
+
+fn add_vein(pen: Pen, blade: Blade, edge: [Point], at: Size) {
+  start = blade.midrib[at]
+  bow = blade.midrib[at + 1].toward(edge[at + 1], 0.6)
+  end = blade.midrib[at + 4].toward(edge[at + 4], 0.9)
+  pen.move_to(start.x, start.y)
+  pen.quadratic_curve_to(bow.x, bow.y, end.x, end.y)
+}
+
+// A twig runs from the bough to the leaf, and its green end reddens as it nears its limit.
+pub fn draw_stem(pen: Pen, root: Point, blade: Blade, shift: Point, strain: F64) {
+  (grown_at, way) = (blade.midrib[0], tangent(blade.midrib, 0))
+  base = grown_at + shift
+  knee = root.toward(grown_at - way * pitch, 0.55)
+  path = curve(root, knee, base - way * (pitch * 0.9), base, steps: 20)
+  dot(pen, root, 5.0, "#5a4330")
+  shape(pen, tapered(path, 10.0, 4.0), "#5a4330")
+  line(pen, path[13..], "hsl({85.0 - 75.0 * strain} {42.0 + 25.0 * strain}% 48%)", 5.5)
+}

@@ -1,0 +1,66 @@
+// The two canvases. The one behind is painted once for each level and size, and the one in front
+// on every frame.
+import browser
+import ./camera { Camera }
+import ./picture/pen { Pen }
+import ./picture/scene
+import ./picture/scenery { Scenery }
+import ./point { Point }
+import ./session
+
+live scenery = Scenery(session.level.leaves)
+
+// Sizes a canvas for the screen, clears it, and returns a pen that draws in the picture's units.
+fn fresh_pen(canvas: HTMLCanvasElement) -> Pen? {
+  size = size_of(canvas)
+  ratio = window.device_pixel_ratio
+  (width, height) = ((size.x * ratio).to_int_clamped(1), (size.y * ratio).to_int_clamped(1))
+  if canvas.width != width { canvas.width = width }
+  if canvas.height != height { canvas.height = height }
+
+  pen = try canvas.get_context("2d")
+  pen.reset_transform()
+  pen.clear_rect(0, 0, width, height)
+  camera = Camera(@scenery.frame, size)
+  zoom = camera.zoom * ratio
+  pen.set_transform(zoom, 0, 0, zoom, camera.origin.x * ratio, camera.origin.y * ratio)
+  pen.line_cap = :round
+  pen.line_join = :round
+  pen
+}
+
+fn size_of(canvas: HTMLCanvasElement) -> Point {
+  Point { x: F64(canvas.client_width), y: F64(canvas.client_height) }
+}
+
+fn paint_scenery(canvas: HTMLCanvasElement) {
+  var painted: (Size, Point, F64)? = none
+  loop {
+    wanted = (session.level_number, size_of(canvas), window.device_pixel_ratio)
+    if painted != wanted and fresh_pen(canvas) is some(pen) {
+      @scenery.draw(pen, session.level_number)
+    }
+
+    painted = wanted
+    _ = await Window.next_frame()
+  }
+}
+
+fn animate(canvas: HTMLCanvasElement) {
+  loop {
+    _ = await Window.next_frame()
+    if fresh_pen(canvas) is some(pen) { scene.draw(pen, @scenery, session.game) }
+  }
+}
+
+pub view Stage() {
+  <div class="stage">
+    <canvas aria-hidden="true" on.mount={await paint_scenery(element)}></canvas>
+    <canvas
+      id="branch"
+      role="img"
+      aria-label="The branch"
+      on.mount={await animate(element)}
+    ></canvas>
+  </div>
+}
