@@ -44,3 +44,21 @@ body { background: var(--panel) }
   letter-spacing: 0.1em;
   text-transform: uppercase;
 }
+
+.supplies { grid-area: supplies; display: grid; grid-template-columns: repeat(4, 1fr); gap: 0.4rem; margin: 1.25rem 1.5rem 0 }
+.supplies div { padding: 0.55rem 0.2rem; border-radius: var(--radius); background: var(--raised); text-align: center }
+.supplies dt { color: var(--faint); font-size: 0.75rem; font-weight: 600 }
+.supplies dd { margin: 0 }
+.supplies b { display: block; font-size: 1.65rem; line-height: 1.2; font-variant-numeric: tabular-nums }
+.supplies small { color: var(--faint); font-size: 0.72rem; white-space: nowrap }
+
+.notice { grid-area: notice; align-self: end; margin: 1rem 1.5rem }
+.notice p { margin: 0; padding-left: 0.85rem; border-left: 3px solid var(--amber); font-size: 1.05rem }
+.notice.refused p { border-color: #ff8468; color: #ffc4b5 }
+
+.controls { grid-area: controls; display: grid; gap: 0.5rem; padding: 0 1.5rem 1rem }
+.controls button { justify-content: center; padding-inline: 0.4rem; white-space: nowrap }
+.moves { display: grid; grid-template-columns: 1fr 1.45fr 1fr; gap: 0.4rem }
+.moves button { min-height: 3.1rem; font-size: 1rem; font-weight: 600 }
+.moves button:not(.primary) { border-color: var(--edge); background: var(--raised) }
+.tools { display: grid; grid-auto-flow: column; grid-auto-columns: 1fr; gap: 0.4rem }

@@ -23,3 +23,13 @@ pub fn color_of(tab: BrowserTab, level: Size, cell: Cell) -> TestColor {
   pixel = pixel_of(tab, level, center_of(cell))
   tab.color_at(css("#branch"), pixel.x, pixel.y)
 }
+
+pub fn notice(tab: BrowserTab) -> Text { tab.texts(css(".notice [role=status]")).join("") }
+
+// The figures for ants, silk, the chamber and hauls.
+pub fn figures(tab: BrowserTab) -> List<Text> { tab.texts(css(".supplies b")) }
+
+// Presses each of the keys, which are separated by spaces.
+pub fn press_all(tab: BrowserTab, keys: Str) {
+  for key in keys.split(' ') { tab.press(key) }
+}

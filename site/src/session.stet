@@ -1,12 +1,99 @@
 // The level that's being played, and all that a player can do in it.
+import extra/undo
+import ./branch { Seam }
+import ./chain { Chain }
+import ./choices
+import ./game as rules { Game, Move, Refusal }
 import ./levels
+import ./words
 
 pub var level_number: Size = 0
 pub var game = levels.all[0].start()
+var history = undo.History<Game>.new()
+
+// Why the latest move was refused, if it was.
+pub var refusal: Refusal? = none
+
+// Which of the seams on offer the Stitch button is for.
+var seam_number = 0
 
 pub live level = levels.all[@level_number]
+pub live nest = @game.nest()
+pub live is_won = @nest is not none
+pub live can_undo = @history.can_undo()
+pub live has_begun = @game != @level.start()
+pub live seams: List<Seam> = if @is_won { [] } else { choices.seams(@game) }
+pub live next_seam = @seams.get(@seam_number)
+
+pub live notice = match @refusal {
+  some(reason) => words.refusal(@game, reason)
+  none => words.situation(@game)
+}
 
 pub fn open_level(number: Size) {
   @level_number = number
-  @game = @level.start()
+  @history.clear()
+  show(levels.all[number].start())
+}
+
+// Every change to the game comes through here.
+fn show(take next: Game) {
+  @game = next
+  @refusal = none
+  @seam_number = 0
+}
+
+pub fn refuse(reason: Refusal) { @refusal = reason }
+
+pub fn play(move: Move) {
+  if @is_won { return }
+
+  // A chain that hasn't moved anything gives way to a new one, and the two are one step to undo.
+  is_aiming_again =
+    move is :stretch(_, _) and @game.chain is not none and not choices.has_hauled(@game)
+  var next = @game
+  {
+    if is_aiming_again { next.play(:release) }
+    next.play(move)
+  } catch reason {
+    return refuse(reason)
+  }
+
+  if not is_aiming_again { @history.record(@game) }
+  show(next)
+}
+
+pub fn stretch(chain: Chain) { play(:stretch(chain.from, chain.direction)) }
+
+pub fn stitch() {
+  if @is_won { return }
+  seam =
+    @next_seam else return refuse(if @game.silk_left() == 0 { :no_silk } else { :not_touching })
+  play(:stitch(seam))
+}
+
+// Stretches the next of the possible chains, or with a step of -1, the one before.
+pub fn cycle_chain(step: Int) {
+  if @is_won { return }
+  if choices.has_hauled(@game) { return refuse(:chain_in_use) }
+  chains = choices.chains(@game)
+  if chains.is_empty() { return refuse(:nothing_to_grip) }
+  current = chains.find_where(chain => @game.chain == chain) else if step > 0 { -1 } else { 0 }
+  stretch(chains[(current + step).floor_mod(chains.size)])
+}
+
+pub fn cycle_seam() {
+  if not @seams.is_empty() { @seam_number = (@seam_number + 1) % @seams.size }
+}
+
+pub fn undo_move() {
+  var earlier = @game
+  if @history.undo(edit earlier) { show(earlier) }
+}
+
+// A restart can be undone too.
+pub fn restart() {
+  if not @has_begun { return }
+  @history.record(@game)
+  show(@level.start())
 }

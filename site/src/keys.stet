@@ -1,0 +1,33 @@
+// The keyboard, with which the whole game can be played.
+import widgets/shortcuts { Command }
+import ./session
+
+pub table Shortcut | keys: Str | label: Str {
+  next_chain       | "right"   | "Stretch the next chain"
+  previous_chain   | "left"    | "Stretch the chain before"
+  haul             | "h"       | "Haul"
+  stitch           | "s"       | "Stitch"
+  next_seam        | "down"    | "Choose another seam"
+  release          | "l"       | "Let go"
+  undo             | "z"       | "Undo"
+  restart          | "r"       | "Restart"
+}
+
+pub const commands: List<Command<Shortcut>> =
+  Shortcut.all.map(id => Command { id, label: id.label, keys: id.keys })
+
+var listener = shortcuts.Listener()
+
+pub fn press(event: KeyEvent) {
+  shortcut = @listener.press(event, commands) else return
+  match shortcut {
+    :next_chain => session.cycle_chain(1)
+    :previous_chain => session.cycle_chain(-1)
+    :haul => session.play(:haul)
+    :stitch => session.stitch()
+    :next_seam => session.cycle_seam()
+    :release => session.play(:release)
+    :undo => session.undo_move()
+    :restart => session.restart()
+  }
+}

@@ -1,0 +1,76 @@
+// The figures and buttons beside the stage.
+import icons { Icon }
+import ./chamber
+import ./levels
+import ./session
+import ./words
+
+pub view Heading() {
+  <header class="heading">
+    <h1>"Ants Pull the Leaves Together"</h1>
+    <h2>
+      <small>"Branch {session.level_number + 1} of {levels.all.size}"</small>
+      {session.level.name}
+    </h2>
+    <p>{session.level.lesson}</p>
+  </header>
+}
+
+pub view Supplies() {
+  live colony = session.game.colony
+  live room = chamber.largest(session.game.branch)?.cells.size else 0
+
+  <dl class="supplies">
+    <Figure name="Ants" amount={session.game.idle_ants()} note="of {@colony.ants} free"/>
+    <Figure name="Silk" amount={session.game.silk_left()} note="of {@colony.silk} left"/>
+    <Figure name="Chamber" amount={@room} note="needs {@colony.room}"/>
+    <Figure name="Hauls" amount={session.game.hauls} note="par {session.level.par}"/>
+  </dl>
+}
+
+view Figure(name: Str, amount: Int, note: Str) {
+  <div>
+    <dt>{name}</dt>
+    <dd><b>"{amount}"</b>" "<small>{note}</small></dd>
+  </div>
+}
+
+pub view Notice() {
+  <div class="notice" class.refused={session.refusal is not none}>
+    <p role="status">{session.notice}</p>
+  </div>
+}
+
+pub view Controls() {
+  <div class="controls">
+    <div class="moves"><Moves/></div>
+    <div class="tools">
+      <button class="ghost" disabled={not session.can_undo} on.click={session.undo_move()}>
+        <Icon name={icons.undo_2}/>"Undo"
+      </button>
+      <button class="ghost" disabled={not session.has_begun} on.click={session.restart()}>
+        <Icon name={icons.rotate_ccw}/>"Restart"
+      </button>
+    </div>
+  </div>
+}
+
+view Moves() {
+  live gap = session.game.chain?.gap
+
+  <button
+    class.primary={(@gap else 0) > 0}
+    disabled={(@gap else 0) == 0}
+    on.click={session.play(:haul)}
+  >
+    "Haul"
+  </button>
+  <button
+    class.primary={@gap == 0}
+    disabled={session.next_seam is none}
+    on.click={session.stitch()}
+  >
+    if session.next_seam is some(seam) { "Stitch {words.seam_name(seam)}" } else { "Stitch" }
+  </button>
+  <button disabled={@gap is none} on.click={session.play(:release)}>"Let go"</button>
+}

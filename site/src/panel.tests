@@ -1,0 +1,72 @@
+import test_tabs { css }
+import ./helpers { figures, notice, open_game, press_all }
+
+with test_tabs
+
+test "the figures and the notice follow a whole game" {
+  tab = open_game()
+  expect figures(tab) == ["6", "1", "0", "0"]
+  expect tab.texts(css(".supplies small")) == ["of 6 free", "of 1 left", "needs 2", "par 3"]
+  expect ["Haul", "Stitch", "Let go", "Undo", "Restart"].all(button => tab.is_disabled(button))
+
+  tab.press("right")
+  expect notice(tab)
+    == "The chain runs from A east to B. A gives way next, with stiffness 1 against 2."
+  tab.click("Haul")
+  expect notice(tab)
+    .ends_with("Both sides have stiffness 2, so A gives way, since the chain starts there.")
+  tab.click("Haul")
+  expect notice(tab).ends_with("B gives way next, with stiffness 2 against 3.")
+  tab.click("Haul")
+  expect notice(tab) == "The edges meet. Stitch them, or they'll spring back."
+  expect figures(tab) == ["0", "1", "2", "3"] and tab.is_disabled("Haul")
+
+  tab.click("Stitch A to B")
+  expect figures(tab) == ["6", "0", "2", "3"]
+  expect notice(tab) == "The queen moves in! You closed 2 cells in 3 hauls."
+}
+
+test "letting go opens the chamber again, and the hauls are spent" {
+  tab = open_game()
+  press_all(tab, "right h h h")
+  tab.click("Let go")
+  expect figures(tab) == ["6", "1", "0", "3"]
+}
+
+test "Undo takes back one move at a time, and a restart too" {
+  tab = open_game()
+  press_all(tab, "right h h")
+  tab.click("Restart")
+  expect figures(tab) == ["6", "1", "0", "0"]
+  tab.click("Undo")
+  expect figures(tab) == ["0", "1", "0", "2"]
+  tab.click("Undo")
+  expect figures(tab) == ["0", "1", "0", "1"]
+}
+
+test "trying one chain after another is a single step to undo" {
+  tab = open_game()
+  press_all(tab, "right right")
+  expect notice(tab).starts_with("The chain runs from B west to A.")
+  press_all(tab, "left z")
+  expect tab.is_disabled("Undo") and tab.is_disabled("Let go")
+}
+
+test "a move that can't be made says why, and costs nothing" {
+  tab = open_game()
+  tab.press("h")
+  expect notice(tab) == "Stretch a chain between two leaves first."
+  press_all(tab, "right h s")
+  expect notice(tab) == "There are no touching edges to stitch."
+  tab.press("right")
+  expect notice(tab) == "The ants are holding a chain. Stitch it or let go first."
+  press_all(tab, "h h h")
+  expect notice(tab) == "The edges already meet."
+  expect figures(tab) == ["0", "1", "2", "3"]
+}
+
+test "a finished nest takes no more moves" {
+  tab = open_game()
+  press_all(tab, "right h h h s s right h l")
+  expect notice(tab) == "The queen moves in! You closed 2 cells in 3 hauls."
+}

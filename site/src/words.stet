@@ -1,0 +1,74 @@
+// What the page says about a game.
+import ./branch { Branch, Seam }
+import ./chain { Chain }
+import ./chamber
+import ./game { Game, Refusal, next_pull }
+
+pub fn letter(leaf: Size) -> Text { "{Char(u8('A') + u8(leaf))}" }
+
+// A leaf with all that's stitched to it, such as "A+C".
+pub fn side_name(branch: Branch, leaf: Size) -> Text {
+  var letters = List<Text>()
+  for i in 0..branch.leaves.size {
+    if branch.are_one_side(i, leaf) { letters.push(letter(i)) }
+  }
+
+  letters.join("+")
+}
+
+pub fn seam_name(seam: Seam) -> Text { "{letter(seam.a.leaf)} to {letter(seam.b.leaf)}" }
+
+pub fn chain_name(held: Chain) -> Text {
+  "from {letter(held.from.leaf)} {held.direction.name} to {letter(held.to.leaf)}"
+}
+
+pub fn cells(count: Int) -> Text { count.with_noun("cell", "cells") }
+pub fn hauls(count: Int) -> Text { count.with_noun("haul", "hauls") }
+
+// How things stand, and what to do next.
+pub fn situation(game: Game) -> Text {
+  if game.nest() is some(nest) {
+    return "The queen moves in! You closed {cells(nest.cells.size)} in {hauls(game.hauls)}."
+  }
+
+  if game.silk_left() == 0 {
+    return "The silk is gone, and {shortfall(game)}. Undo, or restart."
+  }
+
+  held = game.chain else return "Drag from one leaf to another to stretch a chain of ants."
+  if held.gap == 0 {
+    return "The edges meet. Stitch them, or they'll spring back."
+  }
+
+  "The chain runs {chain_name(held)}. {who_gives_way(game.branch, held)}"
+}
+
+fn shortfall(game: Game) -> Text {
+  if game.chain is not none { return "ants can't hold a wall forever" }
+  found = chamber.largest(game.branch) else return "the nest is still open"
+  "the chamber has only {found.cells.size} of the {cells(game.colony.room)} that the queen needs"
+}
+
+fn who_gives_way(branch: Branch, held: Chain) -> Text {
+  (a, b) = (branch.stiffness(held.from.leaf), branch.stiffness(held.to.leaf))
+  softer = side_name(branch, next_pull(branch, held).leaf)
+  if a == b {
+    "Both sides have stiffness {a}, so {softer} gives way, since the chain starts there."
+  } else {
+    "{softer} gives way next, with stiffness {min(a, b)} against {max(a, b)}."
+  }
+}
+
+pub fn refusal(game: Game, reason: Refusal) -> Text {
+  match reason {
+    :chain_in_use => "The ants are holding a chain. Stitch it or let go first."
+    :nothing_to_grip => "No straight, open line runs between those two leaves."
+    :too_few_ants(needed) => "That gap takes {needed} ants, and you have {game.colony.ants}."
+    :no_chain => "Stretch a chain between two leaves first."
+    :gap_closed => "The edges already meet."
+    :snagged(:overbent(leaf)) => "That haul would overbend the stem of {letter(leaf)}."
+    :snagged(:blocked(leaf)) => "Leaf {letter(leaf)} is in the way."
+    :no_silk => "There's no silk left."
+    :not_touching => "There are no touching edges to stitch."
+  }
+}
