@@ -74,3 +74,10 @@ fn middle_contact(branch: Branch, a: Size, b: Size) -> Seam? {
 
   contacts.get(contacts.size / 2)
 }
+
+// Where the leaves would be if the ants hauled until they could go no further.
+pub fn forecast(take game: Game) -> Branch {
+  loop {
+    game.play(:haul) catch _ { return game.branch }
+  }
+}

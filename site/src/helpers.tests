@@ -20,7 +20,11 @@ pub fn pixel_of(tab: BrowserTab, level: Size, place: Point) -> Point {
 }
 
 pub fn color_of(tab: BrowserTab, level: Size, cell: Cell) -> TestColor {
-  pixel = pixel_of(tab, level, center_of(cell))
+  color_at(tab, level, center_of(cell))
+}
+
+pub fn color_at(tab: BrowserTab, level: Size, place: Point) -> TestColor {
+  pixel = pixel_of(tab, level, place)
   tab.color_at(css("#branch"), pixel.x, pixel.y)
 }
 

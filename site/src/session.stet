@@ -13,6 +13,7 @@ var history = undo.History<Game>.new()
 
 // Why the latest move was refused, if it was.
 pub var refusal: Refusal? = none
+pub var refusal_count = 0
 
 // Which of the seams on offer the Stitch button is for.
 var seam_number = 0
@@ -43,7 +44,10 @@ fn show(take next: Game) {
   @seam_number = 0
 }
 
-pub fn refuse(reason: Refusal) { @refusal = reason }
+pub fn refuse(reason: Refusal) {
+  @refusal = reason
+  @refusal_count += 1
+}
 
 pub fn play(move: Move) {
   if @is_won { return }

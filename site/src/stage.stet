@@ -2,13 +2,22 @@
 // on every frame.
 import browser
 import ./camera { Camera }
+import ./choices
+import ./game { next_pull }
+import ./picture/motion { Motion }
 import ./picture/pen { Pen }
-import ./picture/scene
+import ./picture/scene { Guides, Scene }
 import ./picture/scenery { Scenery }
 import ./point { Point }
 import ./session
 
 live scenery = Scenery(session.level.leaves)
+
+live guides = Guides {
+  seams: session.seams,
+  next_seam: session.next_seam,
+  forecast: choices.forecast(session.game),
+}
 
 // Sizes a canvas for the screen, clears it, and returns a pen that draws in the picture's units.
 fn fresh_pen(canvas: HTMLCanvasElement) -> Pen? {
@@ -46,10 +55,36 @@ fn paint_scenery(canvas: HTMLCanvasElement) {
   }
 }
 
+// Starts afresh for each level, since the picture keeps a spring for each leaf.
 fn animate(canvas: HTMLCanvasElement) {
+  loop { await animate_level(canvas, session.level_number) }
+}
+
+fn animate_level(canvas: HTMLCanvasElement, level_number: Size) {
+  var motion = Motion(session.game.branch), refusal_count = session.refusal_count
+  var last_frame: F64? = none
   loop {
-    _ = await Window.next_frame()
-    if fresh_pen(canvas) is some(pen) { scene.draw(pen, @scenery, session.game) }
+    now = await Window.next_frame()
+    if session.level_number != level_number { return }
+
+    // A hidden tab gets no frames, so a long gap counts as a short one.
+    seconds = min(now - (last_frame else now), 100.0) / 1000.0
+    last_frame = now
+    if refusal_count != session.refusal_count { show_snag(edit motion) }
+    refusal_count = session.refusal_count
+    motion.advance(session.game.branch, seconds)
+    if Window.matches_media("(prefers-reduced-motion: reduce)") {
+      motion = Motion(session.game.branch)
+    }
+
+    pen = fresh_pen(canvas) else continue
+    Scene { scenery: @scenery, game: session.game, guides: @guides, motion }.draw(pen)
+  }
+}
+
+fn show_snag(edit motion: Motion) {
+  if session.refusal is some(:snagged(_)) and session.game.chain is some(held) {
+    motion.tug(session.game.branch, next_pull(session.game.branch, held))
   }
 }
 

@@ -22,7 +22,7 @@ pub fn Blade.middle(self) -> Point { @midrib[point_count * 15 / 32] }
 
 // Rounds off a line's corners, by drawing each point toward its neighbors again and again.
 fn relaxed(take line: List<Point>) -> List<Point> {
-  for _ in 0..14 {
+  for _ in 0..7 {
     for i in 1..line.size - 1 { line[i] = line[i - 1].toward(line[i + 1], 0.5) }
   }
 
@@ -49,5 +49,5 @@ fn edge(midrib: [Point], side: F64) -> List<Point> {
 fn half_width(along: F64) -> F64 {
   body = max((pi * along.pow(0.92)).sin(), 0.0).pow(0.58)
   tip = min((1.0 - along) / 0.17, 1.0)
-  pitch * 0.58 * body * (pi / 2.0 * tip).sin()
+  pitch * 0.56 * body * (pi / 2.0 * tip).sin()
 }

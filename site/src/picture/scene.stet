@@ -1,23 +1,88 @@
 // Draws everything that moves, from the back to the front.
-import browser
-import ../game { Game }
-import ../point { center_of }
+import ../branch { Branch, Seam }
+import ../game { Game, next_pull }
+import ../point { Point, center_of }
 import ./foliage { colors_of, draw_blade, draw_stem }
+import ./marks
+import ./motion { Motion }
 import ./pen { Pen, placed }
 import ./scenery { Scenery }
+import ./silk
 
-pub fn draw(pen: Pen, scenery: Scenery, game: Game) {
-  for i, leaf in game.branch.leaves {
+// What to point out to the player. `forecast` is where the chain would haul the leaves to.
+pub data Guides { seams: List<Seam>, next_seam: Seam?, forecast: Branch }
+
+pub data Scene { scenery: read Scenery, game: read Game, guides: read Guides, motion: read Motion }
+
+pub fn Scene.draw(self, pen: Pen) {
+  @draw_stems(pen)
+  @draw_forecast(pen)
+  @draw_leaves(pen)
+  @draw_seams(pen)
+  @draw_chain(pen)
+  @draw_badges(pen)
+  @draw_stitch_spots(pen)
+}
+
+fn Scene.draw_stems(self, pen: Pen) {
+  for i, leaf in @game.branch.leaves {
     strain = F64(leaf.bend.notches()) / F64(leaf.age.reach)
-    draw_stem(pen, scenery.roots[i], scenery.blades[i], center_of(leaf.bend), strain)
+    draw_stem(pen, @scenery.roots[i], @scenery.blades[i], @motion.shift(i), strain)
   }
+}
 
-  for i, leaf in game.branch.leaves {
+fn Scene.draw_forecast(self, pen: Pen) {
+  for i, leaf in @guides.forecast.leaves {
+    if leaf.bend == @game.branch.leaves[i].bend { continue }
+    marks.draw_ghost(pen, @scenery.blades[i], center_of(leaf.bend))
+  }
+}
+
+fn Scene.draw_leaves(self, pen: Pen) {
+  for i, leaf in @game.branch.leaves {
     placed(
       pen,
-      center_of(leaf.bend),
+      @motion.shift(i),
       0.0,
-      () => draw_blade(pen, scenery.blades[i], colors_of(leaf.age)),
+      () => draw_blade(pen, @scenery.blades[i], colors_of(leaf.age)),
     )
+  }
+}
+
+fn Scene.ends(self, seam: Seam) -> (Point, Point) {
+  (@motion.place(@game.branch, seam.a), @motion.place(@game.branch, seam.b))
+}
+
+fn Scene.draw_seams(self, pen: Pen) {
+  for i, seam in @game.branch.seams {
+    (a, b) = @ends(seam)
+    silk.draw_seam(pen, a, b, @motion.seam_ages[i])
+  }
+}
+
+fn Scene.draw_chain(self, pen: Pen) {
+  held = @game.chain else return
+  (from, to) = (@motion.place(@game.branch, held.from), @motion.place(@game.branch, held.to))
+  marks.draw_lane(pen, from, to, marks.amber, 6.0)
+}
+
+fn Scene.draw_badges(self, pen: Pen) {
+  branch = @game.branch
+  softer = if @game.chain is some(held) and held.gap > 0 {
+    some(next_pull(branch, held).leaf)
+  } else {
+    none
+  }
+
+  for i, blade in @scenery.blades {
+    gives_way = softer is some(leaf) and branch.are_one_side(i, leaf)
+    marks.draw_badge(pen, blade.middle() + @motion.shift(i), branch, i, gives_way)
+  }
+}
+
+fn Scene.draw_stitch_spots(self, pen: Pen) {
+  for seam in @guides.seams {
+    (a, b) = @ends(seam)
+    marks.draw_stitch_spot(pen, a.toward(b, 0.5), @guides.next_seam == seam, @motion.seconds)
   }
 }

@@ -1,0 +1,84 @@
+// The marks that explain the rules: badges, places to stitch, and where a chain would lead.
+import browser
+import math { tau }
+import ../branch { Branch }
+import ../point { Point, pitch }
+import ../words
+import ./blade { Blade }
+import ./pen { Pen, add_line, dot, label, line, placed, stroke_path }
+
+pub const amber = "#ffc266"
+pub const coral = "#ff8468"
+
+const night = "#0b1f19"
+
+// A leaf's letter and its side's stiffness, over a dot for each notch that its stem has left.
+pub fn draw_badge(pen: Pen, center: Point, branch: Branch, number: Size, gives_way: Bool) {
+  leaf = branch.leaves[number]
+  pen.begin_path()
+  pen.round_rect(center.x - 17.0, center.y - 14.0, 34, 28, 9)
+  pen.fill_style = if gives_way { amber } else { "{night}e0" }
+  pen.fill()
+
+  (ink, faint) = if gives_way { (night, "#6b4a16") } else { ("#ffffff", "#a9c9b5") }
+  stiffness = branch.stiffness(number)
+  label(pen, words.letter(number), center + Point { x: -9.0, y: -3.5 }, 11, faint)
+  label(
+    pen,
+    "{stiffness}",
+    center + Point { x: 5.5, y: -4.0 },
+    if stiffness < 10 { 17 } else { 14 },
+    ink,
+  )
+  for notch in 0..leaf.age.reach {
+    place = center + Point { x: 7.0 * (F64(notch) - F64(leaf.age.reach - 1) / 2.0), y: 8.0 }
+    is_left = notch < leaf.age.reach - leaf.bend.notches()
+    dot(pen, place, 2.2, if is_left { ink } else { "{ink}38" })
+  }
+}
+
+// A button on two edges that touch. The one that the Stitch button is for stands out.
+pub fn draw_stitch_spot(pen: Pen, center: Point, is_next: Bool, seconds: F64) {
+  if is_next {
+    pulse = (seconds * 0.9).floor_mod(1.0)
+    dot(pen, center, 12.0 + 12.0 * pulse, "rgb(255 255 255 / {0.45 * (1.0 - pulse)})")
+  }
+
+  dot(pen, center, 12.5, night)
+  dot(pen, center, 11.0, if is_next { "#fffdf4" } else { "#b4c6ba" })
+  zigzag = List.filled_by(
+    5,
+    i => center + Point { x: 3.0 * F64(i) - 6.0, y: if i % 2 == 0 { 3.5 } else { -3.5 } },
+  )
+  line(pen, zigzag, night, 1.7)
+}
+
+// The outline of a leaf in a place where it isn't yet.
+pub fn draw_ghost(pen: Pen, blade: Blade, shift: Point) {
+  placed(pen, shift, 0.0, () => {
+    pen.begin_path()
+    add_line(pen, blade.outline())
+    pen.fill_style = "rgb(235 255 220 / 0.06)"
+    pen.fill()
+    pen.set_line_dash([5.0, 6.0])
+    stroke_path(pen, "rgb(235 255 220 / 0.5)", 1.4)
+  })
+}
+
+// A row of dots from one leaf's edge to another's, given the centers of their cells.
+pub fn draw_lane(pen: Pen, from: Point, to: Point, color: Str, width: F64) {
+  inset = (to - from).unit() * (pitch * 0.5)
+  draw_dotted(pen, from + inset, to - inset, color, width)
+}
+
+pub fn draw_dotted(pen: Pen, from: Point, to: Point, color: Str, width: F64) {
+  pen.set_line_dash([0.1, 10.0])
+  line(pen, [from, to], color, width)
+  pen.set_line_dash(List<F64>())
+}
+
+pub fn draw_ring(pen: Pen, center: Point, radius: F64, color: Str) {
+  pen.begin_path()
+  pen.arc(center.x, center.y, radius, 0, tau)
+  stroke_path(pen, color, 2.5)
+}

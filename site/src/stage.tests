@@ -1,0 +1,38 @@
+import test_tabs { BrowserTab, wait }
+import ./helpers { color_at, color_of, open_game, press_all }
+import ./hex { Cell }
+import ./point { center_of }
+
+with test_tabs
+
+// The columns of the first level's top row in which a leaf is drawn.
+fn top_row(tab: BrowserTab) -> List<Int> {
+  wait(1s)
+  [-1, 0, 1, 2, 3, 4].filter(q => color_of(tab, 0, Cell { q, r: -1 }).a == 255)
+}
+
+test "the leaves are drawn where they're hauled to, and spring back when they're let go" {
+  tab = open_game()
+  expect top_row(tab) == [-1, 3, 4]
+  press_all(tab, "right h h h")
+  expect top_row(tab) == [1, 2, 3]
+  tab.press("l")
+  expect top_row(tab) == [-1, 3, 4]
+}
+
+test "with reduced motion, a leaf is in its new place on the next frame" {
+  tab = open_game()
+  tab.set_reduced_motion(true)
+  press_all(tab, "right h h")
+  wait(110ms)
+  expect color_of(tab, 0, Cell { q: -1, r: -1 }).a == 0
+}
+
+test "a seam is drawn in white, across the edge that was stitched" {
+  tab = open_game()
+  press_all(tab, "right h h h s")
+  wait(2s)
+  color =
+    color_at(tab, 0, center_of(Cell { q: 0, r: 1 }).toward(center_of(Cell { q: 1, r: 1 }), 1.5))
+  expect color.r > 200 and color.g > 200 and color.b > 200
+}
