@@ -31,6 +31,8 @@ body { background: var(--panel) }
 
 .stage { grid-area: stage; position: relative; min-height: 16rem }
 .stage canvas { position: absolute; inset: 0; width: 100%; height: 100% }
+#branch { touch-action: none; outline-offset: -3px; -webkit-tap-highlight-color: transparent }
+#branch.over-control { cursor: pointer }
 
 .heading { grid-area: heading; padding: 1.5rem 1.5rem 0 }
 .heading h1 { margin: 0; color: var(--amber); font-size: 1.1rem; font-style: italic; font-weight: 400 }

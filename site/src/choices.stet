@@ -38,7 +38,7 @@ pub fn seams(game: Game) -> List<Seam> {
     for b in a + 1..count {
       if game.branch.are_one_side(a, b) { continue }
       if has_hauled(game) and not is_hauled(game, a) and not is_hauled(game, b) { continue }
-      if middle_contact(game.branch, a, b) is some(seam) { found.push(seam) }
+      if best_contact(game, a, b) is some(seam) { found.push(seam) }
     }
   }
 
@@ -54,15 +54,17 @@ fn is_hauled(game: Game, leaf: Size) -> Bool {
   game.branch.leaves[leaf].bend != game.branch.leaves[leaf].held_bend
 }
 
-pub fn closes_chain(game: Game, seam: Seam) -> Bool {
+fn closes_chain(game: Game, seam: Seam) -> Bool {
   held = game.chain else return false
   [seam.a.leaf, seam.b.leaf].all(leaf => {
     game.branch.are_one_side(leaf, held.from.leaf) or game.branch.are_one_side(leaf, held.to.leaf)
   })
 }
 
-// Two leaves may touch along several edges, and a seam looks best in the middle of them.
-fn middle_contact(branch: Branch, a: Size, b: Size) -> Seam? {
+// Two leaves may touch along several edges, and any would do. The seam goes where the chain has
+// closed, or else in the middle.
+fn best_contact(game: Game, a: Size, b: Size) -> Seam? {
+  branch = game.branch
   b_cells = branch.leaves[b].cells()
   var contacts = List<Seam>()
   for i, cell in branch.leaves[a].cells() {
@@ -72,7 +74,13 @@ fn middle_contact(branch: Branch, a: Size, b: Size) -> Seam? {
     }
   }
 
-  contacts.get(contacts.size / 2)
+  contacts.first_where(seam => is_under_chain(game, seam))
+    else return contacts.get(contacts.size / 2)
+}
+
+fn is_under_chain(game: Game, seam: Seam) -> Bool {
+  held = game.chain else return false
+  seam == Seam { a: held.from, b: held.to } or seam == Seam { a: held.to, b: held.from }
 }
 
 // Where the leaves would be if the ants hauled until they could go no further.

@@ -12,6 +12,7 @@ pub type Move = stretch(from: Spot, direction: Direction) | haul | stitch(Seam) 
 pub type Refusal =
   | chain_in_use
   | nothing_to_grip
+  | one_side
   | too_few_ants(needed: Int)
   | no_chain
   | gap_closed

@@ -37,3 +37,22 @@ pub fn figures(tab: BrowserTab) -> List<Text> { tab.texts(css(".supplies b")) }
 pub fn press_all(tab: BrowserTab, keys: Str) {
   for key in keys.split(' ') { tab.press(key) }
 }
+
+pub fn point_to(tab: BrowserTab, level: Size, cell: Cell) {
+  pixel = pixel_of(tab, level, center_of(cell))
+  tab.point_at(css("#branch"), pixel.x, pixel.y)
+}
+
+pub fn drag(tab: BrowserTab, level: Size, from: Cell, to: Cell) {
+  point_to(tab, level, from)
+  tab.pointer_down()
+  point_to(tab, level, to)
+  tab.pointer_up()
+}
+
+pub fn click_at(tab: BrowserTab, level: Size, place: Point) {
+  pixel = pixel_of(tab, level, place)
+  tab.point_at(css("#branch"), pixel.x, pixel.y)
+  tab.pointer_down()
+  tab.pointer_up()
+}

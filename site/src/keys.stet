@@ -1,5 +1,6 @@
 // The keyboard, with which the whole game can be played.
 import widgets/shortcuts { Command }
+import ./pointer
 import ./session
 
 pub table Shortcut | keys: Str | label: Str {
@@ -9,6 +10,7 @@ pub table Shortcut | keys: Str | label: Str {
   stitch           | "s"       | "Stitch"
   next_seam        | "down"    | "Choose another seam"
   release          | "l"       | "Let go"
+  cancel           | "escape"  | "Stop aiming"
   undo             | "z"       | "Undo"
   restart          | "r"       | "Restart"
 }
@@ -27,6 +29,7 @@ pub fn press(event: KeyEvent) {
     :stitch => session.stitch()
     :next_seam => session.cycle_seam()
     :release => session.play(:release)
+    :cancel => pointer.cancel()
     :undo => session.undo_move()
     :restart => session.restart()
   }

@@ -51,20 +51,27 @@ pub fn refuse(reason: Refusal) {
 
 pub fn play(move: Move) {
   if @is_won { return }
-
-  // A chain that hasn't moved anything gives way to a new one, and the two are one step to undo.
-  is_aiming_again =
-    move is :stretch(_, _) and @game.chain is not none and not choices.has_hauled(@game)
-  var next = @game
-  {
-    if is_aiming_again { next.play(:release) }
-    next.play(move)
-  } catch reason {
-    return refuse(reason)
-  }
-
-  if not is_aiming_again { @history.record(@game) }
+  next = after(move) catch reason { return refuse(reason) }
+  if not replaces_chain(move) { @history.record(@game) }
   show(next)
+}
+
+// A chain that hasn't moved anything makes way for a new one, and the two are one step to undo.
+fn replaces_chain(move: Move) -> Bool {
+  move is :stretch(_, _) and @game.chain is not none and not choices.has_hauled(@game)
+}
+
+fn after(move: Move) -> Game {
+  var next = @game
+  if replaces_chain(move) { next.play(:release) }
+  next.play(move)
+  next
+}
+
+// The game as it would be with this chain stretched.
+pub fn with_chain(chain: Chain?) -> Game {
+  next = chain else return @game
+  after(:stretch(next.from, next.direction)) catch _ { @game }
 }
 
 pub fn stretch(chain: Chain) { play(:stretch(chain.from, chain.direction)) }

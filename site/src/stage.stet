@@ -9,6 +9,7 @@ import ./picture/pen { Pen }
 import ./picture/scene { Guides, Scene }
 import ./picture/scenery { Scenery }
 import ./point { Point }
+import ./pointer
 import ./session
 
 live scenery = Scenery(session.level.leaves)
@@ -16,7 +17,8 @@ live scenery = Scenery(session.level.leaves)
 live guides = Guides {
   seams: session.seams,
   next_seam: session.next_seam,
-  forecast: choices.forecast(session.game),
+  forecast: choices.forecast(session.with_chain(pointer.aiming?.chain)),
+  aim: pointer.aiming,
 }
 
 // Sizes a canvas for the screen, clears it, and returns a pen that draws in the picture's units.
@@ -88,6 +90,11 @@ fn show_snag(edit motion: Motion) {
   }
 }
 
+fn place_of(event: PointerEvent) -> Point {
+  camera = Camera(@scenery.frame, Point { x: event.width, y: event.height })
+  camera.to_picture(Point { x: event.x, y: event.y })
+}
+
 pub view Stage() {
   <div class="stage">
     <canvas aria-hidden="true" on.mount={await paint_scenery(element)}></canvas>
@@ -95,7 +102,14 @@ pub view Stage() {
       id="branch"
       role="img"
       aria-label="The branch"
+      tabindex="0"
+      class.over-control={pointer.is_over_control}
       on.mount={await animate(element)}
+      on.pointerdown={if event.button == 0 { pointer.go_down(event.id, place_of(event)) }}
+      on.pointermove={pointer.move(event.id, place_of(event))}
+      on.pointerup={pointer.go_up(event.id, place_of(event))}
+      on.pointercancel={pointer.cancel()}
+      on.keydown.space.prevent={session.play(:haul)}
     ></canvas>
   </div>
 }

@@ -33,6 +33,6 @@ test "a seam is drawn in white, across the edge that was stitched" {
   press_all(tab, "right h h h s")
   wait(2s)
   color =
-    color_at(tab, 0, center_of(Cell { q: 0, r: 1 }).toward(center_of(Cell { q: 1, r: 1 }), 1.5))
+    color_at(tab, 0, center_of(Cell { q: 1, r: -1 }).toward(center_of(Cell { q: 2, r: -1 }), 0.5))
   expect color.r > 200 and color.g > 200 and color.b > 200
 }

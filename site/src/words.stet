@@ -62,7 +62,8 @@ fn who_gives_way(branch: Branch, held: Chain) -> Text {
 pub fn refusal(game: Game, reason: Refusal) -> Text {
   match reason {
     :chain_in_use => "The ants are holding a chain. Stitch it or let go first."
-    :nothing_to_grip => "No straight, open line runs between those two leaves."
+    :nothing_to_grip => "A chain needs a straight, open gap to cross."
+    :one_side => "Those two are stitched together, so they move as one."
     :too_few_ants(needed) => "That gap takes {needed} ants, and you have {game.colony.ants}."
     :no_chain => "Stretch a chain between two leaves first."
     :gap_closed => "The edges already meet."

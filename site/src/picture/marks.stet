@@ -82,3 +82,10 @@ pub fn draw_ring(pen: Pen, center: Point, radius: F64, color: Str) {
   pen.arc(center.x, center.y, radius, 0, tau)
   stroke_path(pen, color, 2.5)
 }
+
+// A few words on a dark ground.
+pub fn draw_tag(pen: Pen, center: Point, text: Str, color: Str) {
+  half = Point { x: 3.2 * F64(text.size) }
+  line(pen, [center - half, center + half], "{night}e6", 20.0)
+  label(pen, text, center, 12, color)
+}

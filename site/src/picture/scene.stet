@@ -1,5 +1,7 @@
 // Draws everything that moves, from the back to the front.
+import ../aim { Aim }
 import ../branch { Branch, Seam }
+import ../chain { Chain }
 import ../game { Game, next_pull }
 import ../point { Point, center_of }
 import ./foliage { colors_of, draw_blade, draw_stem }
@@ -10,7 +12,7 @@ import ./scenery { Scenery }
 import ./silk
 
 // What to point out to the player. `forecast` is where the chain would haul the leaves to.
-pub data Guides { seams: List<Seam>, next_seam: Seam?, forecast: Branch }
+pub data Guides { seams: List<Seam>, next_seam: Seam?, forecast: Branch, aim: Aim? }
 
 pub data Scene { scenery: read Scenery, game: read Game, guides: read Guides, motion: read Motion }
 
@@ -20,6 +22,7 @@ pub fn Scene.draw(self, pen: Pen) {
   @draw_leaves(pen)
   @draw_seams(pen)
   @draw_chain(pen)
+  @draw_aim(pen)
   @draw_badges(pen)
   @draw_stitch_spots(pen)
 }
@@ -62,8 +65,33 @@ fn Scene.draw_seams(self, pen: Pen) {
 
 fn Scene.draw_chain(self, pen: Pen) {
   held = @game.chain else return
-  (from, to) = (@motion.place(@game.branch, held.from), @motion.place(@game.branch, held.to))
+  (from, to) = @chain_ends(held)
   marks.draw_lane(pen, from, to, marks.amber, 6.0)
+}
+
+fn Scene.chain_ends(self, lane: Chain) -> (Point, Point) {
+  (@motion.place(@game.branch, lane.from), @motion.place(@game.branch, lane.to))
+}
+
+// Shows each way that a chain could go from the leaf, and the one that the pointer has picked.
+fn Scene.draw_aim(self, pen: Pen) {
+  aim = @guides.aim else return
+  for lane in chain.all_from(@game.branch, aim.leaf) {
+    if lane.ants > @game.colony.ants { continue }
+    (from, to) = @chain_ends(lane)
+    marks.draw_lane(pen, from, to, "rgb(255 240 200 / 0.5)", 3.0)
+  }
+
+  picked = aim.chain else {
+    color = if aim.target is none { marks.amber } else { marks.coral }
+    marks.draw_ring(pen, aim.start, 9.0, color)
+    return marks.draw_dotted(pen, aim.start, aim.end, color, 4.0)
+  }
+
+  (from, to) = @chain_ends(picked)
+  color = if picked.ants <= @game.colony.ants { marks.amber } else { marks.coral }
+  marks.draw_lane(pen, from, to, color, 7.0)
+  marks.draw_tag(pen, from.toward(to, 0.5), "{picked.ants} ants", color)
 }
 
 fn Scene.draw_badges(self, pen: Pen) {

@@ -1,0 +1,92 @@
+// The mouse and the finger. A drag between two leaves stretches a chain, and so does a tap on each.
+// A tap on the chain hauls it, and a tap on a stitch mark stitches.
+import ./aim { Aim }
+import ./choices
+import ./point { Point, pitch }
+import ./session
+
+data Press { id: Int, start: Point, is_drag: Bool = false }
+
+var press: Press? = none
+var first_tap: Point? = none
+var place: Point? = none
+
+// The chain that's being drawn out, if there is one.
+pub live aiming: Aim? = current_aim()
+
+pub live is_over_control = @place is some(at)
+  and not session.is_won
+  and (aim.leaf_at(session.game.branch, at) is not none or aim.is_on_chain(session.game, at))
+
+fn current_aim() -> Aim? {
+  if session.is_won or choices.has_hauled(session.game) { return none }
+  start = if @press is some(held) and held.is_drag { held.start } else { try @first_tap }
+  aim.between(session.game, start, @place else start)
+}
+
+// A gesture means nothing once the leaves have changed under it, as they do at an Undo.
+task forget_gesture {
+  restart on session.game
+
+  cancel()
+}
+
+pub fn cancel() {
+  @press = none
+  @first_tap = none
+}
+
+pub fn go_down(id: Int, at: Point) {
+  if @press is some(held) and held.id != id { return }
+  @press = Press { id, start: at }
+  @place = at
+}
+
+pub fn move(id: Int, at: Point) {
+  if edit @press is some(held) {
+    if held.id != id { return }
+    if held.start.distance(at) > pitch * 0.3 { held.is_drag = true }
+  }
+
+  @place = at
+}
+
+pub fn go_up(id: Int, at: Point) {
+  held = @press else return
+  if held.id != id { return }
+  earlier_tap = @first_tap
+  cancel()
+  if session.is_won { return }
+  if held.is_drag { finish_drag(held.start, at) } else { tap(at, earlier_tap) }
+}
+
+// Pulling at the chain itself is a haul too.
+fn finish_drag(start: Point, end: Point) {
+  if aim.leaf_at(session.game.branch, start) is none and aim.is_on_chain(session.game, start) {
+    session.play(:haul)
+  } else {
+    join(start, end)
+  }
+}
+
+fn tap(at: Point, earlier_tap: Point?) {
+  branch = session.game.branch
+  if earlier_tap is some(start) {
+    join(start, at)
+  } else if aim.seam_at(branch, session.seams, at) is some(seam) {
+    session.play(:stitch(seam))
+  } else if aim.is_on_chain(session.game, at) {
+    session.play(:haul)
+  } else if aim.leaf_at(branch, at) is not none {
+    if choices.has_hauled(session.game) { session.refuse(:chain_in_use) } else { @first_tap = at }
+  }
+}
+
+// Stretches a chain, if the two places are on different leaves.
+fn join(start: Point, end: Point) {
+  aimed = aim.between(session.game, start, end) else return
+  target = aimed.target else return
+  if choices.has_hauled(session.game) { return session.refuse(:chain_in_use) }
+  if session.game.branch.are_one_side(aimed.leaf, target) { return session.refuse(:one_side) }
+  session.stretch(aimed.chain else return session.refuse(:nothing_to_grip))
+}

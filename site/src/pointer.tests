@@ -1,0 +1,86 @@
+import test_tabs { BrowserTab, css, open_blank_tab }
+import ./helpers { click_at, drag, figures, notice, open_game, pixel_of, point_to, press_all }
+import ./hex { Cell }
+import ./point { center_of }
+
+with test_tabs
+
+// In the first level's top row are the base of leaf A, three open cells, and the tip of leaf B.
+const a_base = Cell { q: -1, r: -1 }
+const b_tip = Cell { q: 3, r: -1 }
+
+fn top_row(column: F64) -> Point { center_of(a_base) + Point { x: (column + 1.0) * pitch } }
+
+fn has_chain(tab: BrowserTab) -> Bool { tab.is_enabled("Let go") }
+
+test "a level can be finished with the pointer alone" {
+  tab = open_game()
+  drag(tab, 0, a_base, b_tip)
+  expect notice(tab).starts_with("The chain runs from A east to B.")
+  for _ in 0..3 { click_at(tab, 0, top_row(2.0)) }
+  expect figures(tab) == ["0", "1", "2", "3"]
+  click_at(tab, 0, top_row(1.5))
+  expect notice(tab).starts_with("The queen moves in!")
+}
+
+test "a tap on each leaf stretches a chain, and Space then hauls it" {
+  tab = open_game()
+  click_at(tab, 0, center_of(b_tip))
+  click_at(tab, 0, center_of(a_base))
+  expect notice(tab).starts_with("The chain runs from B west to A.")
+  tab.press("space")
+  expect figures(tab)[3] == "1"
+}
+
+test "a drag or a tap that ends in the open does nothing" {
+  tab = open_game()
+  drag(tab, 0, a_base, Cell { q: 1, r: 0 })
+  click_at(tab, 0, center_of(a_base))
+  click_at(tab, 0, top_row(1.0))
+  click_at(tab, 0, center_of(b_tip))
+  expect not has_chain(tab) and tab.is_disabled("Undo")
+}
+
+test "Escape drops a drag, and so does a change to the leaves" {
+  tab = open_game()
+  point_to(tab, 0, a_base)
+  tab.pointer_down()
+  point_to(tab, 0, b_tip)
+  press_all(tab, each("escape", "right z"))
+  tab.pointer_up()
+  expect not has_chain(tab)
+}
+
+test "a second drag can't drop a chain that has been hauled" {
+  tab = open_game()
+  press_all(tab, "right h")
+  drag(tab, 0, b_tip, Cell { q: 0, r: -1 })
+  expect notice(tab) == "The ants are holding a chain. Stitch it or let go first."
+}
+
+test "pulling at the chain hauls it" {
+  tab = open_game()
+  tab.press("right")
+  drag(tab, 0, Cell { q: 1, r: -1 }, Cell { q: 1, r: 1 })
+  expect figures(tab)[3] == "1"
+}
+
+test "a second finger doesn't disturb a drag, and a canceled touch stretches nothing" {
+  tab = open_blank_tab()
+  tab.add_touch_screen()
+  tab.visit("/")
+  (stage, from, to) =
+    (css("#branch"), pixel_of(tab, 0, center_of(a_base)), pixel_of(tab, 0, center_of(b_tip)))
+  tab.finger_down(stage, from.x, from.y)
+  tab.finger_move(stage, to.x, to.y)
+  tab.cancel_touch()
+  expect not has_chain(tab)
+
+  tab.finger_down(stage, from.x, from.y)
+  tab.finger_down(stage, to.x, to.y, finger: 2)
+  tab.finger_up(finger: 2)
+  expect not has_chain(tab)
+  tab.finger_move(stage, to.x, to.y)
+  tab.finger_up()
+  expect notice(tab).starts_with("The chain runs from A east to B.")
+}
