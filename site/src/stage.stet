@@ -4,6 +4,7 @@ import browser
 import ./camera { Camera }
 import ./choices
 import ./game { next_pull }
+import ./picture/crew { Crew }
 import ./picture/motion { Motion }
 import ./picture/pen { Pen }
 import ./picture/scene { Guides, Scene }
@@ -64,6 +65,7 @@ fn animate(canvas: HTMLCanvasElement) {
 
 fn animate_level(canvas: HTMLCanvasElement, level_number: Size) {
   var motion = Motion(session.game.branch), refusal_count = session.refusal_count
+  var crew = Crew(session.game, @scenery.blades, motion)
   var last_frame: F64? = none
   loop {
     now = await Window.next_frame()
@@ -75,12 +77,14 @@ fn animate_level(canvas: HTMLCanvasElement, level_number: Size) {
     if refusal_count != session.refusal_count { show_snag(edit motion) }
     refusal_count = session.refusal_count
     motion.advance(session.game.branch, seconds)
+    crew.advance(session.game, @scenery.blades, motion, seconds)
     if Window.matches_media("(prefers-reduced-motion: reduce)") {
       motion = Motion(session.game.branch)
+      crew = Crew(session.game, @scenery.blades, motion)
     }
 
     pen = fresh_pen(canvas) else continue
-    Scene { scenery: @scenery, game: session.game, guides: @guides, motion }.draw(pen)
+    Scene { scenery: @scenery, game: session.game, guides: @guides, motion, crew }.draw(pen)
   }
 }
 

@@ -1,7 +1,7 @@
-import test_tabs { BrowserTab, wait }
+import test_tabs { BrowserTab, TestColor, wait }
 import ./helpers { color_at, color_of, open_game, press_all }
 import ./hex { Cell }
-import ./point { center_of }
+import ./point { Point, center_of }
 
 with test_tabs
 
@@ -35,4 +35,20 @@ test "a seam is drawn in white, across the edge that was stitched" {
   color =
     color_at(tab, 0, center_of(Cell { q: 1, r: -1 }).toward(center_of(Cell { q: 2, r: -1 }), 0.5))
   expect color.r > 200 and color.g > 200 and color.b > 200
+}
+
+test "ants fill the gap while the chain is stretched, two to a cell" {
+  tab = open_game()
+  tab.set_reduced_motion(true)
+  tab.press("right")
+  wait(200ms)
+  posts = List.filled_by(6, i => center_of(Cell { r: -1 }) + Point { x: 31.6 * F64(i) - 19.0 })
+  expect posts.all(post => is_orange(color_at(tab, 0, post)))
+  tab.press("l")
+  wait(200ms)
+  expect not posts.any(post => is_orange(color_at(tab, 0, post)))
+}
+
+fn is_orange(color: TestColor) -> Bool {
+  color.a == 255 and color.r > color.g + 40 and color.g > color.b
 }

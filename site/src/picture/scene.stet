@@ -4,6 +4,7 @@ import ../branch { Branch, Seam }
 import ../chain { Chain }
 import ../game { Game, next_pull }
 import ../point { Point, center_of }
+import ./crew { Crew }
 import ./foliage { colors_of, draw_blade, draw_stem }
 import ./marks
 import ./motion { Motion }
@@ -14,14 +15,20 @@ import ./silk
 // What to point out to the player. `forecast` is where the chain would haul the leaves to.
 pub data Guides { seams: List<Seam>, next_seam: Seam?, forecast: Branch, aim: Aim? }
 
-pub data Scene { scenery: read Scenery, game: read Game, guides: read Guides, motion: read Motion }
+pub data Scene {
+  scenery: read Scenery,
+  game: read Game,
+  guides: read Guides,
+  motion: read Motion,
+  crew: read Crew,
+}
 
 pub fn Scene.draw(self, pen: Pen) {
   @draw_stems(pen)
   @draw_forecast(pen)
   @draw_leaves(pen)
   @draw_seams(pen)
-  @draw_chain(pen)
+  @crew.draw(pen)
   @draw_aim(pen)
   @draw_badges(pen)
   @draw_stitch_spots(pen)
@@ -61,12 +68,6 @@ fn Scene.draw_seams(self, pen: Pen) {
     (a, b) = @ends(seam)
     silk.draw_seam(pen, a, b, @motion.seam_ages[i])
   }
-}
-
-fn Scene.draw_chain(self, pen: Pen) {
-  held = @game.chain else return
-  (from, to) = @chain_ends(held)
-  marks.draw_lane(pen, from, to, marks.amber, 6.0)
 }
 
 fn Scene.chain_ends(self, lane: Chain) -> (Point, Point) {

@@ -1,5 +1,6 @@
 // Draws the seams.
 import ../point { Point }
+import ./ant
 import ./pen { Pen, line }
 
 const weaving_seconds = 0.9
@@ -25,4 +26,13 @@ pub fn draw_seam(pen: Pen, a: Point, b: Point, age: F64) {
   line(pen, points, "rgb(10 30 20 / 0.3)", 4.0)
   line(pen, points, "rgb(255 255 250 / 0.3)", 6.0)
   line(pen, points, "#fffef6", 1.6)
+  if age < weaving_seconds {
+    draw_weaver(pen, points[points.size - 1], (b - a).unit().across(), age)
+  }
+}
+
+// An ant holds a larva in its jaws, and swings it from edge to edge like a shuttle.
+fn draw_weaver(pen: Pen, thread_end: Point, way: Point, age: F64) {
+  ant.draw(pen, ant.worker, thread_end + way * 22.0, (-way).angle(), age * 40.0)
+  ant.draw_larva(pen, thread_end + way * 5.0, way.angle())
 }
