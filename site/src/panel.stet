@@ -1,6 +1,5 @@
 // The figures and buttons beside the stage.
 import icons { Icon }
-import ./chamber
 import ./levels
 import ./session
 import ./words
@@ -18,7 +17,7 @@ pub view Heading() {
 
 pub view Supplies() {
   live colony = session.game.colony
-  live room = chamber.largest(session.game.branch)?.cells.size else 0
+  live room = session.largest_chamber?.cells.size else 0
 
   <dl class="supplies">
     <Figure name="Ants" amount={session.game.idle_ants()} note="of {@colony.ants} free"/>

@@ -2,6 +2,7 @@
 import extra/undo
 import ./branch { Seam }
 import ./chain { Chain }
+import ./chamber
 import ./choices
 import ./game as rules { Game, Move, Refusal }
 import ./levels
@@ -19,8 +20,8 @@ pub var refusal_count = 0
 var seam_number = 0
 
 pub live level = levels.all[@level_number]
-pub live nest = @game.nest()
-pub live is_won = @nest is not none
+pub live largest_chamber = chamber.largest(@game.branch)
+pub live is_won = @game.nest() is not none
 pub live can_undo = @history.can_undo()
 pub live has_begun = @game != @level.start()
 pub live seams: List<Seam> = if @is_won { [] } else { choices.seams(@game) }

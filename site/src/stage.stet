@@ -20,6 +20,8 @@ live guides = Guides {
   next_seam: session.next_seam,
   forecast: choices.forecast(session.with_chain(pointer.aiming?.chain)),
   aim: pointer.aiming,
+  chamber: session.largest_chamber,
+  is_won: session.is_won,
 }
 
 // Sizes a canvas for the screen, clears it, and returns a pen that draws in the picture's units.

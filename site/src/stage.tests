@@ -52,3 +52,14 @@ test "ants fill the gap while the chain is stretched, two to a cell" {
 fn is_orange(color: TestColor) -> Bool {
   color.a == 255 and color.r > color.g + 40 and color.g > color.b
 }
+
+test "a chamber is tinted while the ants hold it, and lined once it's the queen's" {
+  tab = open_game()
+  inside = center_of(Cell { q: 1, r: 0 }) + Point { x: 18.0, y: -14.0 }
+  press_all(tab, "right h h h")
+  wait(1s)
+  expect 40 < color_at(tab, 0, inside).a < 140
+  tab.press("s")
+  wait(1s)
+  expect color_at(tab, 0, inside).a == 255
+}

@@ -48,8 +48,9 @@ fn post_of(number: Size, game: Game, blades: [Blade], motion: Motion) -> Post {
     return chain_post(number, held, from, to, motion.seconds)
   }
 
-  leaf = number % blades.size
-  lap = motion.seconds * (0.04 + 0.006 * F64(number % 3)) + F64(number) * 0.23
+  // Ants that share a leaf go at one pace, a third of a lap apart, so that they never collide.
+  (leaf, rank) = (number % blades.size, number / blades.size)
+  lap = motion.seconds * (0.04 + 0.004 * F64(leaf)) + F64(leaf) * 0.2 + F64(rank) / 3.0
   (here, ahead) = (patrol(blades[leaf], lap), patrol(blades[leaf], lap + 0.02))
   Post { place: here + motion.shift(leaf), angle: (ahead - here).angle() }
 }

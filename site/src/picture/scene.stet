@@ -2,18 +2,20 @@
 import ../aim { Aim }
 import ../branch { Branch, Seam }
 import ../chain { Chain }
+import ../chamber { Chamber }
 import ../game { Game, next_pull }
 import ../point { Point, center_of }
 import ./crew { Crew }
 import ./foliage { colors_of, draw_blade, draw_stem }
 import ./marks
 import ./motion { Motion }
+import ./nest
 import ./pen { Pen, placed }
 import ./scenery { Scenery }
 import ./silk
 
 // What to point out to the player. `forecast` is where the chain would haul the leaves to.
-pub data Guides { seams: List<Seam>, next_seam: Seam?, forecast: Branch, aim: Aim? }
+pub data Guides { seams: List<Seam>, next_seam: Seam?, forecast: Branch, aim: Aim?, chamber: Chamber?, is_won: Bool }
 
 pub data Scene {
   scenery: read Scenery,
@@ -25,12 +27,14 @@ pub data Scene {
 
 pub fn Scene.draw(self, pen: Pen) {
   @draw_stems(pen)
+  @draw_floor(pen)
   @draw_forecast(pen)
   @draw_leaves(pen)
+  @draw_occupants(pen)
   @draw_seams(pen)
   @crew.draw(pen)
   @draw_aim(pen)
-  @draw_badges(pen)
+  if not @guides.is_won { @draw_badges(pen) }
   @draw_stitch_spots(pen)
 }
 
@@ -39,6 +43,23 @@ fn Scene.draw_stems(self, pen: Pen) {
     strain = F64(leaf.bend.notches()) / F64(leaf.age.reach)
     draw_stem(pen, @scenery.roots[i], @scenery.blades[i], @motion.shift(i), strain)
   }
+}
+
+fn Scene.nest_age(self) -> F64 { @motion.seam_ages.last() else 0.0 }
+
+fn Scene.draw_floor(self, pen: Pen) {
+  chamber = @guides.chamber else return
+  nest.draw_floor(pen, chamber, "rgb(255 236 190 / 0.22)")
+  if @guides.is_won { nest.draw_lining(pen, chamber, @nest_age()) }
+}
+
+// A chamber has the queen in it, or else a note of its size.
+fn Scene.draw_occupants(self, pen: Pen) {
+  chamber = @guides.chamber else return
+  if @guides.is_won { return nest.draw_household(pen, chamber, @nest_age(), @motion.seconds) }
+  (size, room) = (chamber.cells.size, @game.colony.room)
+  color = if size >= room { marks.amber } else { marks.coral }
+  marks.draw_tag(pen, nest.heart_of(chamber), "{size} of {room}", color)
 }
 
 fn Scene.draw_forecast(self, pen: Pen) {
