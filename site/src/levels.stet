@@ -105,4 +105,84 @@ pub const all: List<Level> = [
       Leaf(:young, -3, -1, [:southwest, :southeast, :southeast]),
     ],
   },
+  Level {
+    name: "Odd One Out",
+    lesson: "Not every leaf has to be part of the nest.",
+    colony: Colony { ants: 4, silk: 3, room: 7 },
+    par: 5,
+    leaves: [
+      Leaf(:old, -3, -2, [:southeast, :southeast, :southwest]),
+      Leaf(:young, -1, -4, [:east, :east, :east]),
+      Leaf(:young, 5, -4, [:southwest, :southwest, :southwest]),
+      Leaf(:grown, 2, 3, [:northwest, :northeast, :northeast]),
+      Leaf(:young, -4, 3, [:east, :east, :east]),
+    ],
+  },
+  Level {
+    name: "The Long Way Round",
+    lesson: "Five leaves, three seams, and no room to waste.",
+    colony: Colony { ants: 4, silk: 3, room: 12 },
+    par: 5,
+    leaves: [
+      Leaf(:grown, 4, 1, [:northwest, :northwest, :northeast]),
+      Leaf(:young, 1, 3, [:southwest, :west, :west]),
+      Leaf(:young, -5, 4, [:northeast, :northwest, :northwest]),
+      Leaf(:young, -3, -1, [:northeast, :east]),
+      Leaf(:old, 1, -3, [:east, :southeast, :southeast]),
+    ],
+  },
+  Level {
+    name: "Tug of War",
+    lesson: "Every seam makes a side stiffer, so the order of the seams decides who moves.",
+    colony: Colony { ants: 6, silk: 4, room: 9 },
+    par: 5,
+    leaves: [
+      Leaf(:young, -4, -1, [:southeast, :southeast]),
+      Leaf(:grown, -1, -2, [:northeast, :east, :east]),
+      Leaf(:grown, 5, -3, [:southwest, :southwest, :southeast]),
+      Leaf(:grown, 3, 1, [:southwest, :west]),
+      Leaf(:old, -2, 4, [:west, :northwest, :northwest]),
+    ],
+  },
+  Level {
+    name: "Sleight of Leaf",
+    lesson: "The leaf at the far end of a chain needn't be the one that you want.",
+    colony: Colony { ants: 6, silk: 3, room: 9 },
+    par: 6,
+    leaves: [
+      Leaf(:grown, 2, -4, [:west, :southwest]),
+      Leaf(:young, 5, -1, [:northwest, :northwest, :northwest]),
+      Leaf(:grown, 0, 3, [:northeast, :northeast]),
+      Leaf(:young, -2, 3, [:northwest, :northwest]),
+      Leaf(:grown, -3, 1, [:northwest, :northeast]),
+    ],
+  },
+  Level {
+    name: "The Canopy",
+    lesson: "The more that you tie together, the less of it can still bend.",
+    colony: Colony { ants: 4, silk: 5, room: 14 },
+    par: 7,
+    leaves: [
+      Leaf(:grown, 6, -3, [:west, :northwest]),
+      Leaf(:grown, 4, 1, [:west, :southwest]),
+      Leaf(:young, 0, 3, [:west, :west, :west]),
+      Leaf(:young, -5, 3, [:northeast, :northwest]),
+      Leaf(:young, -4, 0, [:northeast, :northeast, :east]),
+      Leaf(:young, 1, -4, [:east, :southeast, :southeast]),
+    ],
+  },
+  Level {
+    name: "The Royal Chamber",
+    lesson: "Only a perfect ring will do for this queen.",
+    colony: Colony { ants: 4, silk: 5, room: 19 },
+    par: 7,
+    leaves: [
+      Leaf(:young, 3, 3, [:northeast, :northwest]),
+      Leaf(:grown, -2, 4, [:east, :northeast]),
+      Leaf(:young, -4, 1, [:southeast, :southeast, :east]),
+      Leaf(:grown, -3, -1, [:northeast, :northeast]),
+      Leaf(:old, 2, -3, [:west, :southwest]),
+      Leaf(:young, 5, -1, [:northwest, :northwest]),
+    ],
+  },
 ]

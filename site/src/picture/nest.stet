@@ -21,7 +21,10 @@ pub fn draw_lining(pen: Pen, chamber: Chamber, age: F64) {
   for cell in chamber.cells {
     for i in 0..6 {
       turn = F64(i) * 1.13 + F64(cell.q * 7 + cell.r * 3)
-      add_line(pen, [turn, turn + 2.4].map(angle => center_of(cell) + at_angle(angle) * (pitch * 0.76)))
+      add_line(
+        pen,
+        [turn, turn + 2.4].map(angle => center_of(cell) + at_angle(angle) * (pitch * 0.76)),
+      )
     }
   }
 
@@ -32,7 +35,10 @@ pub fn draw_household(pen: Pen, chamber: Chamber, age: F64, seconds: F64) {
   (throne, angle) = throne_of(chamber)
   for i, cell in chamber.cells {
     center = center_of(cell)
-    if center.distance(throne) < pitch * 0.9 or appearance(age, 0.8 + 0.05 * F64(i)) < 1.0 { continue }
+    if center.distance(throne) < pitch * 0.9 or appearance(age, 0.8 + 0.05 * F64(i)) < 1.0 {
+      continue
+    }
+
     for egg in 0..3 {
       turn = F64(i) + F64(egg) * tau / 3.0
       ant.draw_larva(pen, center + at_angle(turn) * 6.5, turn + 1.2)
@@ -40,7 +46,14 @@ pub fn draw_household(pen: Pen, chamber: Chamber, age: F64, seconds: F64) {
   }
 
   size = (1.35 + 0.06 * F64(chamber.cells.size)) * appearance(age, 0.6)
-  ant.draw(pen, ant.queen, throne + at_angle(angle) * (4.0 * size), angle, seconds * 2.0, size: size)
+  ant.draw(
+    pen,
+    ant.queen,
+    throne + at_angle(angle) * (4.0 * size),
+    angle,
+    seconds * 2.0,
+    size: size,
+  )
   draw_sparks(pen, throne, age)
 }
 
@@ -64,7 +77,9 @@ fn draw_sparks(pen: Pen, center: Point, age: F64) {
 }
 
 // Eases from 0 to 1 over the half second that follows a delay.
-fn appearance(age: F64, delay: F64) -> F64 { 1.0 - (1.0 - ((age - delay) * 2.0).clamp(0.0, 1.0)).powi(3) }
+fn appearance(age: F64, delay: F64) -> F64 {
+  1.0 - (1.0 - ((age - delay) * 2.0).clamp(0.0, 1.0)).powi(3)
+}
 
 // Where to label a chamber.
 pub fn heart_of(chamber: Chamber) -> Point { throne_of(chamber).0 }

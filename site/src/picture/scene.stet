@@ -15,7 +15,14 @@ import ./scenery { Scenery }
 import ./silk
 
 // What to point out to the player. `forecast` is where the chain would haul the leaves to.
-pub data Guides { seams: List<Seam>, next_seam: Seam?, forecast: Branch, aim: Aim?, chamber: Chamber?, is_won: Bool }
+pub data Guides {
+  seams: List<Seam>,
+  next_seam: Seam?,
+  forecast: Branch,
+  aim: Aim?,
+  chamber: Chamber?,
+  is_won: Bool,
+}
 
 pub data Scene {
   scenery: read Scenery,
@@ -56,7 +63,10 @@ fn Scene.draw_floor(self, pen: Pen) {
 // A chamber has the queen in it, or else a note of its size.
 fn Scene.draw_occupants(self, pen: Pen) {
   chamber = @guides.chamber else return
-  if @guides.is_won { return nest.draw_household(pen, chamber, @nest_age(), @motion.seconds) }
+  if @guides.is_won {
+    return nest.draw_household(pen, chamber, @nest_age(), @motion.seconds)
+  }
+
   (size, room) = (chamber.cells.size, @game.colony.room)
   color = if size >= room { marks.amber } else { marks.coral }
   marks.draw_tag(pen, nest.heart_of(chamber), "{size} of {room}", color)
