@@ -21,8 +21,8 @@ body { background: var(--panel) }
   grid-template:
     "heading stage" auto
     "supplies stage" auto
-    "notice stage" 1fr
     "controls stage" auto
+    "notice stage" 1fr
     "menu stage" auto / 22rem 1fr;
   min-height: 100dvh;
   background: var(--panel);
@@ -54,13 +54,40 @@ body { background: var(--panel) }
 .supplies b { display: block; font-size: 1.65rem; line-height: 1.2; font-variant-numeric: tabular-nums }
 .supplies small { color: var(--faint); font-size: 0.72rem; white-space: nowrap }
 
-.notice { grid-area: notice; align-self: end; margin: 1rem 1.5rem }
+.notice { grid-area: notice; margin: 0.25rem 1.5rem 1rem }
 .notice p { margin: 0; padding-left: 0.85rem; border-left: 3px solid var(--amber); font-size: 1.05rem }
 .notice.refused p { border-color: #ff8468; color: #ffc4b5 }
 
-.controls { grid-area: controls; display: grid; gap: 0.5rem; padding: 0 1.5rem 1rem }
+.controls { grid-area: controls; display: grid; gap: 0.5rem; padding: 1.25rem 1.5rem 0.75rem }
 .controls button { justify-content: center; padding-inline: 0.4rem; white-space: nowrap }
 .moves { display: grid; grid-template-columns: 1fr 1.45fr 1fr; gap: 0.4rem }
 .moves button { min-height: 3.1rem; font-size: 1rem; font-weight: 600 }
 .moves button:not(.primary) { border-color: var(--edge); background: var(--raised) }
 .tools { display: grid; grid-auto-flow: column; grid-auto-columns: 1fr; gap: 0.4rem }
+
+.result { grid-column: span 2; display: grid; place-items: center; border-radius: var(--radius); background: var(--raised); font-size: 1.7rem }
+.stars { display: inline-flex; gap: 0.15em; color: #4d6f60 }
+.stars span { display: flex }
+.stars svg { width: 1em; height: 1em }
+.stars .earned { color: var(--amber) }
+.stars .earned svg { fill: currentColor }
+
+.menu { grid-area: menu; display: flex; justify-content: space-between; padding: 0.6rem 0.9rem; border-top: 1px solid var(--edge) }
+
+dialog { border: 1px solid var(--edge); background: var(--panel); color: var(--ink) }
+dialog > header { display: flex; align-items: center; gap: 1rem }
+dialog h2 { margin: 0 auto 0 0; font: 700 1.6rem var(--font-heading) }
+dialog > header p { margin: 0; color: var(--faint) }
+
+dialog.levels { width: 56rem; max-width: calc(100vw - 1.5rem) }
+.levels ol { display: grid; grid-template-columns: repeat(auto-fill, minmax(8.6rem, 1fr)); gap: 0.6rem; margin: 0; padding: 0; list-style: none }
+.levels li { margin: 0 }
+.tile { display: grid; justify-items: center; gap: 0.2rem; width: 100%; height: 100%; padding: 0.6rem 0.3rem; border: 2px solid transparent; border-radius: var(--radius); background: var(--raised); text-align: center }
+.tile:hover { border-color: var(--edge) }
+.tile[aria-pressed="true"] { border-color: var(--amber) }
+.tile > svg { width: 100%; height: 5.2rem }
+.tile b { font-size: 0.8rem }
+.tile small { color: var(--faint) }
+.leaf-young { fill: #c0dc58 }
+.leaf-grown { fill: #41a856 }
+.leaf-old { fill: #b06e37 }

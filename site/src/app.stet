@@ -1,14 +1,24 @@
 // A puzzle in which weaver ants haul leaves together to make a nest for their queen.
+import icons { Icon }
 import ./keys
+import ./level_list { LevelList }
 import ./panel
 import ./stage { Stage }
 
 view Page() {
+  var shows_levels = false
+
   <main class="game dark" on.keydown={keys.press(event)}>
     <panel.Heading/>
     <panel.Supplies/>
     <Stage/>
+    <panel.Controls on.list_levels={@shows_levels = true}/>
     <panel.Notice/>
-    <panel.Controls/>
+    <nav class="menu">
+      <button class="ghost" on.click={@shows_levels = true}>
+        <Icon name={icons.layout_grid}/><span>"Branches"</span>
+      </button>
+    </nav>
+    if @shows_levels { <LevelList on.close={@shows_levels = false}/> }
   </main>
 }

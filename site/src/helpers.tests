@@ -5,9 +5,10 @@ import ./hex { Cell }
 import ./levels
 import ./point { Point, center_of }
 
-// Every frame has to be drawn, so the tests run at a low rate.
+// Every frame has to be drawn, so the tests use a small window and a low rate.
 pub fn open_game() -> BrowserTab {
   tab = open_blank_tab()
+  tab.resize(900, 560)
   tab.set_frame_rate(10)
   tab.visit("/")
   tab
@@ -55,4 +56,11 @@ pub fn click_at(tab: BrowserTab, level: Size, place: Point) {
   tab.point_at(css("#branch"), pixel.x, pixel.y)
   tab.pointer_down()
   tab.pointer_up()
+}
+
+pub fn open_level(number: Size) -> BrowserTab {
+  tab = open_game()
+  tab.click("Branches")
+  tab.click(css(".levels li:nth-child({number + 1}) button"))
+  tab
 }

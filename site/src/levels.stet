@@ -119,7 +119,7 @@ pub const all: List<Level> = [
     ],
   },
   Level {
-    name: "The Long Way Round",
+    name: "Close Quarters",
     lesson: "Five leaves, three seams, and no room to waste.",
     colony: Colony { ants: 4, silk: 3, room: 12 },
     par: 5,

@@ -1,5 +1,6 @@
 // The figures and buttons beside the stage.
 import icons { Icon }
+import ./level_list { Stars }
 import ./levels
 import ./session
 import ./words
@@ -40,9 +41,11 @@ pub view Notice() {
   </div>
 }
 
-pub view Controls() {
+pub view Controls(on.list_levels) {
   <div class="controls">
-    <div class="moves"><Moves/></div>
+    <div class="moves">
+      if session.is_won { <Result on.list_levels={on.list_levels()}/> } else { <Moves/> }
+    </div>
     <div class="tools">
       <button class="ghost" disabled={not session.can_undo} on.click={session.undo_move()}>
         <Icon name={icons.undo_2}/>"Undo"
@@ -72,4 +75,16 @@ view Moves() {
     if session.next_seam is some(seam) { "Stitch {words.seam_name(seam)}" } else { "Stitch" }
   </button>
   <button disabled={@gap is none} on.click={session.play(:release)}>"Let go"</button>
+}
+
+// The stars take the place of Haul and Stitch, so that a double click can't skip past the nest.
+view Result(on.list_levels) {
+  <div class="result"><Stars count={session.level.stars(session.game.hauls)}/></div>
+  if session.level_number + 1 < levels.all.size {
+    <button class="primary" autofocus on.click={session.open_level(session.level_number + 1)}>
+      "Next"<Icon name={icons.arrow_right}/>
+    </button>
+  } else {
+    <button class="primary" autofocus on.click={on.list_levels()}>"Scores"</button>
+  }
 }

@@ -6,10 +6,11 @@ import ./chamber
 import ./choices
 import ./game as rules { Game, Move, Refusal }
 import ./levels
+import ./saved
 import ./words
 
-pub var level_number: Size = 0
-pub var game = levels.all[0].start()
+pub var level_number: Size = saved.last_level()
+pub var game = levels.all[@level_number].start()
 var history = undo.History<Game>.new()
 
 // Why the latest move was refused, if it was.
@@ -35,6 +36,7 @@ pub live notice = match @refusal {
 pub fn open_level(number: Size) {
   @level_number = number
   @history.clear()
+  saved.keep_level(@level.name)
   show(levels.all[number].start())
 }
 
@@ -55,6 +57,7 @@ pub fn play(move: Move) {
   next = after(move) catch reason { return refuse(reason) }
   if not replaces_chain(move) { @history.record(@game) }
   show(next)
+  if @is_won { saved.record(@level.name, @game.hauls) }
 }
 
 // A chain that hasn't moved anything makes way for a new one, and the two are one step to undo.

@@ -42,7 +42,9 @@ test "ants fill the gap while the chain is stretched, two to a cell" {
   tab.set_reduced_motion(true)
   tab.press("right")
   wait(200ms)
-  posts = List.filled_by(6, i => center_of(Cell { r: -1 }) + Point { x: 31.6 * F64(i) - 19.0 })
+
+  // These are the middles of their gasters. A waist is too thin to find in a small window.
+  posts = List.filled_by(6, i => center_of(Cell { r: -1 }) + Point { x: 31.6 * F64(i) - 28.3, y: 1.0 })
   expect posts.all(post => is_orange(color_at(tab, 0, post)))
   tab.press("l")
   wait(200ms)

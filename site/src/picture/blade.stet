@@ -12,7 +12,7 @@ pub fn Blade.new(spine: [Cell]) -> Blade {
   centers = spine.map(center_of)
   last = centers.size - 1
   base = centers[0] - tangent(centers, 0) * (pitch * 0.56)
-  tip = centers[last] + tangent(centers, last) * (pitch * 0.86)
+  tip = centers[last] + tangent(centers, last) * (pitch * 0.74)
   midrib = relaxed(evenly_spaced([base] + centers + [tip]))
   Blade { midrib, left: edge(midrib, -1.0), right: edge(midrib, 1.0) }
 }

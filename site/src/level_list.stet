@@ -1,0 +1,75 @@
+// The dialog for choosing a level.
+import icons { Icon }
+import widgets/dialog
+import ./camera { frame_of }
+import ./level { Level }
+import ./levels
+import ./picture/blade { Blade }
+import ./saved
+import ./session
+import ./words
+
+pub view LevelList(on.close) {
+  live total = levels.all.sum(level => saved.progress.stars(level))
+
+  <dialog.Dialog class="levels" aria-label="Branches" on.close={on.close()}>
+    <header>
+      <h2>"Branches"</h2>
+      <p>"{@total} of {levels.all.size * 3} stars"</p>
+      <button class="ghost icon" aria-label="Close" on.click={on.close()}>
+        <Icon name={icons.x}/>
+      </button>
+    </header>
+    <ol>
+      for number, level in levels.all key number {
+        <li>
+          <Tile
+            level={level}
+            number={number}
+            on.choose={
+              if number != session.level_number { session.open_level(number) }
+              on.close()
+            }
+          />
+        </li>
+      }
+    </ol>
+  </dialog.Dialog>
+}
+
+view Tile(level: Level, number: Size, on.choose) {
+  live is_open = number == session.level_number
+
+  <button class="plain tile" aria-pressed={@is_open} autofocus={@is_open} on.click={on.choose()}>
+    <Thumbnail level={level}/>
+    <b>"{number + 1}. {level.name}"</b>
+    <Stars count={saved.progress.stars(level)}/>
+    <small>
+      if saved.progress.best.get(level.name) is some(hauls) {
+        "Best: {words.hauls(hauls)}"
+      } else {
+        "Par {level.par}"
+      }
+    </small>
+  </button>
+}
+
+view Thumbnail(level: Level) {
+  middle = frame_of(level.leaves).middle
+
+  <svg viewBox="{middle.x - 330.0} {middle.y - 220.0} 660 440" aria-hidden="true">
+    for i, leaf in level.leaves key i {
+      corners =
+        Blade(leaf.spine).outline().map(point => "{point.x.to_fixed(0)},{point.y.to_fixed(0)}")
+      <polygon class="leaf-{leaf.age.name}" points={corners.join(" ")}/>
+    }
+  </svg>
+}
+
+pub view Stars(count: Int) {
+  <span class="stars" role="img" aria-label="{count} of 3 stars">
+    for star in 1..=3 {
+      <span class.earned={star <= count}><Icon name={icons.star}/></span>
+    }
+  </span>
+}

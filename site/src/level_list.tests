@@ -1,0 +1,65 @@
+import test_tabs { BrowserTab, css, role }
+import ./helpers { figures, open_game, open_level, press_all }
+
+with test_tabs
+
+fn first_tile(tab: BrowserTab) -> (Text, Text) {
+  tile = ".levels li:first-child"
+  (tab.name_of(css("{tile} .stars")), tab.texts(css("{tile} small")).join(""))
+}
+
+test "a nest earns its stars, and only the best game is kept" {
+  set_time_limit(120s)
+  tab = open_game()
+  press_all(tab, "right h l right h h h s")
+  expect tab.name_of(css(".result .stars")) == "2 of 3 stars"
+  press_all(tab, "r right h h h s")
+  expect tab.count(css(".result .earned")) == 3
+  press_all(tab, "r right h h h l right h h h s")
+  expect tab.count(css(".result .earned")) == 1
+
+  tab.reload()
+  tab.click("Branches")
+  expect first_tile(tab) == ("3 of 3 stars", "Best: 3 hauls")
+  expect tab.is_visible("3 of 45 stars")
+}
+
+test "Next opens the next level, with nothing to undo, and a reload stays there" {
+  tab = open_game()
+  press_all(tab, "right h h h s enter")
+  expect tab.has_text(css("h2"), "Three Walls") and tab.is_disabled("Undo")
+  expect figures(tab) == ["4", "1", "0", "0"]
+  tab.reload()
+  expect tab.has_text(css("h2"), "Branch 2 of 15")
+}
+
+test "the list leaves a game alone, unless another level is chosen" {
+  tab = open_game()
+  press_all(tab, "right h")
+  tab.click("Branches")
+  expect first_tile(tab) == ("0 of 3 stars", "Par 3")
+  press_all(tab, "h enter")
+  expect not tab.is_visible(role(:dialog)) and figures(tab)[3] == "1"
+}
+
+test "any level can be chosen" {
+  expect open_level(14).has_text(css("h2"), "The Royal Chamber")
+}
+
+test "saved data that makes no sense is passed over" {
+  tab = open_game()
+  tab.store(:local, "level", `"No Such Branch"`)
+  tab.store(:local, "scores", "[1, 2")
+  tab.reload()
+  tab.click("Branches")
+  expect tab.is_visible("0 of 45 stars") and tab.has_text(css(".heading"), "First Seam")
+}
+
+test "two tabs keep each other's scores" {
+  set_time_limit(120s)
+  (first, second) = (open_game(), open_game())
+  press_all(first, "right h h h s")
+  press_all(second, "right h l right h h h s")
+  second.click("Branches")
+  expect first_tile(second) == ("3 of 3 stars", "Best: 3 hauls")
+}

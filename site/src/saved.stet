@@ -1,0 +1,19 @@
+// What's kept in the browser between visits.
+import storage
+import ./levels
+import ./scores { Scores }
+
+live scores_slot = storage.slot("scores", Scores {})
+live level_slot = storage.slot("level", Text())
+
+pub live progress: Scores = @scores_slot.value
+
+pub fn record(name: Str, hauls: Int) { @scores_slot.change(it => it.record(name, hauls)) }
+
+// The level that was open last, or else the first.
+pub fn last_level() -> Size {
+  name = @level_slot.value
+  levels.all.find_where(level => level.name == name) else 0
+}
+
+pub fn keep_level(name: Str) { @level_slot.set(name) }
