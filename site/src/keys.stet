@@ -1,5 +1,6 @@
 // The keyboard, with which the whole game can be played.
 import widgets/shortcuts { Command }
+import ./hints
 import ./pointer
 import ./session
 
@@ -13,6 +14,7 @@ pub table Shortcut | keys: Str | label: Str {
   cancel           | "escape"  | "Stop aiming"
   undo             | "z"       | "Undo"
   restart          | "r"       | "Restart"
+  hint             | "t"       | "Ask for a hint"
 }
 
 pub const commands: List<Command<Shortcut>> =
@@ -32,5 +34,6 @@ pub fn press(event: KeyEvent) {
     :cancel => pointer.cancel()
     :undo => session.undo_move()
     :restart => session.restart()
+    :hint => hints.ask()
   }
 }

@@ -1,5 +1,6 @@
 // The figures and buttons beside the stage.
 import icons { Icon }
+import ./hints
 import ./level_list { Stars }
 import ./levels
 import ./session
@@ -36,8 +37,14 @@ view Figure(name: Str, amount: Int, note: Str) {
 }
 
 pub view Notice() {
+  live text = match (session.refusal, hints.current) {
+    (some(reason), _) => words.refusal(session.game, reason)
+    (none, some(hint)) => hint.text
+    (none, none) => words.situation(session.game)
+  }
+
   <div class="notice" class.refused={session.refusal is not none}>
-    <p role="status">{session.notice}</p>
+    <p role="status">{@text}</p>
   </div>
 }
 
@@ -52,6 +59,9 @@ pub view Controls(on.list_levels) {
       </button>
       <button class="ghost" disabled={not session.has_begun} on.click={session.restart()}>
         <Icon name={icons.rotate_ccw}/>"Restart"
+      </button>
+      <button class="ghost" disabled={session.is_won} on.click={hints.ask()}>
+        <Icon name={icons.lightbulb}/>"Hint"
       </button>
     </div>
   </div>

@@ -7,7 +7,6 @@ import ./choices
 import ./game as rules { Game, Move, Refusal }
 import ./levels
 import ./saved
-import ./words
 
 pub var level_number: Size = saved.last_level()
 pub var game = levels.all[@level_number].start()
@@ -28,11 +27,6 @@ pub live has_begun = @game != @level.start()
 pub live seams: List<Seam> = if @is_won { [] } else { choices.seams(@game) }
 pub live next_seam = @seams.get(@seam_number)
 
-pub live notice = match @refusal {
-  some(reason) => words.refusal(@game, reason)
-  none => words.situation(@game)
-}
-
 pub fn open_level(number: Size) {
   @level_number = number
   @history.clear()
@@ -51,6 +45,8 @@ pub fn refuse(reason: Refusal) {
   @refusal = reason
   @refusal_count += 1
 }
+
+pub fn forget_refusal() { @refusal = none }
 
 pub fn play(move: Move) {
   if @is_won { return }

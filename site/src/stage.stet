@@ -4,6 +4,7 @@ import browser
 import ./camera { Camera }
 import ./choices
 import ./game { next_pull }
+import ./hints
 import ./picture/crew { Crew }
 import ./picture/motion { Motion }
 import ./picture/pen { Pen }
@@ -20,6 +21,7 @@ live guides = Guides {
   next_seam: session.next_seam,
   forecast: choices.forecast(session.with_chain(pointer.aiming?.chain)),
   aim: pointer.aiming,
+  hint: hints.pointed_chain,
   chamber: session.largest_chamber,
   is_won: session.is_won,
 }

@@ -8,8 +8,12 @@ with test_tabs
 // The columns of the first level's top row in which a leaf is drawn.
 fn top_row(tab: BrowserTab) -> List<Int> {
   wait(1s)
-  [-1, 0, 1, 2, 3, 4].filter(q => color_of(tab, 0, Cell { q, r: -1 }).a == 255)
+  [-1, 0, 1, 2, 3, 4].filter(q => is_leaf(color_of(tab, 0, Cell { q, r: -1 })))
 }
+
+// An ant may be standing on the leaf. The only other solid thing is the white arrow of the first
+// drag.
+fn is_leaf(color: TestColor) -> Bool { color.a == 255 and color.b < 240 }
 
 test "the leaves are drawn where they're hauled to, and spring back when they're let go" {
   tab = open_game()
@@ -44,7 +48,8 @@ test "ants fill the gap while the chain is stretched, two to a cell" {
   wait(200ms)
 
   // These are the middles of their gasters. A waist is too thin to find in a small window.
-  posts = List.filled_by(6, i => center_of(Cell { r: -1 }) + Point { x: 31.6 * F64(i) - 28.3, y: 1.0 })
+  posts =
+    List.filled_by(6, i => center_of(Cell { r: -1 }) + Point { x: 31.6 * F64(i) - 28.3, y: 1.0 })
   expect posts.all(post => is_orange(color_at(tab, 0, post)))
   tab.press("l")
   wait(200ms)

@@ -89,3 +89,18 @@ pub fn draw_tag(pen: Pen, center: Point, text: Str, color: Str) {
   line(pen, [center - half, center + half], "{night}e6", 20.0)
   label(pen, text, center, 12, color)
 }
+
+// An arrow from one leaf to another, along which a ring shows the drag to make.
+pub fn draw_gesture(pen: Pen, from: Point, to: Point, seconds: F64) {
+  way = (to - from).unit()
+  tip = to - way * (pitch * 0.4)
+  barbs = [-9.0, 9.0].map(side => tip - way * 11.0 + way.across() * side)
+  draw_lane(pen, from, to, "#ffffff", 5.0)
+  line(pen, [barbs[0], tip, barbs[1]], "#ffffff", 4.0)
+
+  phase = (seconds / 2.0).floor_mod(1.0)
+  travel = (phase * 1.5 - 0.2).clamp(0.0, 1.0)
+  place = from.toward(to, travel * travel * (3.0 - 2.0 * travel))
+  dot(pen, place, 13.0, "rgb(255 255 255 / 0.3)")
+  draw_ring(pen, place, 13.0, "#ffffff")
+}

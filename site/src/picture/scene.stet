@@ -20,6 +20,7 @@ pub data Guides {
   next_seam: Seam?,
   forecast: Branch,
   aim: Aim?,
+  hint: Chain?,
   chamber: Chamber?,
   is_won: Bool,
 }
@@ -40,6 +41,7 @@ pub fn Scene.draw(self, pen: Pen) {
   @draw_occupants(pen)
   @draw_seams(pen)
   @crew.draw(pen)
+  @draw_hint(pen)
   @draw_aim(pen)
   if not @guides.is_won { @draw_badges(pen) }
   @draw_stitch_spots(pen)
@@ -103,6 +105,12 @@ fn Scene.draw_seams(self, pen: Pen) {
 
 fn Scene.chain_ends(self, lane: Chain) -> (Point, Point) {
   (@motion.place(@game.branch, lane.from), @motion.place(@game.branch, lane.to))
+}
+
+fn Scene.draw_hint(self, pen: Pen) {
+  lane = @guides.hint else return
+  (from, to) = @chain_ends(lane)
+  marks.draw_gesture(pen, from, to, @motion.seconds)
 }
 
 // Shows each way that a chain could go from the leaf, and the one that the pointer has picked.
