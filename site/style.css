@@ -23,6 +23,7 @@ body { background: var(--panel) }
     "supplies stage" auto
     "controls stage" auto
     "notice stage" 1fr
+    "legend stage" auto
     "menu stage" auto / 22rem 1fr;
   min-height: 100dvh;
   background: var(--panel);
@@ -91,3 +92,65 @@ dialog.levels { width: 56rem; max-width: calc(100vw - 1.5rem) }
 .leaf-young { fill: #c0dc58 }
 .leaf-grown { fill: #41a856 }
 .leaf-old { fill: #b06e37 }
+
+dialog.help { width: 42rem; max-width: calc(100vw - 1.5rem) }
+.help ol { display: grid; gap: 0.5rem; margin: 1rem 0; padding-left: 1.25rem }
+.help ol b { color: var(--amber) }
+.help .legend { margin-block: 1rem }
+.help .shortcuts { display: grid; grid-template-columns: 1fr 1fr; column-gap: 2rem }
+
+.legend { display: grid; grid-template-columns: repeat(3, 1fr); margin: 0; padding: 0; list-style: none }
+.legend li { display: grid; justify-items: center; margin: 0; line-height: 1.35 }
+.legend svg { width: 3.6rem; margin-bottom: 0.3rem }
+.legend b { text-transform: capitalize }
+.legend small { color: var(--faint) }
+.game > .legend { grid-area: legend; margin: 0 1.5rem 1rem }
+
+/* The help has the legend too, so a short window can do without it. */
+@media (height < 44rem) {
+  .game > .legend { display: none }
+}
+
+/* A phone on its side keeps the panel, with less in it. */
+@media (height < 34rem) {
+  .heading h1, .heading h2 small { display: none }
+  .heading { padding-top: 0.5rem }
+  .heading h2 { margin: 0; font-size: 1.25rem }
+  .heading p, .notice p { font-size: 0.85rem }
+  .supplies { margin-top: 0.4rem }
+  .supplies div { padding-block: 0.2rem }
+  .supplies b { font-size: 1.1rem }
+  .controls { gap: 0; padding-block: 0.4rem 0 }
+  .moves button { min-height: 2.5rem }
+  .notice { margin-block: 0 0.25rem }
+  .menu { padding-block: 0 }
+}
+
+/* On an upright phone, the stage goes between the figures and the buttons. The notice's row has a
+   set height, so that the picture doesn't jump when its words change. */
+@media (width < 52rem) and (orientation: portrait) {
+  .game {
+    grid-template:
+      "heading menu" auto
+      "supplies supplies" auto
+      "stage stage" 1fr
+      "notice notice" 4.9rem
+      "controls controls" auto / 1fr auto;
+  }
+
+  .game > .legend, .help .shortcuts { display: none }
+  .heading { min-width: 0; padding: 0.6rem 0 0 0.8rem }
+  .heading h1 { font-size: 0.9rem }
+  .heading h2 { margin: 0.3rem 0 0.15rem; font-size: 1.4rem }
+  .heading h2 small { margin: 0 }
+  .heading p { width: calc(100vw - 1.6rem); font-size: 0.85rem }
+  .menu { align-self: start; padding: 0.4rem; border: 0 }
+  .menu button { padding-inline: 0.55rem }
+  .menu span { position: absolute; width: 1px; height: 1px; overflow: hidden; clip-path: inset(50%) }
+  .supplies { margin: 0.5rem 0.8rem 0.6rem }
+  .supplies div { padding-block: 0.25rem }
+  .supplies b { font-size: 1.2rem }
+  .notice { align-self: center; margin: 0 0.8rem }
+  .notice p { font-size: 0.92rem; line-height: 1.35 }
+  .controls { gap: 0.2rem; padding: 0 0.8rem 0.4rem }
+}

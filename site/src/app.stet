@@ -1,5 +1,6 @@
 // A puzzle in which weaver ants haul leaves together to make a nest for their queen.
 import icons { Icon }
+import ./help { Help, Legend }
 import ./keys
 import ./level_list { LevelList }
 import ./panel
@@ -7,6 +8,7 @@ import ./stage { Stage }
 
 view Page() {
   var shows_levels = false
+  var shows_help = false
 
   <main class="game dark" on.keydown={keys.press(event)}>
     <panel.Heading/>
@@ -14,11 +16,16 @@ view Page() {
     <Stage/>
     <panel.Controls on.list_levels={@shows_levels = true}/>
     <panel.Notice/>
+    <Legend/>
     <nav class="menu">
       <button class="ghost" on.click={@shows_levels = true}>
         <Icon name={icons.layout_grid}/><span>"Branches"</span>
       </button>
+      <button class="ghost" on.click={@shows_help = true}>
+        <Icon name={icons.book_open}/><span>"How to play"</span>
+      </button>
     </nav>
     if @shows_levels { <LevelList on.close={@shows_levels = false}/> }
+    if @shows_help { <Help on.close={@shows_help = false}/> }
   </main>
 }

@@ -59,9 +59,7 @@ view Thumbnail(level: Level) {
 
   <svg viewBox="{middle.x - 330.0} {middle.y - 220.0} 660 440" aria-hidden="true">
     for i, leaf in level.leaves key i {
-      corners =
-        Blade(leaf.spine).outline().map(point => "{point.x.to_fixed(0)},{point.y.to_fixed(0)}")
-      <polygon class="leaf-{leaf.age.name}" points={corners.join(" ")}/>
+      <polygon class="leaf-{leaf.age.name}" points={Blade(leaf.spine).svg_points()}/>
     }
   </svg>
 }

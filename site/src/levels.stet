@@ -6,7 +6,7 @@ import ./level { Level }
 pub const all: List<Level> = [
   Level {
     name: "First Seam",
-    lesson: "Drag from one leaf to the other, haul until they meet, and stitch them.",
+    lesson: "The queen needs a closed chamber. Haul the two leaves together, and stitch them.",
     colony: Colony { ants: 6, silk: 1, room: 2 },
     par: 3,
     leaves: [

@@ -88,7 +88,8 @@ fn animate_level(canvas: HTMLCanvasElement, level_number: Size) {
     }
 
     pen = fresh_pen(canvas) else continue
-    Scene { scenery: @scenery, game: session.game, guides: @guides, motion, crew }.draw(pen)
+    zoom = Camera(@scenery.frame, size_of(canvas)).zoom
+    Scene { scenery: @scenery, game: session.game, guides: @guides, motion, crew, zoom }.draw(pen)
   }
 }
 

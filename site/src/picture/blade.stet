@@ -20,6 +20,11 @@ pub fn Blade.new(spine: [Cell]) -> Blade {
 pub fn Blade.outline(self) -> List<Point> { @left + @right.reversed() }
 pub fn Blade.middle(self) -> Point { @midrib[point_count * 15 / 32] }
 
+// The outline, as an SVG polygon takes it.
+pub fn Blade.svg_points(self) -> Text {
+  @outline().map(point => "{point.x.to_fixed(0)},{point.y.to_fixed(0)}").join(" ")
+}
+
 // Rounds off a line's corners, by drawing each point toward its neighbors again and again.
 fn relaxed(take line: List<Point>) -> List<Point> {
   for _ in 0..7 {

@@ -13,25 +13,19 @@ pub const coral = "#ff8468"
 const night = "#0b1f19"
 
 // A leaf's letter and its side's stiffness, over a dot for each notch that its stem has left.
-pub fn draw_badge(pen: Pen, center: Point, branch: Branch, number: Size, gives_way: Bool) {
+pub fn draw_badge(pen: Pen, branch: Branch, number: Size, gives_way: Bool) {
   leaf = branch.leaves[number]
   pen.begin_path()
-  pen.round_rect(center.x - 17.0, center.y - 14.0, 34, 28, 9)
+  pen.round_rect(-17, -14, 34, 28, 9)
   pen.fill_style = if gives_way { amber } else { "{night}e0" }
   pen.fill()
 
   (ink, faint) = if gives_way { (night, "#6b4a16") } else { ("#ffffff", "#a9c9b5") }
   stiffness = branch.stiffness(number)
-  label(pen, words.letter(number), center + Point { x: -9.0, y: -3.5 }, 11, faint)
-  label(
-    pen,
-    "{stiffness}",
-    center + Point { x: 5.5, y: -4.0 },
-    if stiffness < 10 { 17 } else { 14 },
-    ink,
-  )
+  label(pen, words.letter(number), Point { x: -9.0, y: -3.5 }, 11, faint)
+  label(pen, "{stiffness}", Point { x: 5.5, y: -4.0 }, if stiffness < 10 { 17 } else { 14 }, ink)
   for notch in 0..leaf.age.reach {
-    place = center + Point { x: 7.0 * (F64(notch) - F64(leaf.age.reach - 1) / 2.0), y: 8.0 }
+    place = Point { x: 7.0 * (F64(notch) - F64(leaf.age.reach - 1) / 2.0), y: 8.0 }
     is_left = notch < leaf.age.reach - leaf.bend.notches()
     dot(pen, place, 2.2, if is_left { ink } else { "{ink}38" })
   }

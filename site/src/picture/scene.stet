@@ -1,4 +1,5 @@
 // Draws everything that moves, from the back to the front.
+import browser
 import ../aim { Aim }
 import ../branch { Branch, Seam }
 import ../chain { Chain }
@@ -31,6 +32,8 @@ pub data Scene {
   guides: read Guides,
   motion: read Motion,
   crew: read Crew,
+  // Pixels to a unit of the picture.
+  zoom: F64,
 }
 
 pub fn Scene.draw(self, pen: Pen) {
@@ -142,9 +145,14 @@ fn Scene.draw_badges(self, pen: Pen) {
     none
   }
 
+  // A badge has to stay legible on a small screen.
+  size = (0.9 / @zoom).clamp(1.0, 1.5)
   for i, blade in @scenery.blades {
     gives_way = softer is some(leaf) and branch.are_one_side(i, leaf)
-    marks.draw_badge(pen, blade.middle() + @motion.shift(i), branch, i, gives_way)
+    placed(pen, blade.middle() + @motion.shift(i), 0.0, () => {
+      pen.scale(size, size)
+      marks.draw_badge(pen, branch, i, gives_way)
+    })
   }
 }
 
