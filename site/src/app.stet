@@ -4,6 +4,7 @@ import ./help { Help, Legend }
 import ./keys
 import ./level_list { LevelList }
 import ./panel
+import ./saved
 import ./stage { Stage }
 
 view Page() {
@@ -23,6 +24,14 @@ view Page() {
       </button>
       <button class="ghost" on.click={@shows_help = true}>
         <Icon name={icons.book_open}/><span>"How to play"</span>
+      </button>
+      <button
+        class="ghost icon"
+        aria-label="Sound"
+        aria-pressed={not saved.is_muted}
+        on.click={saved.toggle_sound()}
+      >
+        <Icon name={if saved.is_muted { icons.volume_x } else { icons.volume_2 }}/>
       </button>
     </nav>
     if @shows_levels { <LevelList on.close={@shows_levels = false}/> }

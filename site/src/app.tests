@@ -27,3 +27,11 @@ test "nothing goes wrong under random clicks and keys" {
   set_time_limit(120s)
   open_game().run_random_steps(40)
 }
+
+test "the sound stays off after a reload" {
+  tab = open_game()
+  expect tab.attribute("Sound", "aria-pressed") == "true"
+  tab.click("Sound")
+  tab.reload()
+  expect tab.attribute("Sound", "aria-pressed") == "false"
+}

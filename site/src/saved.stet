@@ -5,8 +5,10 @@ import ./scores { Scores }
 
 live scores_slot = storage.slot("scores", Scores {})
 live level_slot = storage.slot("level", Text())
+live muted_slot = storage.slot("muted", false)
 
 pub live progress: Scores = @scores_slot.value
+pub live is_muted: Bool = @muted_slot.value
 
 pub fn record(name: Str, hauls: Int) { @scores_slot.change(it => it.record(name, hauls)) }
 
@@ -17,3 +19,5 @@ pub fn last_level() -> Size {
 }
 
 pub fn keep_level(name: Str) { @level_slot.set(name) }
+
+pub fn toggle_sound() { @muted_slot.set(not @is_muted) }

@@ -7,6 +7,7 @@ import ./choices
 import ./game as rules { Game, Move, Refusal }
 import ./levels
 import ./saved
+import ./sound
 
 pub var level_number: Size = saved.last_level()
 pub var game = levels.all[@level_number].start()
@@ -44,6 +45,7 @@ fn show(take next: Game) {
 pub fn refuse(reason: Refusal) {
   @refusal = reason
   @refusal_count += 1
+  sound.play_refusal()
 }
 
 pub fn forget_refusal() { @refusal = none }
@@ -53,6 +55,7 @@ pub fn play(move: Move) {
   next = after(move) catch reason { return refuse(reason) }
   if not replaces_chain(move) { @history.record(@game) }
   show(next)
+  sound.play_move(move, @game)
   if @is_won { saved.record(@level.name, @game.hauls) }
 }
 
