@@ -1,5 +1,9 @@
-import test_tabs { css, role }
-import ./helpers { open_game, press_all }
+import test_tabs { BrowserTab, css, role }
+import ./game { Game, Move }
+import ./helpers { click_at, drag, figures, notice, open_game, open_level, press_all }
+import ./levels
+import ./point { center_of }
+import ./solver
 
 with test_tabs
 
@@ -34,4 +38,44 @@ test "the sound stays off after a reload" {
   tab.click("Sound")
   tab.reload()
   expect tab.attribute("Sound", "aria-pressed") == "false"
+}
+
+fn act_out(tab: BrowserTab, level: Size, move: Move, before: Game, after: Game) {
+  branch = before.branch
+  match move {
+    :stretch(from, _) =>
+      drag(tab, level, branch.cell_of(from), branch.cell_of(after.chain?.to else from))
+    :haul => tab.click("Haul")
+    :release => tab.click("Let go")
+    :stitch(seam) => {
+      click_at(
+        tab,
+        level,
+        center_of(branch.cell_of(seam.a)).toward(center_of(branch.cell_of(seam.b)), 0.5),
+      )
+    }
+  }
+}
+
+fn play_through(number: Size) -> BrowserTab {
+  tab = open_level(number)
+  var game = levels.all[number].start()
+  :solved(moves) = solver.solve(game) else panic("the level can't be solved")
+  for move in moves {
+    before = copy game
+    game.play(move) catch _ { panic("the solver's move was refused") }
+    act_out(tab, number, move, before, game)
+  }
+
+  tab
+}
+
+test "each level can be finished at par by dragging and tapping" {
+  set_time_limit(300s)
+  number: Size = each(0..levels.all.size)
+  level = levels.all[number]
+  tab = play_through(number)
+  expect notice(tab).starts_with("The queen moves in!")
+  expect figures(tab) == ["{level.colony.ants}", "0", "{level.colony.room}", "{level.par}"]
+  expect tab.count(css(".result .earned")) == 3
 }
