@@ -74,6 +74,7 @@ body { background: var(--panel) }
 .stars .earned svg { fill: currentColor }
 
 .menu { grid-area: menu; display: flex; justify-content: space-between; padding: 0.6rem 0.9rem; border-top: 1px solid var(--edge) }
+.menu button[aria-pressed]:not(:hover) { background: none }
 
 dialog { border: 1px solid var(--edge); background: var(--panel); color: var(--ink) }
 dialog > header { display: flex; align-items: center; gap: 1rem }

@@ -42,12 +42,19 @@ fn add_vein(pen: Pen, blade: Blade, edge: [Point], at: Size) {
   pen.quadratic_curve_to(bow.x, bow.y, end.x, end.y)
 }
 
+// A narrow tip doesn't fill its cell. So where two leaves touch, each curls a fold under the other,
+// and a wall that's closed also looks closed.
+pub fn draw_fold(pen: Pen, from: Point, to: Point, colors: Colors) {
+  line(pen, [from, from.toward(to, 0.33)], colors.rim, 34.0)
+  line(pen, [from, from.toward(to, 0.33)], colors.dark, 30.0)
+}
+
 // A twig runs from the bough to the leaf, and its green end reddens as it nears its limit.
 pub fn draw_stem(pen: Pen, root: Point, blade: Blade, shift: Point, strain: F64) {
   (grown_at, way) = (blade.midrib[0], tangent(blade.midrib, 0))
   base = grown_at + shift
-  knee = root.toward(grown_at - way * pitch, 0.55)
-  path = curve(root, knee, base - way * (pitch * 0.9), base, steps: 20)
+  lead = way * min(pitch * 0.9, root.distance(grown_at) * 0.4)
+  path = curve(root, root.toward(grown_at - lead, 0.55), base - lead, base, steps: 20)
   dot(pen, root, 5.0, "#5a4330")
   shape(pen, tapered(path, 10.0, 4.0), "#5a4330")
   line(pen, path[13..], "hsl({85.0 - 75.0 * strain} {42.0 + 25.0 * strain}% 48%)", 5.5)

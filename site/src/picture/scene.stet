@@ -5,9 +5,9 @@ import ../branch { Branch, Seam }
 import ../chain { Chain }
 import ../chamber { Chamber }
 import ../game { Game, next_pull }
-import ../point { Point, center_of }
+import ../point { Point, center_of, pitch }
 import ./crew { Crew }
-import ./foliage { colors_of, draw_blade, draw_stem }
+import ./foliage { colors_of, draw_blade, draw_fold, draw_stem }
 import ./marks
 import ./motion { Motion }
 import ./nest
@@ -40,6 +40,7 @@ pub fn Scene.draw(self, pen: Pen) {
   @draw_stems(pen)
   @draw_floor(pen)
   @draw_forecast(pen)
+  @draw_folds(pen)
   @draw_leaves(pen)
   @draw_occupants(pen)
   @draw_seams(pen)
@@ -81,6 +82,22 @@ fn Scene.draw_forecast(self, pen: Pen) {
   for i, leaf in @guides.forecast.leaves {
     if leaf.bend == @game.branch.leaves[i].bend { continue }
     marks.draw_ghost(pen, @scenery.blades[i], center_of(leaf.bend))
+  }
+}
+
+fn Scene.draw_folds(self, pen: Pen) {
+  leaves = @game.branch.leaves
+  places = List.filled_by(
+    leaves.size,
+    i => leaves[i].spine.map(cell => center_of(cell) + @motion.shift(i)),
+  )
+  for i, leaf in leaves {
+    others = (places[..i] + places[i + 1..]).flat_map(centers => centers)
+    for from in [places[i][0], places[i][leaf.spine.size - 1]] {
+      for to in others {
+        if from.distance(to) < pitch * 1.2 { draw_fold(pen, from, to, colors_of(leaf.age)) }
+      }
+    }
   }
 }
 
