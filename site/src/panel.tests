@@ -1,5 +1,6 @@
 import test_tabs { css }
-import ./helpers { figures, notice, open_game, press_all }
+import ./helpers { drag, figures, notice, open_game, open_level, press_all }
+import ./hex { Cell }
 
 with test_tabs
 
@@ -69,4 +70,39 @@ test "a finished nest takes no more moves" {
   tab = open_game()
   press_all(tab, "right h h h s s right h l")
   expect notice(tab) == "The queen moves in! You closed 2 cells in 3 hauls."
+}
+
+test "a stiff side can force a stem to its limit, and the next haul is refused" {
+  tab = open_level(5)
+  tab.click("Stitch A to C")
+  drag(tab, 5, Cell { q: 2, r: 2 }, Cell { q: -2, r: 2 })
+  press_all(tab, "h h")
+  expect tab.name_of(css("#branch"))
+    == "The branch. A: stiffness 4, 2 notches left. "
+      + "B: stiffness 4, 0 notches left. C: stiffness 4, 2 notches left."
+  expect notice(tab).ends_with("B would give way next, but that would overbend the stem of B.")
+  tab.click("Haul")
+  expect notice(tab) == "The ants won't haul, since that would overbend the stem of B."
+  expect figures(tab) == ["0", "1", "0", "2"]
+}
+
+test "a chain that can't be stretched or hauled says why" {
+  tab = open_level(5)
+  drag(tab, 5, Cell { q: -2, r: -1 }, Cell { q: 4, r: -1 })
+  expect notice(tab) == "That gap takes 10 ants, and you have 6."
+  press_all(tab, "right h")
+  expect notice(tab) == "The ants won't haul, since leaf C is in the way."
+  tab.press("s")
+  drag(tab, 5, Cell { q: 1, r: -2 }, Cell { q: -2, r: 2 })
+  expect notice(tab) == "Those two are stitched together, so they move as one."
+}
+
+test "the down arrow goes through the seams on offer" {
+  tab = open_level(1)
+  drag(tab, 1, Cell { q: 1, r: 1 }, Cell { q: -2, r: 1 })
+  press_all(tab, "h h")
+  for seam in ["A to B", "A to C", "B to C", "A to B"] {
+    expect tab.is_enabled("Stitch {seam}")
+    tab.press("down")
+  }
 }

@@ -13,6 +13,7 @@ import ./picture/scenery { Scenery }
 import ./point { Point }
 import ./pointer
 import ./session
+import ./words
 
 live scenery = Scenery(session.level.leaves)
 
@@ -110,7 +111,7 @@ pub view Stage() {
     <canvas
       id="branch"
       role="img"
-      aria-label="The branch"
+      aria-label="The branch. {words.leaves(session.game.branch)}"
       tabindex="0"
       class.over-control={pointer.is_over_control}
       on.mount={await animate(element)}

@@ -1,5 +1,5 @@
 // What the page says about a game.
-import ./branch { Branch, Seam }
+import ./branch { Branch, Seam, Snag }
 import ./chain { Chain }
 import ./chamber
 import ./game { Game, Refusal, next_pull }
@@ -51,12 +51,33 @@ fn shortfall(game: Game) -> Text {
 
 fn who_gives_way(branch: Branch, held: Chain) -> Text {
   (a, b) = (branch.stiffness(held.from.leaf), branch.stiffness(held.to.leaf))
-  softer = side_name(branch, next_pull(branch, held).leaf)
-  if a == b {
+  pull = next_pull(branch, held)
+  softer = side_name(branch, pull.leaf)
+  if branch.snag(pull.leaf, pull.direction) is some(snag) {
+    "{softer} would give way next, but {obstacle(snag)}."
+  } else if a == b {
     "Both sides have stiffness {a}, so {softer} gives way, since the chain starts there."
   } else {
     "{softer} gives way next, with stiffness {min(a, b)} against {max(a, b)}."
   }
+}
+
+fn obstacle(snag: Snag) -> Text {
+  match snag {
+    :overbent(leaf) => "that would overbend the stem of {letter(leaf)}"
+    :blocked(leaf) => "leaf {letter(leaf)} is in the way"
+  }
+}
+
+// What the badges show, for someone who can't see them.
+pub fn leaves(branch: Branch) -> Text {
+  var parts = List<Text>()
+  for i, leaf in branch.leaves {
+    left = (leaf.age.reach - leaf.bend.notches()).with_noun("notch", "notches")
+    parts.push("{letter(i)}: stiffness {branch.stiffness(i)}, {left} left.")
+  }
+
+  parts.join(" ")
 }
 
 pub fn refusal(game: Game, reason: Refusal) -> Text {
@@ -67,8 +88,7 @@ pub fn refusal(game: Game, reason: Refusal) -> Text {
     :too_few_ants(needed) => "That gap takes {needed} ants, and you have {game.colony.ants}."
     :no_chain => "Stretch a chain between two leaves first."
     :gap_closed => "The edges already meet."
-    :snagged(:overbent(leaf)) => "That haul would overbend the stem of {letter(leaf)}."
-    :snagged(:blocked(leaf)) => "Leaf {letter(leaf)} is in the way."
+    :snagged(snag) => "The ants won't haul, since {obstacle(snag)}."
     :no_silk => "There's no silk left."
     :not_touching => "There are no touching edges to stitch."
   }

@@ -1,0 +1,13 @@
+import ./branch { Spot }
+import ./game { Colony }
+import ./levels
+
+test "a chamber that's too small is measured against the queen" {
+  var game = Game(Colony { ants: 6, silk: 1, room: 5 }, levels.all[0].start().branch)
+  base = Spot { leaf: 0, part: 0 }
+  game.play(:stretch(base, :east))
+  for _ in 0..3 { game.play(:haul) }
+  game.play(:stitch(Seam { a: base, b: Spot { leaf: 1, part: 3 } }))
+  expect situation(game).contains("the chamber has only 2 of the 5 cells that the queen needs")
+  expect side_name(game.branch, 1) == "A+B"
+}
