@@ -232,6 +232,15 @@ pub fn Branch.can_stitch(self, seam: Seam) -> Bool {
 pub fn Branch.stitch(edit self, seam: Seam) {
   require @can_stitch(seam)
   claim @seams == old @seams + [seam] and @leaves.size == old @leaves.size
+
+  // The two sides become one, and no others are joined or parted.
+  claim every i, a in old @sides {
+    every j, b in old @sides {
+      joined = [old @sides[seam.a.leaf], old @sides[seam.b.leaf]]
+      (@sides[i] == @sides[j]) == (a == b or (joined.has(a) and joined.has(b)))
+    }
+  }
+
   claim every i, was in old @leaves {
     bend = if @sides[i] == @sides[seam.a.leaf] { was.bend } else { was.held_bend }
     @leaves[i] == Leaf { ..was, bend, held_bend: bend }

@@ -65,7 +65,12 @@ pub fn Game.play(edit self, move: Move) {
   }
 
   claim @colony == old @colony
+
+  // No move undoes a seam, or changes a leaf's shape or age.
   claim (old @branch.seams).is_prefix_of(@branch.seams)
+  claim @branch.leaves.size == old @branch.leaves.size and every i, was in old @branch.leaves {
+    @branch.leaves[i].spine == was.spine and @branch.leaves[i].age == was.age
+  }
 
   match move {
     :stretch(from, direction) => @stretch(from, direction)

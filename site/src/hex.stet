@@ -32,7 +32,11 @@ pub fn Cell.step(self, direction: Direction, count: Int = 1) -> Cell {
 }
 
 // The fewest steps that lead here from the origin.
-pub fn Cell.notches(self) -> Int { max(max(@q.abs(), @r.abs()), (@q + @r).abs()) }
+pub fn Cell.notches(self) -> Int {
+  claim result * 2 == @q.abs() + @r.abs() + (@q + @r).abs()
+
+  max(max(@q.abs(), @r.abs()), (@q + @r).abs())
+}
 
 pub fn Cell.touches(self, other: Cell) -> Bool {
   claim result == any way: Direction { other.q == @q + way.q and other.r == @r + way.r }
