@@ -37,3 +37,11 @@ test "a search doesn't follow the player to another level" {
   tab.click(css(".levels li:first-child button"))
   expect not becomes_true(2s, () => not notice(tab).starts_with("Drag from one leaf"))
 }
+
+test "the largest level's hint arrives within two seconds" {
+  set_time_limit(120s)
+  tab = open_level(14)
+  tab.set_frame_rate(60)
+  tab.click("Hint")
+  expect becomes_true(2s, () => notice(tab).starts_with("Hint: stretch a chain"))
+}

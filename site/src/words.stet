@@ -2,6 +2,7 @@
 import ./branch { Branch, Seam, Snag }
 import ./chain { Chain }
 import ./chamber
+import ./choices
 import ./game { Game, Refusal, next_pull }
 
 pub fn letter(leaf: Size) -> Text { "{Char(u8('A') + u8(leaf))}" }
@@ -35,12 +36,22 @@ pub fn situation(game: Game) -> Text {
     return "The silk is gone, and {shortfall(game)}. Undo, or restart."
   }
 
-  held = game.chain else return "Drag from one leaf to another to stretch a chain of ants."
+  held = game.chain else return next_step(game)
   if held.gap == 0 {
     return "The edges meet. Stitch them, or they'll spring back."
   }
 
   "The chain runs {chain_name(held)}. {who_gives_way(game.branch, held)}"
+}
+
+fn next_step(game: Game) -> Text {
+  if not choices.chains(game).is_empty() {
+    "Drag from one leaf to another to stretch a chain of ants."
+  } else if not choices.seams(game).is_empty() {
+    "The ants can't reach across any gap, but there are edges to stitch."
+  } else {
+    "The ants can't reach across any gap. Undo, or restart."
+  }
 }
 
 fn shortfall(game: Game) -> Text {

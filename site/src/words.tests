@@ -11,3 +11,10 @@ test "a chamber that's too small is measured against the queen" {
   expect situation(game).contains("the chamber has only 2 of the 5 cells that the queen needs")
   expect side_name(game.branch, 1) == "A+B"
 }
+
+test "a player isn't told to stretch a chain if none would reach" {
+  colony = Colony { ants: 0, silk: 1, room: 2 }
+  expect situation(Game(colony, levels.all[0].start().branch)).ends_with("Undo, or restart.")
+  expect situation(Game(colony, levels.all[1].start().branch))
+    .ends_with("there are edges to stitch.")
+}
