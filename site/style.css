@@ -31,12 +31,27 @@ body { background: var(--panel) }
 }
 
 .stage { grid-area: stage; position: relative; min-height: 16rem }
-.stage canvas { position: absolute; inset: 0; width: 100%; height: 100% }
+
+.stage canvas {
+  position: absolute;
+  inset: 0;
+  width: 100%;
+  height: 100%;
+}
+
 #branch { touch-action: none; outline-offset: -3px; -webkit-tap-highlight-color: transparent }
 #branch.over-control { cursor: pointer }
 
 .heading { grid-area: heading; padding: 1.5rem 1.5rem 0 }
-.heading h1 { margin: 0; color: var(--amber); font-size: 1.1rem; font-style: italic; font-weight: 400 }
+
+.heading h1 {
+  margin: 0;
+  color: var(--amber);
+  font-size: 1.1rem;
+  font-style: italic;
+  font-weight: 400;
+}
+
 .heading h2 { margin: 1.25rem 0 0.4rem; font: 700 2rem / 1.15 var(--font-heading) }
 .heading p { margin: 0; color: var(--faint) }
 .heading small {
@@ -48,32 +63,86 @@ body { background: var(--panel) }
   text-transform: uppercase;
 }
 
-.supplies { grid-area: supplies; display: grid; grid-template-columns: repeat(4, 1fr); gap: 0.4rem; margin: 1.25rem 1.5rem 0 }
-.supplies div { padding: 0.55rem 0.2rem; border-radius: var(--radius); background: var(--raised); text-align: center }
+.supplies {
+  grid-area: supplies;
+  display: grid;
+  grid-template-columns: repeat(4, 1fr);
+  gap: 0.4rem;
+  margin: 1.25rem 1.5rem 0;
+}
+
+.supplies div {
+  padding: 0.55rem 0.2rem;
+  border-radius: var(--radius);
+  background: var(--raised);
+  text-align: center;
+}
+
 .supplies dt { color: var(--faint); font-size: 0.75rem; font-weight: 600 }
 .supplies dd { margin: 0 }
-.supplies b { display: block; font-size: 1.65rem; line-height: 1.2; font-variant-numeric: tabular-nums }
+
+.supplies b {
+  display: block;
+  font-size: 1.65rem;
+  line-height: 1.2;
+  font-variant-numeric: tabular-nums;
+}
+
 .supplies small { color: var(--faint); font-size: 0.72rem; white-space: nowrap }
 
 .notice { grid-area: notice; margin: 0.25rem 1.5rem 1rem }
-.notice p { margin: 0; padding-left: 0.85rem; border-left: 3px solid var(--amber); font-size: 1.05rem }
+
+.notice p {
+  margin: 0;
+  padding-left: 0.85rem;
+  border-left: 3px solid var(--amber);
+  font-size: 1.05rem;
+}
+
 .notice.refused p { border-color: #ff8468; color: #ffc4b5 }
 
-.controls { grid-area: controls; display: grid; gap: 0.5rem; padding: 1.25rem 1.5rem 0.75rem }
+.controls {
+  grid-area: controls;
+  display: grid;
+  gap: 0.5rem;
+  padding: 1.25rem 1.5rem 0.75rem;
+}
+
 .controls button { justify-content: center; padding-inline: 0.4rem; white-space: nowrap }
 .moves { display: grid; grid-template-columns: 1fr 1.45fr 1fr; gap: 0.4rem }
 .moves button { min-height: 3.1rem; font-size: 1rem; font-weight: 600 }
 .moves button:not(.primary) { border-color: var(--edge); background: var(--raised) }
-.tools { display: grid; grid-auto-flow: column; grid-auto-columns: 1fr; gap: 0.4rem }
 
-.result { grid-column: span 2; display: grid; place-items: center; border-radius: var(--radius); background: var(--raised); font-size: 1.7rem }
+.tools {
+  display: grid;
+  grid-auto-flow: column;
+  grid-auto-columns: 1fr;
+  gap: 0.4rem;
+}
+
+.result {
+  grid-column: span 2;
+  display: grid;
+  place-items: center;
+  border-radius: var(--radius);
+  background: var(--raised);
+  font-size: 1.7rem;
+}
+
 .stars { display: inline-flex; gap: 0.15em; color: #4d6f60 }
 .stars span { display: flex }
 .stars svg { width: 1em; height: 1em }
 .stars .earned { color: var(--amber) }
 .stars .earned svg { fill: currentColor }
 
-.menu { grid-area: menu; display: flex; justify-content: space-between; padding: 0.6rem 0.9rem; border-top: 1px solid var(--edge) }
+.menu {
+  grid-area: menu;
+  display: flex;
+  justify-content: space-between;
+  padding: 0.6rem 0.9rem;
+  border-top: 1px solid var(--edge);
+}
+
 .menu button[aria-pressed]:not(:hover) { background: none }
 
 dialog { border: 1px solid var(--edge); background: var(--panel); color: var(--ink) }
@@ -82,9 +151,31 @@ dialog h2 { margin: 0 auto 0 0; font: 700 1.6rem var(--font-heading) }
 dialog > header p { margin: 0; color: var(--faint) }
 
 dialog.levels { width: 56rem; max-width: calc(100vw - 1.5rem) }
-.levels ol { display: grid; grid-template-columns: repeat(auto-fill, minmax(8.6rem, 1fr)); gap: 0.6rem; margin: 0; padding: 0; list-style: none }
+
+.levels ol {
+  display: grid;
+  grid-template-columns: repeat(auto-fill, minmax(8.6rem, 1fr));
+  gap: 0.6rem;
+  margin: 0;
+  padding: 0;
+  list-style: none;
+}
+
 .levels li { margin: 0 }
-.tile { display: grid; justify-items: center; gap: 0.2rem; width: 100%; height: 100%; padding: 0.6rem 0.3rem; border: 2px solid transparent; border-radius: var(--radius); background: var(--raised); text-align: center }
+
+.tile {
+  display: grid;
+  justify-items: center;
+  gap: 0.2rem;
+  width: 100%;
+  height: 100%;
+  padding: 0.6rem 0.3rem;
+  border: 2px solid transparent;
+  border-radius: var(--radius);
+  background: var(--raised);
+  text-align: center;
+}
+
 .tile:hover { border-color: var(--edge) }
 .tile[aria-pressed="true"] { border-color: var(--amber) }
 .tile > svg { width: 100%; height: 5.2rem }
@@ -95,13 +186,33 @@ dialog.levels { width: 56rem; max-width: calc(100vw - 1.5rem) }
 .leaf-old { fill: #b06e37 }
 
 dialog.help { width: 42rem; max-width: calc(100vw - 1.5rem) }
-.help ol { display: grid; gap: 0.5rem; margin: 1rem 0; padding-left: 1.25rem }
+
+.help ol {
+  display: grid;
+  gap: 0.5rem;
+  margin: 1rem 0;
+  padding-left: 1.25rem;
+}
+
 .help ol b { color: var(--amber) }
 .help .legend { margin-block: 1rem }
 .help .shortcuts { display: grid; grid-template-columns: 1fr 1fr; column-gap: 2rem }
 
-.legend { display: grid; grid-template-columns: repeat(3, 1fr); margin: 0; padding: 0; list-style: none }
-.legend li { display: grid; justify-items: center; margin: 0; line-height: 1.35 }
+.legend {
+  display: grid;
+  grid-template-columns: repeat(3, 1fr);
+  margin: 0;
+  padding: 0;
+  list-style: none;
+}
+
+.legend li {
+  display: grid;
+  justify-items: center;
+  margin: 0;
+  line-height: 1.35;
+}
+
 .legend svg { width: 3.6rem; margin-bottom: 0.3rem }
 .legend b { text-transform: capitalize }
 .legend small { color: var(--faint) }
@@ -147,7 +258,15 @@ dialog.help { width: 42rem; max-width: calc(100vw - 1.5rem) }
   .heading p { width: calc(100vw - 1.6rem); font-size: 0.85rem }
   .menu { align-self: start; padding: 0.4rem; border: 0 }
   .menu button { padding-inline: 0.55rem }
-  .menu span { position: absolute; width: 1px; height: 1px; overflow: hidden; clip-path: inset(50%) }
+
+  .menu span {
+    position: absolute;
+    width: 1px;
+    height: 1px;
+    overflow: hidden;
+    clip-path: inset(50%);
+  }
+
   .supplies { margin: 0.5rem 0.8rem 0.6rem }
   .supplies div { padding-block: 0.25rem }
   .supplies b { font-size: 1.2rem }
