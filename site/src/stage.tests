@@ -1,7 +1,9 @@
 import test_tabs { BrowserTab, TestColor, wait }
 import ./helpers { color_at, color_of, open_game, press_all }
 import ./hex { Cell }
-import ./point { Point, center_of }
+import ./levels
+import ./picture/blade { Blade }
+import ./point { center_of }
 
 with test_tabs
 
@@ -69,4 +71,29 @@ test "a chamber is tinted while the ants hold it, and lined once it's the queen'
   tab.press("s")
   wait(1s)
   expect color_at(tab, 0, inside).a == 255
+}
+
+test "outlines show where the chain would haul the leaves to" {
+  tab = open_game()
+  tab.press("right")
+  wait(1s)
+
+  // In the middle row, A goes from -2 to 0, and B from 4 to 3.
+  expect [-1, 0, 1, 2, 3].filter(q => color_of(tab, 0, Cell { q, r: 0 }).a > 0) == [0, 3]
+}
+
+// A place on the badge of one of the first level's leaves, when that has moved some notches east.
+fn badge_color(tab: BrowserTab, leaf: Size, notches: Int, x: F64) -> TestColor {
+  middle = Blade(levels.all[0].leaves[leaf].spine).middle() + center_of(Cell { q: notches })
+  color_at(tab, 0, middle + Point { x, y: 8.0 })
+}
+
+test "the softer side's badge is lit, and a dot goes out for each notch of bend" {
+  tab = open_game()
+  tab.resize(1280, 800)
+  tab.set_reduced_motion(true)
+  press_all(tab, "right h h")
+  wait(200ms)
+  expect is_orange(badge_color(tab, 1, 0, 12.0)) and not is_orange(badge_color(tab, 0, 2, 12.0))
+  expect [-7.0, 0.0, 7.0].map(x => badge_color(tab, 0, 2, x).b > 200) == [true, false, false]
 }
