@@ -12,5 +12,8 @@ pub fn Level.start(self) -> Game {
 
 // A nest earns three stars at par, two for up to two hauls more, and otherwise one.
 pub fn Level.stars(self, hauls: Int) -> Int {
+  claim 1 <= result <= 3
+  claim (result == 3) == (hauls <= @par) and (result == 1) == (hauls > @par + 2)
+
   if hauls <= @par { 3 } else if hauls - 2 <= @par { 2 } else { 1 }
 }

@@ -45,7 +45,7 @@ view Tile(level: Level, number: Size, on.choose) {
     <b>"{number + 1}. {level.name}"</b>
     <Stars count={saved.progress.stars(level)}/>
     <small>
-      if saved.progress.best.get(level.name) is some(hauls) {
+      if saved.progress.best_at(level) is some(hauls) {
         "Best: {words.hauls(hauls)}"
       } else {
         "Par {level.par}"

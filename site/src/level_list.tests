@@ -63,3 +63,26 @@ test "two tabs keep each other's scores" {
   second.click("Branches")
   expect first_tile(second) == ("3 of 3 stars", "Best: 3 hauls")
 }
+
+test "a saved score that no game could earn is passed over, and a real one replaces it" {
+  set_time_limit(120s)
+  impossible = each(-5, 0, 2)
+  tab = open_game()
+  tab.store(:local, "scores", `{"best":{"Three Walls":2,"First Seam":` + "{impossible}" + `}}`)
+  tab.reload()
+  tab.click("Branches")
+  expect first_tile(tab) == ("0 of 3 stars", "Par 3") and tab.is_visible("3 of 45 stars")
+
+  press_all(tab, "escape right h l right h h h s")
+  tab.reload()
+  tab.click("Branches")
+  expect first_tile(tab) == ("2 of 3 stars", "Best: 4 hauls") and tab.is_visible("5 of 45 stars")
+}
+
+test "a saved score of any size can be shown" {
+  tab = open_game()
+  tab.store(:local, "scores", `{"best":{"First Seam":9223372036854775807}}`)
+  tab.reload()
+  tab.click("Branches")
+  expect first_tile(tab) == ("1 of 3 stars", "Best: 9,223,372,036,854,775,807 hauls")
+}

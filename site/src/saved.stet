@@ -1,16 +1,17 @@
 // What's kept in the browser between visits.
 import storage
+import ./level { Level }
 import ./levels
 import ./scores { Scores }
 
-live scores_slot = storage.slot("scores", Scores {})
+live scores_slot = storage.slot("scores", Scores())
 live level_slot = storage.slot("level", Text())
 live muted_slot = storage.slot("muted", false)
 
 pub live progress: Scores = @scores_slot.value
 pub live is_muted: Bool = @muted_slot.value
 
-pub fn record(name: Str, hauls: Int) { @scores_slot.change(it => it.record(name, hauls)) }
+pub fn record(level: Level, hauls: Int) { @scores_slot.change(it => it.record(level, hauls)) }
 
 // The level that was open last, or else the first.
 pub fn last_level() -> Size {

@@ -2,17 +2,38 @@
 import json { Json }
 import ./level { Level }
 
-// A level goes by its name, so that levels can be added or reordered.
-pub data Scores { best: Map<Text, Int> = Map() }
-Scores is Json
+// A level goes by its name, so that levels can be added or reordered. What's saved may have been
+// written by hand, so other files can read it only through `best_at`.
+pub type Scores { best: Map<Text, Int> = Map() }
+pub Scores is Json
 
-pub fn Scores.record(edit self, name: Str, hauls: Int) {
+pub fn Scores.new() -> Scores { Scores {} }
+
+// No game can beat par, so a score below it counts as none.
+pub fn Scores.best_at(self, level: Level) -> Int? {
+  claim if result is some(hauls) { hauls >= level.par and @best.get(level.name) == hauls }
+  claim if @best.get(level.name) is some(hauls) and hauls >= level.par { result == hauls }
+
+  hauls = try @best.get(level.name)
+  if hauls >= level.par { hauls } else { none }
+}
+
+pub fn Scores.record(edit self, level: Level, hauls: Int) {
   // A worse game never replaces a better one, and the other levels keep theirs.
-  claim @best.get(name) == min(hauls, old @best.get(name) else hauls)
-  claim every other, best in old @best { other == name or @best.get(other) == best }
+  claim @best.get(level.name) == min(hauls, old @best_at(level) else hauls)
+  claim every other, best in old @best { other == level.name or @best.get(other) == best }
+  claim every other, _ in @best { other == level.name or (old @best).has(other) }
 
-  @best[name] = min(hauls, @best.get(name) else hauls)
+  // Whatever was saved before, a finished game leaves a score that's at least as good.
+  claim if hauls >= level.par { @best_at(level) is some(best) and best <= hauls }
+
+  @best[level.name] = min(hauls, @best_at(level) else hauls)
 }
 
 // A level that hasn't been finished has no stars.
-pub fn Scores.stars(self, level: Level) -> Int { level.stars(@best.get(level.name) else return 0) }
+pub fn Scores.stars(self, level: Level) -> Int {
+  claim result == if @best_at(level) is some(hauls) { level.stars(hauls) } else { 0 }
+  claim (result == 3) == (@best.get(level.name) == level.par)
+
+  level.stars(@best_at(level) else return 0)
+}
