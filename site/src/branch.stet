@@ -1,7 +1,7 @@
 // The leaves of a branch and the seams between them. Leaves that are stitched together, directly or
 // through others, make up one *side*, and a side only ever moves as a whole.
 import ./hex { Cell, Direction }
-import ./leaf { Leaf, are_apart, spines_miss }
+import ./leaf { Leaf, are_apart, spines_miss, stem_stiffness }
 
 // A place on a leaf: the leaf's position in the branch, and a cell's position in its spine.
 pub data Spot { leaf: Size, part: Size }
@@ -115,9 +115,8 @@ pub fn Branch.are_one_side(self, a: Size, b: Size) -> Bool { @sides[a] == @sides
 
 // How stiff this leaf's side is, which is the sum over all of its stems.
 pub fn Branch.stiffness(self, leaf: Size) -> Int {
-  claim result == range_list(0, @leaves.size).sum(i => {
-    if @sides[i] == @sides[leaf] { @leaves[i].stiffness() } else { 0 }
-  })
+  require leaf < @leaves.size
+  claim result == side_stiffness(self, leaf)
 
   var total = 0
   for i in 0..@leaves.size {
@@ -125,6 +124,12 @@ pub fn Branch.stiffness(self, leaf: Size) -> Int {
   }
 
   total
+}
+
+pub spec fn side_stiffness(branch: Branch, leaf: Int) -> Int {
+  range_list(0, branch.leaves.size).sum(i => {
+    if branch.sides[i] == branch.sides[leaf] { stem_stiffness(branch.leaves[i]) } else { 0 }
+  })
 }
 
 // What stops this leaf's side from moving one notch, if anything does.

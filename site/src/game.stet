@@ -1,5 +1,5 @@
 // The rules of play: stretching a chain, hauling on it, stitching, and letting go.
-import ./branch { Branch, Seam, Snag, Spot, can_move, has_moved, is_stitched }
+import ./branch { Branch, Seam, Snag, Spot, can_move, has_moved, is_stitched, side_stiffness }
 import ./chain { Chain, spans }
 import ./chamber { Chamber, is_chamber }
 import ./hex { Cell, Direction, opposite }
@@ -103,7 +103,8 @@ fn Game.haul(edit self) {
     none => fails
     some(held) => {
       before = old @branch
-      (leaf, way) = if before.stiffness(held.from.leaf) <= before.stiffness(held.to.leaf) {
+      (leaf, way) = if side_stiffness(before, held.from.leaf)
+          <= side_stiffness(before, held.to.leaf) {
         (held.from.leaf, held.direction)
       } else {
         (held.to.leaf, opposite(held.direction))

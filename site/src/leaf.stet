@@ -8,6 +8,9 @@ pub table Age | stiffness: Int | reach: Int {
   old         | 4              | 1
 }
 
+// The other claims take a stem's reach from the table, so this one pins the table.
+claim Age.young.reach == 3 and Age.grown.reach == 2 and Age.old.reach == 1
+
 pub data Leaf {
   age: Age,
   // The cells that it covers when its stem is straight, from the stem to the tip.
@@ -31,7 +34,26 @@ pub fn Leaf.new(age: Age, q: Int, r: Int, growth: [Direction]) -> Leaf {
 }
 
 // A stem gets stiffer as it bends, which is why a long haul bends both sides.
-pub fn Leaf.stiffness(self) -> Int { @age.stiffness + @bend.notches() }
+pub fn Leaf.stiffness(self) -> Int {
+  claim result == stem_stiffness(self)
+
+  @age.stiffness + @bend.notches()
+}
+
+// One, two or four by its age, and one more for each notch that it's bent.
+pub spec fn stem_stiffness(leaf: Leaf) -> Int {
+  at_rest = match leaf.age {
+    :young => 1
+    :grown => 2
+    :old => 4
+  }
+
+  at_rest + notches_bent(leaf)
+}
+
+pub spec fn notches_bent(leaf: Leaf) -> Int {
+  (leaf.bend.q.abs() + leaf.bend.r.abs() + (leaf.bend.q + leaf.bend.r).abs()) / 2
+}
 
 pub fn Leaf.cells(self) -> List<Cell> { @spine.map(cell => cell.plus(@bend)) }
 
