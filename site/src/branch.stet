@@ -1,7 +1,7 @@
 // The leaves of a branch and the seams between them. Leaves that are stitched together, directly or
 // through others, make up one *side*, and a side only ever moves as a whole.
 import ./hex { Cell, Direction }
-import ./leaf { Leaf, are_apart, spines_miss, stem_stiffness }
+import ./leaf { Leaf, are_apart, has_leaf, spines_miss, stem_stiffness }
 
 // A place on a leaf: the leaf's position in the branch, and a cell's position in its spine.
 pub data Spot { leaf: Size, part: Size }
@@ -44,6 +44,12 @@ spec fn is_within(q: Int, r: Int, reach: Int) -> Bool {
 
 pub spec fn is_spot(leaves: [Leaf], spot: Spot) -> Bool {
   spot.leaf < leaves.size and spot.part < leaves[spot.leaf].spine.size
+}
+
+pub spec fn lies_at(leaves: [Leaf], spot: Spot, q: Int, r: Int) -> Bool {
+  if not is_spot(leaves, spot) { return false }
+  leaf = leaves[spot.leaf]
+  leaf.spine[spot.part].q + leaf.bend.q == q and leaf.spine[spot.part].r + leaf.bend.r == r
 }
 
 // The seam's two ends are in cells that share an edge.
@@ -104,6 +110,9 @@ pub fn Branch.cell_of(self, spot: Spot) -> Cell {
 }
 
 pub fn Branch.spot_at(self, cell: Cell) -> Spot? {
+  claim (result is none) == not has_leaf(@leaves, cell.q, cell.r)
+  claim if result is some(spot) { lies_at(@leaves, spot, cell.q, cell.r) }
+
   for i, leaf in @leaves {
     if leaf.spine.find(cell.minus(leaf.bend)) is some(part) { return Spot { leaf: i, part } }
   }

@@ -1,7 +1,7 @@
 // Finds the spaces that the leaves have closed off from the outside.
 import ./branch { Branch }
 import ./hex { Cell, Direction }
-import ./leaf { Leaf }
+import ./leaf { Leaf, has_leaf }
 
 pub data Chamber { cells: List<Cell> }
 
@@ -62,12 +62,6 @@ fn spread(leaves: [Leaf], edit cells: List<Cell>, at: Size) {
   for way in Direction.all {
     next = cell.step(way)
     if not cells.has(next) and not is_covered(leaves, next) { cells.push(next) }
-  }
-}
-
-spec fn has_leaf(leaves: [Leaf], q: Int, r: Int) -> Bool {
-  any leaf in leaves {
-    any cell in leaf.spine { cell.q + leaf.bend.q == q and cell.r + leaf.bend.r == r }
   }
 }
 

@@ -59,6 +59,13 @@ pub fn Leaf.cells(self) -> List<Cell> { @spine.map(cell => cell.plus(@bend)) }
 
 pub fn Leaf.covers(self, cell: Cell) -> Bool { @spine.has(cell.minus(@bend)) }
 
+// Some leaf covers the cell at (q, r).
+pub spec fn has_leaf(leaves: [Leaf], q: Int, r: Int) -> Bool {
+  any leaf in leaves {
+    any cell in leaf.spine { cell.q + leaf.bend.q == q and cell.r + leaf.bend.r == r }
+  }
+}
+
 // Whether two leaves would share no cell if they had these bends.
 pub fn are_apart(a: Leaf, a_bend: Cell, b: Leaf, b_bend: Cell) -> Bool {
   claim result == spines_miss(a.spine, b.spine, a_bend.q - b_bend.q, a_bend.r - b_bend.r)
