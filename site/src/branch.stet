@@ -226,15 +226,20 @@ pub spec fn has_moved(before: Branch, after: Branch, leaf: Int, direction: Direc
 
 // Lets every leaf go back to where silk holds it, or to where it grew.
 pub fn Branch.spring_back(edit self) {
-  claim @seams == old @seams and @sides == old @sides
-  claim every i, was in old @leaves { @leaves[i] == Leaf { ..was, bend: was.held_bend } }
+  claim has_sprung_back(old self, self)
 
   @leaves = @leaves.map(leaf => Leaf { ..leaf, bend: leaf.held_bend })
 }
 
+pub spec fn has_sprung_back(before: Branch, after: Branch) -> Bool {
+  after.seams == before.seams
+    and after.sides == before.sides
+    and every i, was in before.leaves { after.leaves[i] == Leaf { ..was, bend: was.held_bend } }
+}
+
 // A seam needs two edges that touch, and that aren't tied together already.
 pub fn Branch.can_stitch(self, seam: Seam) -> Bool {
-  claim result == (is_joined(@leaves, seam) and @sides[seam.a.leaf] != @sides[seam.b.leaf])
+  claim result == joins_two_sides(self, seam)
 
   @has_spot(seam.a)
     and @has_spot(seam.b)
@@ -242,23 +247,14 @@ pub fn Branch.can_stitch(self, seam: Seam) -> Bool {
     and @cell_of(seam.a).touches(@cell_of(seam.b))
 }
 
+pub spec fn joins_two_sides(branch: Branch, seam: Seam) -> Bool {
+  is_joined(branch.leaves, seam) and branch.sides[seam.a.leaf] != branch.sides[seam.b.leaf]
+}
+
 // Makes two sides one, and holds it where it is. Every other leaf springs back.
 pub fn Branch.stitch(edit self, seam: Seam) {
   require @can_stitch(seam)
-  claim @seams == old @seams + [seam] and @leaves.size == old @leaves.size
-
-  // The two sides become one, and no others are joined or parted.
-  claim every i, a in old @sides {
-    every j, b in old @sides {
-      joined = [old @sides[seam.a.leaf], old @sides[seam.b.leaf]]
-      (@sides[i] == @sides[j]) == (a == b or (joined.has(a) and joined.has(b)))
-    }
-  }
-
-  claim every i, was in old @leaves {
-    bend = if @sides[i] == @sides[seam.a.leaf] { was.bend } else { was.held_bend }
-    @leaves[i] == Leaf { ..was, bend, held_bend: bend }
-  }
+  claim has_stitched(old self, self, seam)
 
   (kept, merged) = (@sides[seam.a.leaf], @sides[seam.b.leaf])
   sides = @sides.map(side => if side == merged { kept } else { side })
@@ -269,4 +265,25 @@ pub fn Branch.stitch(edit self, seam: Seam) {
   })
 
   self = Branch { leaves, sides, seams: @seams + [seam] }
+}
+
+pub spec fn has_stitched(before: Branch, after: Branch, seam: Seam) -> Bool {
+  if not (is_joined(before.leaves, seam) and after.leaves.size == before.leaves.size) {
+    return false
+  }
+
+  // The two sides become one, and no others are joined or parted.
+  joined = [before.sides[seam.a.leaf], before.sides[seam.b.leaf]]
+  are_merged = every i, a in before.sides {
+    every j, b in before.sides {
+      (after.sides[i] == after.sides[j]) == (a == b or (joined.has(a) and joined.has(b)))
+    }
+  }
+
+  are_held = every i, was in before.leaves {
+    bend = if after.sides[i] == after.sides[seam.a.leaf] { was.bend } else { was.held_bend }
+    after.leaves[i] == Leaf { ..was, bend, held_bend: bend }
+  }
+
+  after.seams == before.seams + [seam] and are_merged and are_held
 }

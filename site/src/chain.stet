@@ -1,6 +1,6 @@
 // A chain of ants, stretched in a straight line from the edge of one leaf to the edge of another.
-import ./branch { Branch, Spot, is_spot, lies_at }
-import ./hex { Direction }
+import ./branch { Branch, Spot, has_moved, is_spot, lies_at }
+import ./hex { Direction, opposite }
 import ./leaf { has_leaf }
 
 pub const ants_per_notch = 2
@@ -98,6 +98,39 @@ proof fn ends_at_first_leaf(branch: Branch, lane: Chain, gap: Int, to: Spot) {
   prove has_leaf(branch.leaves, q + way.q * (gap + 1), r + way.r * (gap + 1))
   prove has_leaf(branch.leaves, q + way.q * (lane.gap + 1), r + way.r * (lane.gap + 1))
   prove lane.gap == gap
+}
+
+// A leaf could come into a chain's way only from the next cell in line, which was open too.
+pub proof fn hauling_keeps_it_open(
+  before: Branch,
+  after: Branch,
+  held: Chain,
+  leaf: Size,
+  way: Direction,
+) {
+  require spans(before, held) and crosses_open_cells(before, held) and held.gap > 0
+  require (leaf == held.from.leaf and way == held.direction)
+    or (leaf == held.to.leaf and way == opposite(held.direction))
+  require has_moved(before, after, leaf, way)
+  claim crosses_open_cells(after, Chain { ..held, gap: held.gap - 1 })
+
+  near = before.leaves[held.from.leaf]
+  (q, r) = (near.spine[held.from.part].q + near.bend.q, near.spine[held.from.part].r + near.bend.r)
+  (step_q, step_r) = (held.direction.q, held.direction.r)
+  moved = if leaf == held.from.leaf { 1 } else { 0 }
+  prove every count in 1..held.gap {
+    not has_leaf(after.leaves, q + step_q * (count + moved), r + step_r * (count + moved))
+  } by {
+    prove not has_leaf(before.leaves, q + step_q * count, r + step_r * count)
+    prove not has_leaf(before.leaves, q + step_q * (count + 1), r + step_r * (count + 1))
+    stays_open(before, after, leaf, way, q + step_q * (count + moved), r + step_r * (count + moved))
+  }
+}
+
+proof fn stays_open(before: Branch, after: Branch, leaf: Size, way: Direction, q: Int, r: Int) {
+  require leaf < before.leaves.size and has_moved(before, after, leaf, way)
+  require not has_leaf(before.leaves, q, r) and not has_leaf(before.leaves, q - way.q, r - way.r)
+  claim not has_leaf(after.leaves, q, r)
 }
 
 // Every chain that could leave this leaf, if there were enough ants.

@@ -1,6 +1,9 @@
 // The rules of play: stretching a chain, hauling on it, stitching, and letting go.
-import ./branch { Branch, Seam, Snag, Spot, can_move, has_moved, is_stitched, side_stiffness }
-import ./chain { Chain, spans }
+import ./branch {
+  Branch, Seam, Snag, Spot, can_move, has_moved, has_sprung_back, has_stitched, is_stitched,
+  joins_two_sides, side_stiffness,
+}
+import ./chain { Chain, crosses_open_cells, is_lane, spans }
 import ./chamber { Chamber, is_chamber }
 import ./hex { Cell, Direction, opposite }
 
@@ -34,6 +37,8 @@ pub type Game {
   claim if @chain is some(held) {
     spans(@branch, held) and held.gap * 2 <= held.ants <= @colony.ants
   }
+  // However far it's hauled, a chain never passes through a leaf.
+  claim if @chain is some(held) { crosses_open_cells(@branch, held) }
   // Without a chain, every leaf is where silk holds it.
   claim if @chain is none {
     every leaf in @branch.leaves { leaf.bend == leaf.held_bend }
@@ -49,6 +54,8 @@ pub proof fn loose_leaves_are_straight(game: Game) {
 
 pub fn Game.new(colony: Colony, take branch: Branch) -> Game {
   require branch.seams.is_empty()
+  claim result.colony == colony and result.chain is none and result.hauls == 0
+  claim has_sprung_back(old branch, result.branch)
 
   branch.spring_back()
   Game { colony, branch, chain: none, hauls: 0 }
@@ -58,6 +65,9 @@ pub fn Game.silk_left(self) -> Int { @colony.silk - @branch.seams.size }
 pub fn Game.idle_ants(self) -> Int { @colony.ants - (@chain?.ants else 0) }
 
 pub fn Game.play(edit self, move: Move) {
+  claim succeeds == is_allowed(old self, move)
+  claim if succeeds { has_played(old self, self, move) }
+
   // A move that's refused changes nothing, and only a haul adds to the score.
   claim if fails { identical(self, old self) }
   claim if succeeds {
@@ -80,9 +90,57 @@ pub fn Game.play(edit self, move: Move) {
   }
 }
 
-fn Game.stretch(edit self, from: Spot, direction: Direction) {
-  claim identical(@branch, old @branch)
+// Just when a move is accepted.
+pub spec fn is_allowed(game: Game, move: Move) -> Bool {
+  match move {
+    :stretch(from, direction) => game.chain is none and any lane: Chain {
+      is_lane(game.branch, lane)
+        and lane.from == from
+        and lane.direction == direction
+        and lane.ants <= game.colony.ants
+    }
+    :haul => {
+      held = game.chain else return false
+      pull = softer_end(game.branch, held)
+      held.gap > 0 and can_move(game.branch, pull.leaf, pull.direction)
+    }
+    :stitch(seam) =>
+      game.branch.seams.size < game.colony.silk and joins_two_sides(game.branch, seam)
+    :release => game.chain is not none
+  }
+}
 
+// What an accepted move does to the leaves and the chain.
+spec fn has_played(before: Game, after: Game, move: Move) -> Bool {
+  match move {
+    :stretch(from, direction) => {
+      held = after.chain else return false
+      identical(after.branch, before.branch)
+        and is_lane(before.branch, held)
+        and held.from == from
+        and held.direction == direction
+    }
+    :haul => {
+      held = before.chain else return false
+      pull = softer_end(before.branch, held)
+      has_moved(before.branch, after.branch, pull.leaf, pull.direction)
+        and held.gap > 0
+        and after.chain == Chain { ..held, gap: held.gap - 1 }
+    }
+    :stitch(seam) => has_stitched(before.branch, after.branch, seam) and after.chain is none
+    :release => has_sprung_back(before.branch, after.branch) and after.chain is none
+  }
+}
+
+spec fn softer_end(branch: Branch, held: Chain) -> Pull {
+  if side_stiffness(branch, held.to.leaf) < side_stiffness(branch, held.from.leaf) {
+    Pull { leaf: held.to.leaf, direction: opposite(held.direction) }
+  } else {
+    Pull { leaf: held.from.leaf, direction: held.direction }
+  }
+}
+
+fn Game.stretch(edit self, from: Spot, direction: Direction) {
   if @chain is not none { fail Refusal.chain_in_use }
   stretched = chain.cast(@branch, from, direction) else fail Refusal.nothing_to_grip
   if stretched.ants > @colony.ants { fail Refusal.too_few_ants(stretched.ants) }
@@ -91,6 +149,8 @@ fn Game.stretch(edit self, from: Spot, direction: Direction) {
 
 // The less stiff side gives way. In a tie, it's the side that the chain starts from.
 pub fn next_pull(branch: Branch, held: Chain) -> Pull {
+  claim result == softer_end(branch, held)
+
   if branch.stiffness(held.from.leaf) <= branch.stiffness(held.to.leaf) {
     Pull { leaf: held.from.leaf, direction: held.direction }
   } else {
@@ -99,37 +159,17 @@ pub fn next_pull(branch: Branch, held: Chain) -> Pull {
 }
 
 fn Game.haul(edit self) {
-  claim match old @chain {
-    none => fails
-    some(held) => {
-      before = old @branch
-      (leaf, way) = if side_stiffness(before, held.from.leaf)
-          <= side_stiffness(before, held.to.leaf) {
-        (held.from.leaf, held.direction)
-      } else {
-        (held.to.leaf, opposite(held.direction))
-      }
-
-      succeeds == (held.gap > 0 and can_move(before, leaf, way))
-        and (fails or has_moved(before, @branch, leaf, way))
-    }
-  }
-
   held = @chain else fail Refusal.no_chain
   if held.gap == 0 { fail Refusal.gap_closed }
   pull = next_pull(@branch, held)
   @branch.pull(pull.leaf, pull.direction) catch snag { fail Refusal.snagged(snag) }
+  proof chain.hauling_keeps_it_open(old @branch, @branch, held, pull.leaf, pull.direction)
   @chain = Chain { ..held, gap: held.gap - 1 }
   @hauls += 1
 }
 
 // The ants leave their chain to carry the larva, so stitching also lets go.
 fn Game.stitch(edit self, seam: Seam) {
-  claim succeeds == (old @silk_left() > 0 and old @branch.can_stitch(seam))
-  claim if succeeds {
-    @chain is none and @branch.seams == old @branch.seams + [seam]
-  }
-
   if @silk_left() == 0 { fail Refusal.no_silk }
   if not @branch.can_stitch(seam) { fail Refusal.not_touching }
   @branch.stitch(seam)
@@ -137,9 +177,6 @@ fn Game.stitch(edit self, seam: Seam) {
 }
 
 fn Game.release(edit self) {
-  claim succeeds == (old @chain is not none) and @chain is none
-  claim every i, was in old @branch.leaves { @branch.leaves[i].bend == was.held_bend }
-
   if @chain is none { fail Refusal.no_chain }
   @branch.spring_back()
   @chain = none
