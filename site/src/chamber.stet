@@ -3,17 +3,59 @@ import ./branch { Branch }
 import ./hex { Cell, Direction }
 import ./leaf { Leaf, has_leaf }
 
+part proofs/chamber
+
 pub data Chamber { cells: List<Cell> }
 
 // The largest chamber that the leaves enclose as they lie now.
 pub fn largest(branch: Branch) -> Chamber? {
   claim if result is some(chamber) { is_chamber(branch.leaves, chamber.cells) }
 
+  // No chamber is missed.
+  claim every cells: List<Cell> {
+    if is_chamber(branch.leaves, cells) { holds_as_many(result, cells) }
+  }
+
   walls = branch.leaves.flat_map(leaf => leaf.cells())
+  prove every leaf in branch.leaves {
+    every cell in leaf.spine {
+      any wall in walls {
+        wall.q == cell.q + leaf.bend.q and wall.r == cell.r + leaf.bend.r
+      }
+    }
+  }
+
+  prove every cells: List<Cell> {
+    if is_chamber(branch.leaves, cells) {
+      any wall in walls { is_west_of_corner(wall, cells) }
+    }
+  } by {
+    has_a_corner(branch.leaves, cells)
+  }
+
   radius = walls.map(wall => wall.notches()).max() else return none
+  prove every wall in walls { distance(wall.q, wall.r) <= radius }
+  prove are_within(branch.leaves, radius)
   var best: Chamber? = none
-  for wall in walls {
+  for at, wall in walls {
+    invariant every cells: List<Cell> {
+      if is_chamber(branch.leaves, cells)
+          and any i in 0..at { is_west_of_corner(walls[i], cells) } {
+        holds_as_many(best, cells)
+      }
+    }
+
     start = wall.step(:east)
+    prove every cells: List<Cell> {
+      if is_chamber(branch.leaves, cells) and is_west_of_corner(wall, cells) {
+        cells.has(start)
+          and has_leaf(branch.leaves, start.q, start.r - 1)
+          and has_leaf(branch.leaves, start.q + 1, start.r - 1)
+      }
+    } by {
+      has_a_corner(branch.leaves, cells)
+    }
+
     if not is_corner(branch.leaves, start) { continue }
     chamber = flood(branch.leaves, start, radius) else continue
     if chamber.cells.size > (best?.cells.size else 0) { best = chamber }
@@ -36,17 +78,36 @@ fn is_covered(leaves: [Leaf], cell: Cell) -> Bool {
 // Spreads through the open cells from `start`. It gives up if it gets `radius` notches from the
 // origin, since there are no leaves beyond that.
 fn flood(leaves: [Leaf], start: Cell, radius: Int) -> Chamber? {
+  proved require are_within(leaves, radius)
   claim if result is some(chamber) { is_chamber(leaves, chamber.cells) }
+  claim every whole: List<Cell> {
+    if is_chamber(leaves, whole) and whole.has(start) { holds_as_many(result, whole) }
+  }
 
   if is_covered(leaves, start) { return none }
   var cells: List<Cell> = [start], done = 0
   while done < cells.size {
-    invariant 0 <= done <= cells.size and is_one_space(leaves, cells)
+    invariant 0 <= done <= cells.size and is_one_space(leaves, cells) and cells[0] == start
     invariant every i in 0..done { has_no_exit(leaves, cells, cells[i]) }
+
+    prove every whole: List<Cell> {
+      if is_chamber(leaves, whole) and whole.has(start) {
+        distance(cells[done].q, cells[done].r) < radius
+      }
+    } by {
+      lies_within(leaves, cells, whole, start)
+      is_inside_its_walls(leaves, whole, radius)
+    }
 
     if cells[done].notches() >= radius { return none }
     spread(leaves, edit cells, done)
     done += 1
+  }
+
+  prove every whole: List<Cell> {
+    if is_chamber(leaves, whole) and whole.has(start) { whole.size <= cells.size }
+  } by {
+    lies_within(leaves, whole, cells, start)
   }
 
   Chamber { cells }
@@ -62,6 +123,20 @@ fn spread(leaves: [Leaf], edit cells: List<Cell>, at: Size) {
   for way in Direction.all {
     next = cell.step(way)
     if not cells.has(next) and not is_covered(leaves, next) { cells.push(next) }
+  }
+}
+
+pub spec fn holds_as_many(found: Chamber?, cells: [Cell]) -> Bool {
+  found is some(chamber) and chamber.cells.size >= cells.size
+}
+
+spec fn distance(q: Int, r: Int) -> Int { max(max(q.abs(), r.abs()), (q + r).abs()) }
+
+spec fn are_within(leaves: [Leaf], radius: Int) -> Bool {
+  every leaf in leaves {
+    every cell in leaf.spine {
+      distance(cell.q + leaf.bend.q, cell.r + leaf.bend.r) <= radius
+    }
   }
 }
 

@@ -188,6 +188,13 @@ pub fn Game.nest(self) -> Chamber? {
     @chain is none and is_chamber(@branch.leaves, nest.cells) and nest.cells.size >= @colony.room
   }
 
+  // If there's room for her anywhere, she moves in.
+  claim every cells: List<Cell> {
+    if @chain is none and is_chamber(@branch.leaves, cells) and cells.size >= @colony.room {
+      result is some(nest) and nest.cells.size >= cells.size
+    }
+  }
+
   if @chain is not none { return none }
   found = try chamber.largest(@branch)
   if found.cells.size >= @colony.room { found } else { none }
