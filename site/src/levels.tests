@@ -10,6 +10,10 @@ test "each level can be finished in its par, and in no fewer hauls" {
   expect game.nest() is not none and game.hauls == level.par
 }
 
+test "no colony has the ants for a gap that's wider than a chain can be cast" {
+  expect all.all(level => level.colony.ants / 2 <= 12)
+}
+
 test "no two levels share a name, which is what a score is saved under" {
   expect Set.of(all.map(level => level.name)).size == all.size
 }

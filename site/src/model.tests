@@ -1,11 +1,13 @@
-// A slow, plain version of the rules, which shares no code with the real ones, and a test that the
-// two agree. It keeps each leaf's cells, and finds a side by following its seams.
+// A slow, plain version of the rules and of the solver, which shares no code with the real ones,
+// and tests that they agree. It keeps each leaf's cells, and finds a side by following its seams.
 import ./branch { Seam, Spot }
+import ./chamber
 import ./choices
 import ./game { Game, Move }
 import ./hex { Direction }
 import ./level { Level }
 import ./levels
+import ./solver
 
 type Place = (Int, Int)
 
@@ -19,6 +21,7 @@ data Model {
   seams: List<(Size, Size)> = [],
   ants: Int,
   silk: Int,
+  room: Int,
 }
 
 fn model_of(level: Level) -> Model {
@@ -33,7 +36,8 @@ fn model_of(level: Level) -> Model {
     Piece { grown_at: cells[0], cells, stiffness, reach }
   })
 
-  Model { pieces, before_chain: pieces, ants: level.colony.ants, silk: level.colony.silk }
+  colony = level.colony
+  Model { pieces, before_chain: pieces, ants: colony.ants, silk: colony.silk, room: colony.room }
 }
 
 fn distance(a: Place, b: Place) -> Int {
@@ -117,6 +121,84 @@ fn Model.stitched(self, seam: Seam) -> Model? {
   next
 }
 
+// The size of the largest space that a flood from the outside leaves dry.
+fn Model.largest_room(self) -> Int {
+  walls = @pieces.flat_map(piece => piece.cells)
+  edge = 1 + (walls.map(((q, r)) => max(q.abs(), r.abs())).max() else 0)
+  width = 2 * edge + 1
+  var is_open = List.filled(width * width, true)
+  for (q, r) in walls { is_open[(r + edge) * width + q + edge] = false }
+
+  _ = fill(edit is_open, width, 0)
+  var most = 0
+  while is_open.find(true) is some(start) { most = max(most, fill(edit is_open, width, start)) }
+  most
+}
+
+// Closes a cell of a square grid and all that are connected to it, and counts them.
+fn fill(edit is_open: List<Bool>, width: Int, start: Int) -> Int {
+  var waiting: List<Place> = [(start % width, start / width)], count = 0
+  while waiting.pop() is some((q, r)) {
+    if not (0 <= q < width and 0 <= r < width and is_open[r * width + q]) { continue }
+    is_open[r * width + q] = false
+    count += 1
+    waiting.extend([(q + 1, r), (q - 1, r), (q, r + 1), (q, r - 1), (q + 1, r - 1), (q - 1, r + 1)])
+  }
+
+  count
+}
+
+fn Model.has_nest(self) -> Bool { @link is none and @largest_room() >= @room }
+
+// Every move that names places on the leaves, whether or not it's allowed.
+fn Model.all_moves(self) -> List<Move> {
+  var spots = List<Spot>(), moves: List<Move> = [:haul, :release]
+  for leaf, piece in @pieces {
+    for part in 0..piece.cells.size { spots.push(Spot { leaf, part }) }
+  }
+
+  for i, a in spots {
+    for direction in Direction.all { moves.push(:stretch(a, direction)) }
+    for b in spots[..i] { moves.push(:stitch(Seam { a, b })) }
+  }
+
+  moves
+}
+
+// All that sets one game apart from another, but for the hauls and just where the seams are.
+type Layout = (List<(Place, List<Size>)>, Link?, List<Place>)
+
+fn Model.layout(self) -> Layout {
+  (
+    List.filled_by(@pieces.size, i => (@pieces[i].cells[0], @side(i).sorted())),
+    @link,
+    if @link is none { [] } else { @before_chain.map(piece => piece.cells[0]) },
+  )
+}
+
+// Tries every move in every position: first all that take no hauls, then those that take one, and
+// so on. Returns none if no nest can be made.
+fn Model.fewest_hauls(self) -> Int? {
+  moves = @all_moves()
+  var seen = Set<Layout>(), waiting: List<Model> = [self], hauls = 0
+  while not waiting.is_empty() {
+    var hauled = List<Model>()
+    while waiting.pop() is some(model) {
+      if not seen.add(model.layout()) { continue }
+      if model.has_nest() { return hauls }
+      for move in moves {
+        next = model.after(move) else continue
+        if move == :haul { hauled.push(next) } else { waiting.push(next) }
+      }
+    }
+
+    waiting = hauled
+    hauls += 1
+  }
+
+  none
+}
+
 fn random_spot(game: Game) -> Spot {
   leaf = Random.below(game.branch.leaves.size)
   Spot { leaf, part: Random.below(game.branch.leaves[leaf].spine.size) }
@@ -158,10 +240,60 @@ test "random games go as the model says" {
         expect leaf.cells().map(cell => (cell.q, cell.r)) == model.pieces[i].cells
         expect game.branch.stiffness(i) == model.stiffness(i)
       }
+
+      expect (chamber.largest(game.branch)?.cells.size else 0) == model.largest_room()
+      expect (game.nest() is not none) == model.has_nest()
     }
 
     hauls += game.hauls
   }
 
   expect hauls > 100
+}
+
+test "each level's par is the fewest hauls that any moves can do it in" {
+  set_time_limit(300s)
+  level = levels.all[each(0..levels.all.size)]
+  expect model_of(level).fewest_hauls() == level.par
+}
+
+// A position that a player has wandered into, and the fewest hauls that would finish it.
+pub data Detour { game: Game, hauls_left: Int? }
+
+// Each position of a few random games, as long as there's silk and no nest.
+pub fn detours(level: Level, games: Int) -> List<Detour> {
+  var found = List<Detour>()
+  for _ in 0..games {
+    var game = level.start(), model = model_of(level)
+    for _ in 0..40 {
+      move = random_move(game)
+      model = model.after(move) else continue
+      expect is_accepted(edit game, move)
+      if game.silk_left() == 0 or model.has_nest() { break }
+      found.push(Detour { game, hauls_left: model.fewest_hauls() })
+    }
+  }
+
+  found
+}
+
+test "off the best route, the solver agrees with a search of every move" {
+  set_time_limit(300s)
+  var solved = 0, hopeless = 0
+  for level in levels.all {
+    for detour in detours(level, 4) {
+      :solved(moves) = solver.solve(detour.game) else {
+        expect detour.hauls_left is none
+        hopeless += 1
+        continue
+      }
+
+      var game = copy detour.game
+      for move in moves { game.play(move) }
+      expect game.nest() is not none and game.hauls - detour.game.hauls == detour.hauls_left
+      solved += 1
+    }
+  }
+
+  expect solved > 100 and hopeless > 20
 }
