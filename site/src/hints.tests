@@ -1,5 +1,7 @@
-import test_tabs { BrowserTab, becomes_true, css }
-import ./helpers { notice, open_game, open_level, press_all }
+import test_tabs { BrowserTab, becomes_true, css, wait }
+import ./helpers { color_at, notice, open_game, open_level, press_all }
+import ./hex { Cell }
+import ./point { center_of, pitch }
 
 with test_tabs
 
@@ -44,4 +46,46 @@ test "the largest level's hint arrives within two seconds" {
   tab.set_frame_rate(60)
   tab.click("Hint")
   expect becomes_true(2s, () => notice(tab).starts_with("Hint: stretch a chain"))
+}
+
+// Whether the white tip of an arrow from one cell is at the edge of the other.
+fn has_arrow(tab: BrowserTab, level: Size, from: Cell, to: Cell) -> Bool {
+  // This keeps the arrow's ring, which is white too, from sliding over the place.
+  tab.set_reduced_motion(true)
+  wait(200ms)
+  way = (center_of(to) - center_of(from)).unit()
+  color = color_at(tab, level, center_of(to) - way * (pitch * 0.42))
+  color.a == 255 and min(min(color.r, color.g), color.b) > 230
+}
+
+test "a hint's arrow is drawn the way that it says, but not while leaves are hauled away" {
+  set_time_limit(120s)
+  tab = open_level(1)
+  (a, b) = (Cell { q: 1, r: 1 }, Cell { q: -2, r: 1 })
+  expect not has_arrow(tab, 1, b, a)
+  tab.click("Hint")
+  expect hint(tab).starts_with("Hint: stretch a chain from B east to A,")
+  expect has_arrow(tab, 1, b, a) and not has_arrow(tab, 1, a, b)
+
+  tab.press("right")
+  expect hint(tab).starts_with("Hint: let go, then stretch a chain from A west to B,")
+  expect has_arrow(tab, 1, a, b)
+  tab.press("h")
+  expect hint(tab).starts_with("Hint: let go, then") and not has_arrow(tab, 1, a, b)
+}
+
+test "a newcomer is shown the first drag, until they've begun" {
+  tab = open_game()
+  (a, b) = (Cell { q: -1, r: -1 }, Cell { q: 3, r: -1 })
+  expect has_arrow(tab, 0, a, b)
+  tab.press("right")
+  expect not has_arrow(tab, 0, a, b)
+}
+
+test "a hint takes the place of a refusal, and a finished nest gets none" {
+  tab = open_game()
+  press_all(tab, "h t")
+  expect hint(tab).starts_with("Hint: stretch")
+  press_all(tab, "right h h h s t")
+  expect not becomes_true(1s, () => not notice(tab).starts_with("The queen moves in!"))
 }
