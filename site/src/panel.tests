@@ -106,3 +106,12 @@ test "the down arrow goes through the seams on offer" {
     tab.press("down")
   }
 }
+
+test "any change to the game goes back to the first seam on offer" {
+  tab = open_level(1)
+  drag(tab, 1, Cell { q: 1, r: 1 }, Cell { q: -2, r: 1 })
+  press_all(tab, "h h down")
+  expect tab.is_enabled("Stitch A to C")
+  press_all(tab, each("z h", "r z", "s z"))
+  expect tab.is_enabled("Stitch A to B")
+}
