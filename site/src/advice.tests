@@ -1,5 +1,4 @@
 import ./branch { Spot }
-import ./hex { Direction }
 import ./levels
 import ./model { detours }
 

@@ -1,5 +1,5 @@
 import test_tabs { BrowserTab, TestColor, wait }
-import ./helpers { color_at, color_of, open_game, press_all }
+import ./helpers { color_at, color_of, open_game, open_level, press_all }
 import ./hex { Cell }
 import ./levels
 import ./picture/blade { Blade }
@@ -96,4 +96,36 @@ test "the softer side's badge is lit, and a dot goes out for each notch of bend"
   wait(200ms)
   expect is_orange(badge_color(tab, 1, 0, 12.0)) and not is_orange(badge_color(tab, 0, 2, 12.0))
   expect [-7.0, 0.0, 7.0].map(x => badge_color(tab, 0, 2, x).b > 200) == [true, false, false]
+}
+
+// How bright each point of a small grid is, over the number on a leaf that hasn't moved.
+fn number_on(tab: BrowserTab, level: Size, leaf: Size) -> List<Int> {
+  tab.resize(1280, 800)
+  tab.set_reduced_motion(true)
+  wait(200ms)
+  corner = Blade(levels.all[level].leaves[leaf].spine).middle() + Point { x: 1.5, y: -9.0 }
+  List.filled_by(
+    35,
+    i => color_at(tab, level, corner + Point { x: F64(i % 5), y: F64(i / 5) } * 2.0).b,
+  )
+}
+
+fn difference(a: [Int], b: [Int]) -> Int { List.filled_by(a.size, i => (a[i] - b[i]).abs()).sum() }
+
+test "a badge shows the stiffness of its whole side" {
+  set_time_limit(120s)
+
+  // Fonts differ, so the digits are learned from a level with one loose leaf of each age.
+  samples = open_level(2)
+  digits = [(2, 0), (1, 1), (4, 2)].map(((digit, leaf)) => (digit, number_on(samples, 2, leaf)))
+  samples.close()
+
+  tab = open_level(5)
+  tab.click("Stitch A to C")
+  shown = [0, 1, 2].map(leaf => {
+    seen = number_on(tab, 5, leaf)
+    digits.min_by(((_, sample)) => difference(sample, seen)).map(((digit, _)) => digit)
+  })
+
+  expect shown == [some(4), some(2), some(4)]
 }

@@ -1,7 +1,7 @@
 // The marks that explain the rules: badges, places to stitch, and where a chain would lead.
 import browser
 import math { tau }
-import ../branch { Branch }
+import ../branch { Branch, side_stiffness }
 import ../point { Point, pitch }
 import ../words
 import ./blade { Blade }
@@ -14,6 +14,13 @@ const night = "#0b1f19"
 
 // A leaf's letter and its side's stiffness, over a dot for each notch that its stem has left.
 pub fn draw_badge(pen: Pen, branch: Branch, number: Size, gives_way: Bool) {
+  require number < branch.leaves.size
+
+  // The number is how a player tells who will give way, so it's the one that a haul goes by.
+  claim label.calls.size == 2
+  claim label(text: words.letter(number)) called
+  claim label(text: "{side_stiffness(branch, number)}") called
+
   leaf = branch.leaves[number]
   pen.begin_path()
   pen.round_rect(-17, -14, 34, 28, 9)
