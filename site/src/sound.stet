@@ -22,18 +22,23 @@ pub fn play_refusal() { run([130.0, 110.0], 0.08, 0.15) }
 
 // Plucks each of the frequencies in turn. The times are in seconds.
 fn run(frequencies: [F64], spacing: F64, ring: F64) {
+  claim if old saved.is_muted { pluck never called }
+
   if saved.is_muted { return }
   if @audio is none and window.supports("AudioContext") { @audio = AudioContext() }
   context = @audio else return
   for i, frequency in frequencies {
-    start = context.current_time + spacing * F64(i)
-    tone = OscillatorNode(context, frequency: frequency, type: :triangle)
-    volume = GainNode(context)
-    volume.gain.set_value_at_time(0.12, start)
-    volume.gain.exponential_ramp_to_value_at_time(0.001, start + ring)
-    tone.connect(volume)
-    volume.connect(context.destination)
-    tone.start(start)
-    tone.stop(start + ring)
+    pluck(context, frequency, context.current_time + spacing * F64(i), ring)
   }
+}
+
+fn pluck(context: AudioContext, frequency: F64, start: F64, ring: F64) {
+  tone = OscillatorNode(context, frequency: frequency, type: :triangle)
+  volume = GainNode(context)
+  volume.gain.set_value_at_time(0.12, start)
+  volume.gain.exponential_ramp_to_value_at_time(0.001, start + ring)
+  tone.connect(volume)
+  volume.connect(context.destination)
+  tone.start(start)
+  tone.stop(start + ring)
 }
