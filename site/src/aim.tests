@@ -24,3 +24,11 @@ test "a drag has to start on a leaf, and end on another" {
       and aim.chain is none
   }
 }
+
+test "a chain that there are ants for wins over a nearer one that there aren't" {
+  // The gap is two cells in the top row, and one in the next.
+  leaves = [Leaf(:young, 0, 0, [:southeast]), Leaf(:young, 3, 0, [:southwest])]
+  (ants, gap): (Size, Size) = each((2, 1), (4, 2))
+  game = Game(Colony { ants, silk: 1, room: 1 }, Branch.of(leaves) else panic("the leaves overlap"))
+  expect between(game, at(0, 0), at(3, 0))?.chain?.gap == gap
+}

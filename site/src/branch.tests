@@ -36,6 +36,13 @@ test "a leaf stops at the next one" {
   expect branch.pull(0, :east) fails Snag.blocked(1)
 }
 
+test "a leaf can't take the place that another has to spring back to" {
+  var branch = three_leaves()
+  branch.pull(1, :east)
+  branch.pull(0, :east)
+  expect branch.pull(0, :east) fails Snag.blocked(1)
+}
+
 test "only edges that touch can be stitched, and only once" {
   var branch = three_leaves()
   expect not branch.can_stitch(seam_between(0, 1))

@@ -86,3 +86,11 @@ test "a saved score of any size can be shown" {
   tab.click("Branches")
   expect first_tile(tab) == ("1 of 3 stars", "Best: 9,223,372,036,854,775,807 hauls")
 }
+
+test "a game that isn't finished saves no score, and Undo doesn't take a saved one back" {
+  tab = open_game()
+  press_all(tab, "right h h h l")
+  expect tab.stored(:local, "scores") is none
+  press_all(tab, "z s z")
+  expect tab.stored(:local, "scores") == `{"best":{"First Seam":3}}`
+}

@@ -115,3 +115,33 @@ test "any change to the game goes back to the first seam on offer" {
   press_all(tab, each("z h", "r z", "s z"))
   expect tab.is_enabled("Stitch A to B")
 }
+
+test "the left arrow begins at the last chain, and goes back through them" {
+  tab = open_level(1)
+  for name in ["from C southwest to B", "from C southeast to A"] {
+    tab.press("left")
+    expect notice(tab).starts_with("The chain runs {name}.")
+  }
+}
+
+test "a restart before any move leaves nothing to undo" {
+  tab = open_game()
+  tab.press("r")
+  expect tab.is_disabled("Undo")
+}
+
+test "once the silk is gone, nothing more is stitched, and the notice says so" {
+  tab = open_level(1)
+  press_all(tab, "s s")
+  expect notice(tab) == "There's no silk left."
+  drag(tab, 1, Cell { q: 1, r: 1 }, Cell { q: -2, r: 1 })
+  press_all(tab, "h h")
+  expect notice(tab) == "The silk is gone, and ants can't hold a wall forever. Undo, or restart."
+  expect figures(tab) == ["0", "0", "3", "2"] and tab.is_disabled("Stitch")
+}
+
+test "Undo reopens a finished nest, with its silk and its chain" {
+  tab = open_game()
+  press_all(tab, "right h h h s z")
+  expect figures(tab) == ["0", "1", "2", "3"] and tab.is_enabled("Stitch A to B")
+}

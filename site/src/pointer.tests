@@ -84,3 +84,18 @@ test "a second finger doesn't disturb a drag, and a canceled touch stretches not
   tab.finger_up()
   expect notice(tab).starts_with("The chain runs from A east to B.")
 }
+
+test "a tap on a leaf can't drop a chain that has been hauled" {
+  tab = open_game()
+  press_all(tab, "right h")
+  click_at(tab, 0, center_of(Cell { q: 3, r: 1 }))
+  expect notice(tab) == "The ants are holding a chain. Stitch it or let go first."
+  expect figures(tab) == ["0", "1", "0", "1"]
+}
+
+test "a finished nest takes no drags" {
+  tab = open_game()
+  press_all(tab, "right h h h s")
+  drag(tab, 0, Cell { q: 0, r: 0 }, Cell { q: 3, r: 0 })
+  expect notice(tab).starts_with("The queen moves in!")
+}
