@@ -121,16 +121,8 @@ pub proof fn hauling_keeps_it_open(
   prove every count in 1..held.gap {
     not has_leaf(after.leaves, q + step_q * (count + moved), r + step_r * (count + moved))
   } by {
-    prove not has_leaf(before.leaves, q + step_q * count, r + step_r * count)
     prove not has_leaf(before.leaves, q + step_q * (count + 1), r + step_r * (count + 1))
-    stays_open(before, after, leaf, way, q + step_q * (count + moved), r + step_r * (count + moved))
   }
-}
-
-proof fn stays_open(before: Branch, after: Branch, leaf: Size, way: Direction, q: Int, r: Int) {
-  require leaf < before.leaves.size and has_moved(before, after, leaf, way)
-  require not has_leaf(before.leaves, q, r) and not has_leaf(before.leaves, q - way.q, r - way.r)
-  claim not has_leaf(after.leaves, q, r)
 }
 
 // Every chain that could leave this leaf, if there were enough ants.

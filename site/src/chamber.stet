@@ -25,6 +25,7 @@ pub fn largest(branch: Branch) -> Chamber? {
     }
   }
 
+  // Each chamber has a corner that one of the searches below starts from.
   prove every cells: List<Cell> {
     if is_chamber(branch.leaves, cells) {
       any wall in walls { is_west_of_corner(wall, cells) }
@@ -34,8 +35,6 @@ pub fn largest(branch: Branch) -> Chamber? {
   }
 
   radius = walls.map(wall => wall.notches()).max() else return none
-  prove every wall in walls { distance(wall.q, wall.r) <= radius }
-  prove are_within(branch.leaves, radius)
   var best: Chamber? = none
   for at, wall in walls {
     invariant every cells: List<Cell> {
@@ -46,16 +45,6 @@ pub fn largest(branch: Branch) -> Chamber? {
     }
 
     start = wall.step(:east)
-    prove every cells: List<Cell> {
-      if is_chamber(branch.leaves, cells) and is_west_of_corner(wall, cells) {
-        cells.has(start)
-          and has_leaf(branch.leaves, start.q, start.r - 1)
-          and has_leaf(branch.leaves, start.q + 1, start.r - 1)
-      }
-    } by {
-      has_a_corner(branch.leaves, cells)
-    }
-
     if not is_corner(branch.leaves, start) { continue }
     chamber = flood(branch.leaves, start, radius) else continue
     if chamber.cells.size > (best?.cells.size else 0) { best = chamber }
@@ -87,9 +76,11 @@ fn flood(leaves: [Leaf], start: Cell, radius: Int) -> Chamber? {
   if is_covered(leaves, start) { return none }
   var cells: List<Cell> = [start], done = 0
   while done < cells.size {
+    // The cells so far are one space, and there's no way out of those that are done.
     invariant 0 <= done <= cells.size and is_one_space(leaves, cells) and cells[0] == start
     invariant every i in 0..done { has_no_exit(leaves, cells, cells[i]) }
 
+    // A flood that began in a chamber never gets far enough to give up.
     prove every whole: List<Cell> {
       if is_chamber(leaves, whole) and whole.has(start) {
         distance(cells[done].q, cells[done].r) < radius
@@ -104,6 +95,7 @@ fn flood(leaves: [Leaf], start: Cell, radius: Int) -> Chamber? {
     done += 1
   }
 
+  // It has filled the whole of that chamber.
   prove every whole: List<Cell> {
     if is_chamber(leaves, whole) and whole.has(start) { whole.size <= cells.size }
   } by {

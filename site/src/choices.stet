@@ -25,12 +25,6 @@ pub fn chains(game: Game) -> List<Chain> {
 
     candidates = chain.all_from(game.branch, leaf)
     for done, candidate in candidates {
-      invariant every lane: Chain {
-        if is_in_reach(game, lane) and lane.from.leaf < leaf {
-          stands_for(game.branch, found, lane)
-        }
-      }
-
       invariant every i in 0..done {
         candidates[i].ants > game.colony.ants or stands_for(game.branch, found, candidates[i])
       }
@@ -87,7 +81,6 @@ pub fn seams(game: Game) -> List<Seam> {
     }
 
     for b in a + 1..count {
-      invariant every offered in found { is_worth_stitching(game, offered) }
       invariant every seam: Seam {
         (low, high) = (min(seam.a.leaf, seam.b.leaf), max(seam.a.leaf, seam.b.leaf))
         if is_worth_stitching(game, seam) and (low < a or (low == a and high < b)) {
@@ -156,20 +149,12 @@ fn best_contact(game: Game, a: Size, b: Size) -> Seam? {
     }
 
     for j, other in b_cells {
-      invariant every seam in contacts { is_joined(branch.leaves, seam) and joins(seam, a, b) }
       invariant contacts.size > 0 or every x in 0..=i {
         every y in 0..if x < i { b_cells.size } else { j } { not is_contact(branch, a, x, b, y) }
       }
 
       if not cell.touches(other) { continue }
       contacts.push(Seam { a: Spot { leaf: a, part: i }, b: Spot { leaf: b, part: j } })
-    }
-  }
-
-  prove every seam: Seam {
-    if is_joined(branch.leaves, seam) and joins(seam, a, b) {
-      is_contact(branch, a, seam.a.part, b, seam.b.part)
-        or is_contact(branch, a, seam.b.part, b, seam.a.part)
     }
   }
 

@@ -11,16 +11,7 @@ proof fn inside_or_out(leaves: [Leaf], space: [Cell], chamber: [Cell], at: Int) 
     if are_neighbors(space[earlier], space[at]) { chamber.has(space[at]) == chamber.has(space[0]) }
   } by {
     inside_or_out(leaves, space, chamber, earlier)
-    neighbors_share(leaves, chamber, space[earlier], space[at])
   }
-}
-
-proof fn neighbors_share(leaves: [Leaf], chamber: [Cell], a: Cell, b: Cell) {
-  require is_chamber(leaves, chamber) and are_neighbors(a, b)
-  require not has_leaf(leaves, a.q, a.r) and not has_leaf(leaves, b.q, b.r)
-  claim chamber.has(a) == chamber.has(b)
-
-  prove are_neighbors(b, a)
 }
 
 proof fn lies_within(leaves: [Leaf], space: [Cell], chamber: [Cell], shared: Cell) {
@@ -33,8 +24,6 @@ proof fn lies_within(leaves: [Leaf], space: [Cell], chamber: [Cell], shared: Cel
     inside_or_out(leaves, space, chamber, at)
   }
 
-  prove chamber.has(space[0])
-
   pigeonhole(space, cell => cell, chamber)
 }
 
@@ -44,13 +33,8 @@ proof fn is_inside_its_walls(leaves: [Leaf], chamber: [Cell], radius: Int) {
   claim every cell in chamber { distance(cell.q, cell.r) < radius }
 
   far = chamber[farthest(chamber)]
-  prove has_no_exit(leaves, chamber, far)
   prove every way: Direction {
     distance(far.q + way.q, far.r + way.r) <= max(radius, distance(far.q, far.r))
-  }
-
-  prove any way: Direction {
-    distance(far.q + way.q, far.r + way.r) > distance(far.q, far.r)
   }
 }
 
@@ -78,8 +62,6 @@ proof fn has_a_corner(leaves: [Leaf], chamber: [Cell]) {
   first = chamber[top_left(chamber)]
   claim has_leaf(leaves, first.q - 1, first.r)
   claim has_leaf(leaves, first.q, first.r - 1) and has_leaf(leaves, first.q + 1, first.r - 1)
-
-  prove has_no_exit(leaves, chamber, first)
 }
 
 spec fn top_left(cells: [Cell]) -> Int {
