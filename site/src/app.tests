@@ -78,4 +78,5 @@ test "each level can be finished at par by dragging and tapping" {
   expect notice(tab).starts_with("The queen moves in!")
   expect figures(tab) == ["{level.colony.ants}", "0", "{level.colony.room}", "{level.par}"]
   expect tab.count(css(".result .earned")) == 3
+  expect tab.texts(css(".moves button")) == [if number == 14 { "Scores" } else { "Next" }]
 }

@@ -89,3 +89,12 @@ test "a hint takes the place of a refusal, and a finished nest gets none" {
   press_all(tab, "right h h h s t")
   expect not becomes_true(1s, () => not notice(tab).starts_with("The queen moves in!"))
 }
+
+test "a hint isn't left showing for a position that has gone" {
+  set_time_limit(120s)
+  tab = open_level(14)
+  tab.click("Hint")
+  expect hint(tab).starts_with("Hint: stretch a chain")
+  tab.press("right")
+  expect notice(tab) == "The scouts are looking…"
+}

@@ -145,3 +145,15 @@ test "Undo reopens a finished nest, with its silk and its chain" {
   press_all(tab, "right h h h s z")
   expect figures(tab) == ["0", "1", "2", "3"] and tab.is_enabled("Stitch A to B")
 }
+
+test "Stitch joins the two leaves that it names" {
+  tab = open_level(1)
+  drag(tab, 1, Cell { q: 1, r: 1 }, Cell { q: -2, r: 1 })
+  press_all(tab, "h h down")
+  tab.click("Stitch A to C")
+
+  // A stays a notch from where it grew, and B springs back.
+  expect tab.name_of(css("#branch"))
+    == "The branch. A: stiffness 7, 1 notch left. "
+      + "B: stiffness 2, 2 notches left. C: stiffness 7, 1 notch left."
+}
