@@ -1,5 +1,5 @@
 import test_tabs { BrowserTab, TestColor, wait }
-import ./helpers { color_at, color_of, open_game, open_level, press_all }
+import ./helpers { color_at, color_of, drag, open_game, open_level, point_to, press_all }
 import ./hex { Cell }
 import ./levels
 import ./picture/blade { Blade }
@@ -82,10 +82,10 @@ test "outlines show where the chain would haul the leaves to" {
   expect [-1, 0, 1, 2, 3].filter(q => color_of(tab, 0, Cell { q, r: 0 }).a > 0) == [0, 3]
 }
 
-// A place on the badge of one of the first level's leaves, when that has moved some notches east.
-fn badge_color(tab: BrowserTab, leaf: Size, notches: Int, x: F64) -> TestColor {
-  middle = Blade(levels.all[0].leaves[leaf].spine).middle() + center_of(Cell { q: notches })
-  color_at(tab, 0, middle + Point { x, y: 8.0 })
+// A place on the badge of a leaf, when that has moved some notches east.
+fn badge_color(tab: BrowserTab, leaf: Size, notches: Int, x: F64, level: Size = 0) -> TestColor {
+  middle = Blade(levels.all[level].leaves[leaf].spine).middle() + center_of(Cell { q: notches })
+  color_at(tab, level, middle + Point { x, y: 8.0 })
 }
 
 test "the softer side's badge is lit, and a dot goes out for each notch of bend" {
@@ -128,4 +128,65 @@ test "a badge shows the stiffness of its whole side" {
   })
 
   expect shown == [some(4), some(2), some(4)]
+}
+
+// A level in a large window, in which nothing moves by itself.
+fn open_still(level: Size) -> BrowserTab {
+  tab = open_level(level)
+  tab.resize(1280, 800)
+  tab.set_reduced_motion(true)
+  tab
+}
+
+test "every badge of the side that gives way is lit" {
+  tab = open_still(5)
+  tab.click("Stitch A to C")
+  drag(tab, 5, Cell { q: -2, r: 2 }, Cell { q: 2, r: 2 })
+  press_all(tab, "h h")
+  wait(200ms)
+  lit = [(0, 0), (1, -2), (2, 0)].map(
+    ((leaf, notches)) => is_orange(badge_color(tab, leaf, notches, 12.0, level: 5))
+  )
+  expect lit == [true, false, true]
+}
+
+test "the mark that Stitch is for is whiter than the others" {
+  tab = open_still(1)
+  drag(tab, 1, Cell { q: 1, r: 1 }, Cell { q: -2, r: 1 })
+  a_to_b = center_of(Cell { q: -1, r: 1 }) + Point { x: 30.0, y: -7.5 }
+  for (keys, expected) in [("h h", 255), ("down", 180)] {
+    press_all(tab, keys)
+    wait(200ms)
+    expect color_at(tab, 1, a_to_b).r == expected
+  }
+}
+
+fn shade_at(tab: BrowserTab, level: Size, cell: Cell) -> (Int, Int, Int) {
+  color = color_of(tab, level, cell)
+  (color.r, color.g, color.b)
+}
+
+test "a drag shows where chains could go, and then what the one that it picks would do" {
+  tab = open_still(1)
+  (toward_c, toward_b, beside_b) = (Cell { q: 2, r: 0 }, Cell { q: 0, r: 1 }, Cell { q: -1, r: 0 })
+  point_to(tab, 1, Cell { q: 1, r: 1 })
+  tab.pointer_down()
+  point_to(tab, 1, Cell { q: 1, r: 2 })
+  wait(200ms)
+  expect color_of(tab, 1, toward_c).a > 60 and color_of(tab, 1, beside_b).a == 0
+
+  // This chain takes every ant that there is.
+  point_to(tab, 1, Cell { q: -2, r: 1 })
+  wait(200ms)
+  expect color_of(tab, 1, beside_b).a > 0
+  expect shade_at(tab, 1, toward_b) == (255, 194, 102)
+}
+
+test "a drag is drawn in coral if there are too few ants for it" {
+  tab = open_still(5)
+  point_to(tab, 5, Cell { q: -2, r: -1 })
+  tab.pointer_down()
+  point_to(tab, 5, Cell { q: 4, r: -1 })
+  wait(200ms)
+  expect shade_at(tab, 5, Cell { q: -1, r: -1 }) == (255, 132, 104)
 }

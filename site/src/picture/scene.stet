@@ -68,6 +68,12 @@ fn Scene.draw_floor(self, pen: Pen) {
 
 // A chamber has the queen in it, or else a note of its size.
 fn Scene.draw_occupants(self, pen: Pen) {
+  claim before marks.draw_tag(_, _, text, ink) {
+    @guides.chamber is some(shown)
+      and text == "{shown.cells.size} of {@game.colony.room}"
+      and (ink == marks.coral) == (shown.cells.size < @game.colony.room)
+  }
+
   chamber = @guides.chamber else return
   if @guides.is_won {
     return nest.draw_household(pen, chamber, @nest_age(), @motion.seconds)
@@ -135,6 +141,10 @@ fn Scene.draw_hint(self, pen: Pen) {
 
 // Shows each way that a chain could go from the leaf, and the one that the pointer has picked.
 fn Scene.draw_aim(self, pen: Pen) {
+  claim before marks.draw_tag(_, _, text, _) {
+    @guides.aim?.chain is some(shown) and text == "{shown.ants} ants"
+  }
+
   aim = @guides.aim else return
   for lane in chain.all_from(@game.branch, aim.leaf) {
     if lane.ants > @game.colony.ants { continue }
