@@ -22,7 +22,8 @@ It's written in Stet, whose pages are experimental. It has been tried only in Ch
 SPEC.md is loose, and these are the choices that fill it in.
 
 - Leaves lie on a grid of hexagons, and never overlap. A notch is one cell.
-- There's one chain at a time. It runs straight across open cells, and takes two ants for each.
+- There's one chain at a time. It runs straight from one side to another across open cells, and takes
+  two ants for each. It can cross at most 12, which is more than any level has the ants for.
 - Leaves that are stitched together are one *side*. A side's stiffness is the sum over its stems. A
   stem's is 1, 2 or 4, by its age, plus one for each notch that it's bent.
 - A haul moves the less stiff side one notch. In a tie, that's the side that the chain starts from.
@@ -35,40 +36,67 @@ SPEC.md is loose, and these are the choices that fill it in.
   have let go.
 - Par earns three stars, up to two hauls more earn two, and any other nest earns one. Undo gives a haul
   back, and hints are free.
+- No game can beat par, so a saved score below par counts as none, and the next nest replaces it.
 
 ## What's proved
 
 For any leaves and any moves:
 
 - Stitched edges never separate, and no move undoes a seam.
-- No stem is ever bent past its reach, and no two leaves overlap.
-- A haul moves the less stiff side by exactly one notch, and nothing else. It's refused only if there's
-  no chain or no gap, if it would overbend a stem, or if that side would run into another leaf or the
-  place that one has to spring back to. The number that each stem adds to a side is only tested.
-- Whenever there's no chain, every unstitched leaf is back where it grew.
+- No stem is ever bent past its reach of 3, 2 or 1 notches, and no two leaves overlap.
+- A stretch is accepted just when there's no chain yet, a straight row of 1 to 12 open cells leads to
+  another side, and there are two ants for each. It moves nothing, and however far the chain is hauled,
+  it never passes through a leaf.
+- A side's stiffness is the sum of 1, 2 or 4 for each stem, plus the notches that each is bent.
+- A haul moves the less stiff side by exactly one notch, and nothing else. It's refused just when
+  there's no chain or no gap, when it would overbend a stem, or when that side would run into another
+  leaf or the place that one has to spring back to.
+- A stitch is accepted just when there's silk and the two edges touch and are on different sides. It
+  joins those two sides alone and holds them where they are, and every other leaf springs back.
+- Letting go springs every leaf back. Whenever there's no chain, every unstitched leaf is where it grew.
 - The colony never uses more ants or more silk than it has.
 - A refused move changes nothing, and only a haul adds to the count.
 - A nest is one connected space of open cells, with at least as many as the queen needs, and no open
-  path leads out of it. That every such space is found is only tested.
-- Recording a score keeps the better of the old and the new. Saving it is only tested.
+  path leads out of it. If there's such a space and the ants have let go, the largest one is found.
+- Every chain on offer crosses such a row of open cells, and has ants enough. Of those between two sides
+  in one direction, exactly one is offered, and it's a shortest.
+- Every seam on offer would be accepted. Every pair of leaves that can be stitched is offered, except
+  that after a haul, one of the two has to be a leaf that the chain has moved.
+- Stars go by hauls over par, as above, and a saved score below par is never given out. Recording a
+  score keeps the better of the new one and an old one that could have been earned.
 
-The proofs are about calls that return. They don't rule out a panic.
+And about the page's own code, if it runs as Stet's experimental model of a page says:
+
+- The words on a badge are its leaf's letter and its side's stiffness, which is the number that a haul
+  goes by. A tag on a chamber gives its cells and the queen's, and one on a drag gives its ants.
+- `sound.run`, which plays every note, plays none while the sound is off.
+
+The proofs are about calls that return, so they don't rule out a panic or a search that never ends.
+The rules' proofs stop at `Game.play` and `Game.nest`. That the page gives them the move that the player
+meant, and shows the game that they leave, is only tested.
 
 ## What's only tested
 
-- Which chains can be stretched, and the rules as a whole, against a plain model on random games.
-- Finding chambers, against a flood from the outside on random walls.
-- Each level's par is the fewest hauls that the solver finds, and each can be finished at par on the
-  page with the pointer. The same solver gives the hints.
-- The page: gestures and their interruptions, keys, figures, notices, Undo, saved scores and the phone's
-  layout. Pixels are read back for leaves, ants, seams, outlines, the chamber, and a badge's color and
-  dots. The digits on a badge and the sounds aren't checked.
+- Which reason is given for a refusal, the order of the seams on offer, and the edge that each goes on.
+- That the solver finds the fewest hauls, and says that there's no nest only if there's none. It's
+  compared with a search of every legal move, on a plain model that shares no code with the rules. That
+  checks each level's par, and a few hundred positions that random play wanders into.
+- Hints. A player who has only their words follows them from such positions, and has to reach a nest in
+  the fewest hauls. Each hint's arrow is checked on the way.
+- The page: gestures and their interruptions, keys, figures, notices, Undo, saving and loading scores,
+  and the phone's layout. Each level can be finished at par with the pointer.
+- That things are drawn in the right places. Pixels are read back for leaves, ants, seams, outlines, the
+  chamber, stitch marks, a drag's lanes, a hint's arrow, and a badge's digits, color and dots.
+
+Random games are also played against the plain model, as a second opinion on the proved rules. Nothing
+checks what the notes sound like, or how the scenery looks.
 
 ## The code
 
 | In site/src | |
 |-|-|
 | hex, leaf, branch, chain, chamber, game | The rules and their claims |
+| proofs/chamber | Why the search for chambers misses none |
 | level, levels, scores | The puzzles and their marking |
 | choices, solver, advice, aim, words | The moves on offer, hints, what a drag means, and the sentences |
 | session, pointer, keys, hints, saved, sound | The page's state |
