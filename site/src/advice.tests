@@ -1,6 +1,6 @@
 import ./branch { Spot }
 import ./levels
-import ./model { detours }
+import ./model { detours, every_position }
 
 fn advice_for(game: Game) -> Advice { of(game, solver.solve(game)) }
 
@@ -68,7 +68,7 @@ test "from anywhere, doing as the hints say ends in a nest in the fewest hauls" 
   asks_after_each_step = each(false, true)
   var followed = 0, let_go = 0
   for level in levels.all {
-    for detour in detours(level, 2) {
+    for detour in detours(level, 2) + every_position(level) {
       var game = copy detour.game
       hauls_left = detour.hauls_left else {
         expect advice_for(game)

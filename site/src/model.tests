@@ -297,3 +297,62 @@ test "off the best route, the solver agrees with a search of every move" {
 
   expect solved > 100 and hopeless > 20
 }
+
+// A move between two positions, which are given by their numbers.
+data Step { from: Size, to: Size, hauls: Int }
+
+// Every position that a player can reach, but for the hauls spent and just where the seams are.
+pub fn every_position(level: Level) -> List<Detour> {
+  var models: List<Model> = [model_of(level)], games: List<Game> = [level.start()]
+  var numbers = Map<Layout, Size>(), steps = List<Step>(), hauls_left = List<Int?>()
+  numbers[models[0].layout()] = 0
+  moves = models[0].all_moves()
+  while hauls_left.size < models.size {
+    from = hauls_left.size
+    hauls_left.push(if models[from].has_nest() { 0 } else { none })
+    if hauls_left[from] == 0 { continue }
+    for move in moves {
+      next = models[from].after(move) else continue
+      to = copy numbers.get_or_insert(next.layout(), models.size)
+      steps.push(Step { from, to, hauls: if move == :haul { 1 } else { 0 } })
+      if to < models.size { continue }
+      var game = copy games[from]
+      expect is_accepted(edit game, move)
+      games.push(game)
+      models.push(next)
+    }
+  }
+
+  work_back(edit hauls_left, steps)
+  List.filled_by(games.size, i => Detour { game: games[i], hauls_left: hauls_left[i] })
+}
+
+// Counts the hauls back from the nests, until no position's count can be bettered.
+fn work_back(edit hauls_left: List<Int?>, steps: [Step]) {
+  loop {
+    before = copy hauls_left
+    for step in steps {
+      hauls = step.hauls + (hauls_left[step.to] else continue)
+      hauls_left[step.from] = min(hauls, hauls_left[step.from] else hauls)
+    }
+
+    if hauls_left == before { return }
+  }
+}
+
+test "from every position of every level, the solver finds the fewest hauls" {
+  set_time_limit(300s)
+  level = levels.all[each(0..levels.all.size)]
+  positions = every_position(level)
+  expect positions[0].hauls_left == level.par
+  for position in positions {
+    :solved(moves) = solver.solve(position.game) else {
+      expect position.hauls_left is none
+      continue
+    }
+
+    var game = copy position.game
+    for move in moves { game.play(move) }
+    expect game.nest() is not none and game.hauls - position.game.hauls == position.hauls_left
+  }
+}
