@@ -157,3 +157,19 @@ test "Stitch joins the two leaves that it names" {
     == "The branch. A: stiffness 7, 1 notch left. "
       + "B: stiffness 2, 2 notches left. C: stiffness 7, 1 notch left."
 }
+
+test "a stitch that's refused after a haul doesn't deny that other edges touch" {
+  // A and C touch all along, and it's B that's hauled.
+  tab = open_level(5)
+  press_all(tab, "right right h s")
+  expect notice(tab)
+    == "The ants can stitch only what they've hauled, and it touches no other side."
+  tab.press("l")
+  expect tab.is_enabled("Stitch A to C")
+}
+
+test "an arrow key doesn't blame the leaves when there are too few ants for any gap" {
+  tab = open_level(14)
+  press_all(tab, "right right right h h s right h s right h s right")
+  expect notice(tab) == "The ants can't reach across any gap."
+}
