@@ -146,6 +146,7 @@ pub fn Branch.snag(self, leaf: Size, direction: Direction) -> Snag? {
   require leaf < @leaves.size
   claim (result is some(:overbent(_))) == would_overbend(self, leaf, direction)
   claim (result is none) == can_move(self, leaf, direction)
+  claim if result is some(snag) { is_snagged_by(self, leaf, direction, snag) }
 
   for i, mover in @leaves {
     if not @are_one_side(i, leaf) { continue }
@@ -157,6 +158,19 @@ pub fn Branch.snag(self, leaf: Size, direction: Direction) -> Snag? {
   }
 
   none
+}
+
+// The leaf that a snag names really would be overbent, or run into.
+pub spec fn is_snagged_by(branch: Branch, leaf: Int, direction: Direction, snag: Snag) -> Bool {
+  any i, mover in branch.leaves {
+    branch.sides[i] == branch.sides[leaf] and match snag {
+      :overbent(named) => named == i
+        and not is_within(mover.bend.q + direction.q, mover.bend.r + direction.r, mover.age.reach)
+      :blocked(named) => named < branch.leaves.size
+        and branch.sides[named] != branch.sides[leaf]
+        and not has_room(mover, direction, branch.leaves[named])
+    }
+  }
 }
 
 spec fn would_overbend(branch: Branch, leaf: Int, direction: Direction) -> Bool {
@@ -200,6 +214,7 @@ fn Branch.would_hit(self, leaf: Size, direction: Direction, other: Leaf) -> Bool
 pub fn Branch.pull(edit self, leaf: Size, direction: Direction) {
   require leaf < @leaves.size
   claim succeeds == can_move(old self, leaf, direction)
+  claim if fails snag { is_snagged_by(old self, leaf, direction, snag) }
   claim if fails { identical(self, old self) } else { has_moved(old self, self, leaf, direction) }
 
   if @snag(leaf, direction) is some(snag) { fail snag }

@@ -1,7 +1,7 @@
 // What a player can choose from. Moves that would come to the same thing are listed once.
 import ./branch { Branch, Seam, Spot, is_joined }
 import ./chain { Chain, is_lane }
-import ./game { Game, is_allowed }
+import ./game { Game, Refusal, is_allowed, is_true_of }
 import ./hex { Cell }
 
 // The chains that there are enough ants for. Of those that join the same two sides in the same
@@ -44,6 +44,23 @@ pub fn chains(game: Game) -> List<Chain> {
   }
 
   found
+}
+
+// The chain on offer after the one that's held, or with a step of -1, the one before.
+pub fn next_chain(game: Game, step: Int) -> Chain {
+  claim if succeeds { is_in_reach(game, result) }
+  claim if fails reason { is_true_of(reason, game) }
+
+  // The player has picked no leaves, so they're blamed only if there's no gap between any.
+  claim if fails :nothing_to_grip {
+    every lane: Chain { not is_lane(game.branch, lane) }
+  }
+
+  if has_hauled(game) { fail Refusal.chain_in_use }
+  offers = chains(game)
+  if offers.is_empty() { fail Refusal.nothing_to_grip }
+  current = offers.find_where(offered => game.chain == offered) else if step > 0 { -1 } else { 0 }
+  offers[(current + step).floor_mod(offers.size)]
 }
 
 spec fn is_in_reach(game: Game, lane: Chain) -> Bool {

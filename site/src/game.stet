@@ -1,7 +1,7 @@
 // The rules of play: stretching a chain, hauling on it, stitching, and letting go.
 import ./branch {
-  Branch, Seam, Snag, Spot, can_move, has_moved, has_sprung_back, has_stitched, is_stitched,
-  joins_two_sides, side_stiffness,
+  Branch, Seam, Snag, Spot, can_move, has_moved, has_sprung_back, has_stitched, is_snagged_by,
+  is_stitched, joins_two_sides, side_stiffness,
 }
 import ./chain { Chain, crosses_open_cells, is_lane, spans }
 import ./chamber { Chamber, is_chamber }
@@ -22,6 +22,25 @@ pub type Refusal =
   | snagged(Snag)
   | no_silk
   | not_touching
+
+// What a refusal says about the position is so.
+pub spec fn is_true_of(reason: Refusal, game: Game) -> Bool {
+  match reason {
+    :chain_in_use => game.chain is not none
+    // These are about the places that the player picked.
+    :nothing_to_grip | :one_side => true
+    :too_few_ants(needed) => needed > game.colony.ants
+    :no_chain => game.chain is none
+    :gap_closed => game.chain is some(held) and held.gap == 0
+    :snagged(snag) => {
+      held = game.chain else return false
+      pull = softer_end(game.branch, held)
+      is_snagged_by(game.branch, pull.leaf, pull.direction, snag)
+    }
+    :no_silk => game.branch.seams.size == game.colony.silk
+    :not_touching => every seam: Seam { not joins_two_sides(game.branch, seam) }
+  }
+}
 
 // One notch of a haul: a leaf of the side that gives way, and the way that it goes.
 pub data Pull { leaf: Size, direction: Direction }
@@ -67,6 +86,7 @@ pub fn Game.idle_ants(self) -> Int { @colony.ants - (@chain?.ants else 0) }
 pub fn Game.play(edit self, move: Move) {
   claim succeeds == is_allowed(old self, move)
   claim if succeeds { has_played(old self, self, move) }
+  claim if fails reason { is_true_of(reason, old self) }
 
   // A move that's refused changes nothing, and only a haul adds to the score.
   claim if fails { identical(self, old self) }

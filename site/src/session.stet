@@ -4,7 +4,7 @@ import ./branch { Seam }
 import ./chain { Chain }
 import ./chamber
 import ./choices
-import ./game as rules { Game, Move, Refusal }
+import ./game as rules { Game, Move, Refusal, is_true_of }
 import ./levels
 import ./saved
 import ./sound
@@ -42,7 +42,10 @@ fn show(take next: Game) {
   @seam_number = 0
 }
 
+// Every refusal that the player is shown comes through here.
 pub fn refuse(reason: Refusal) {
+  proved require is_true_of(reason, @game)
+
   @refusal = reason
   @refusal_count += 1
   sound.play_refusal()
@@ -89,11 +92,7 @@ pub fn stitch() {
 // Stretches the next of the possible chains, or with a step of -1, the one before.
 pub fn cycle_chain(step: Int) {
   if @is_won { return }
-  if choices.has_hauled(@game) { return refuse(:chain_in_use) }
-  chains = choices.chains(@game)
-  if chains.is_empty() { return refuse(:nothing_to_grip) }
-  current = chains.find_where(chain => @game.chain == chain) else if step > 0 { -1 } else { 0 }
-  stretch(chains[(current + step).floor_mod(chains.size)])
+  stretch(choices.next_chain(@game, step) catch reason { return refuse(reason) })
 }
 
 pub fn cycle_seam() {
