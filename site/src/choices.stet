@@ -58,7 +58,7 @@ pub fn next_chain(game: Game, step: Int) -> Chain {
 
   if has_hauled(game) { fail Refusal.chain_in_use }
   offers = chains(game)
-  if offers.is_empty() { fail Refusal.nothing_to_grip }
+  if offers.is_empty() { fail Refusal.out_of_reach }
   current = offers.find_where(offered => game.chain == offered) else if step > 0 { -1 } else { 0 }
   offers[(current + step).floor_mod(offers.size)]
 }
@@ -112,6 +112,13 @@ pub fn seams(game: Game) -> List<Seam> {
   }
 
   found.sorted_by(seam => not closes_chain(game, seam))
+}
+
+pub fn why_no_seam(game: Game) -> Refusal {
+  claim if seams(game).is_empty() { is_true_of(result, game) }
+
+  if game.silk_left() == 0 { return :no_silk }
+  if has_hauled(game) { :nothing_hauled_touches } else { :nothing_touches }
 }
 
 // The rules allow the seam, and it wouldn't throw away the hauls that have just been made.

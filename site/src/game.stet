@@ -22,13 +22,17 @@ pub type Refusal =
   | snagged(Snag)
   | no_silk
   | not_touching
+  // The page gives these three when it has no chain or seam to offer.
+  | out_of_reach
+  | nothing_touches
+  | nothing_hauled_touches
 
 // What a refusal says about the position is so.
 pub spec fn is_true_of(reason: Refusal, game: Game) -> Bool {
   match reason {
     :chain_in_use => game.chain is not none
     // These are about the places that the player picked.
-    :nothing_to_grip | :one_side => true
+    :nothing_to_grip | :one_side | :not_touching => true
     :too_few_ants(needed) => needed > game.colony.ants
     :no_chain => game.chain is none
     :gap_closed => game.chain is some(held) and held.gap == 0
@@ -38,7 +42,17 @@ pub spec fn is_true_of(reason: Refusal, game: Game) -> Bool {
       is_snagged_by(game.branch, pull.leaf, pull.direction, snag)
     }
     :no_silk => game.branch.seams.size == game.colony.silk
-    :not_touching => every seam: Seam { not joins_two_sides(game.branch, seam) }
+    :out_of_reach => every lane: Chain {
+      not is_lane(game.branch, lane) or lane.ants > game.colony.ants
+    }
+    :nothing_touches => every seam: Seam { not joins_two_sides(game.branch, seam) }
+    :nothing_hauled_touches => game.chain is not none and every seam: Seam {
+      if joins_two_sides(game.branch, seam) {
+        every end in [seam.a, seam.b] {
+          game.branch.leaves[end.leaf].bend == game.branch.leaves[end.leaf].held_bend
+        }
+      }
+    }
   }
 }
 

@@ -57,8 +57,11 @@ test "a move that can't be made says why, and costs nothing" {
   tab = open_game()
   tab.press("h")
   expect notice(tab) == "Stretch a chain between two leaves first."
-  press_all(tab, "right h s")
+  press_all(tab, "right s")
   expect notice(tab) == "There are no touching edges to stitch."
+  press_all(tab, "h s")
+  expect notice(tab)
+    == "The ants can stitch only what they've hauled, and it touches no other side."
   tab.press("right")
   expect notice(tab) == "The ants are holding a chain. Stitch it or let go first."
   press_all(tab, "h h h")

@@ -84,9 +84,8 @@ pub fn stretch(chain: Chain) { play(:stretch(chain.from, chain.direction)) }
 
 pub fn stitch() {
   if @is_won { return }
-  seam =
-    @next_seam else return refuse(if @game.silk_left() == 0 { :no_silk } else { :not_touching })
-  play(:stitch(seam))
+  if @seams.is_empty() { return refuse(choices.why_no_seam(@game)) }
+  play(:stitch(@seams[@seam_number]))
 }
 
 // Stretches the next of the possible chains, or with a step of -1, the one before.

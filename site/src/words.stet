@@ -101,6 +101,10 @@ pub fn refusal(game: Game, reason: Refusal) -> Text {
     :gap_closed => "The edges already meet."
     :snagged(snag) => "The ants won't haul, since {obstacle(snag)}."
     :no_silk => "There's no silk left."
-    :not_touching => "There are no touching edges to stitch."
+    :not_touching => "A seam needs two edges that touch, on different sides."
+    :out_of_reach => "The ants can't reach across any gap."
+    :nothing_touches => "There are no touching edges to stitch."
+    :nothing_hauled_touches =>
+      "The ants can stitch only what they've hauled, and it touches no other side."
   }
 }
