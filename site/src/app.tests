@@ -27,6 +27,19 @@ test "the page fits a phone, and its picture stays put as the notice changes" {
   expect not tab.overflows_horizontally(css("html")) and tools.y + tools.height <= 680.0
 }
 
+test "the help lists the keys in a window that fills half of a screen" {
+  tab = open_game()
+  tab.resize(768, 864)
+  tab.click("How to play")
+  expect tab.is_visible("Stretch the next chain")
+}
+
+test "the branch can be seen in half of a phone's screen" {
+  tab = open_game()
+  tab.resize(360, 330)
+  expect tab.bounding_box(css("#branch")).width == 360.0
+}
+
 test "nothing goes wrong under random clicks and keys" {
   set_time_limit(120s)
   open_game().run_random_steps(40)
