@@ -1,6 +1,7 @@
 import test_tabs { BrowserTab, css, role }
 import ./game { Game, Move }
 import ./helpers { click_at, drag, figures, notice, open_game, open_level, press_all }
+import ./keys
 import ./levels
 import ./point { center_of }
 import ./solver
@@ -38,6 +39,27 @@ test "the branch can be seen in half of a phone's screen" {
   tab = open_game()
   tab.resize(360, 330)
   expect tab.bounding_box(css("#branch")).width == 360.0
+}
+
+// The sizes lie on both sides of each width and height at which the layout changes.
+test "a window of any size has the branch, the buttons and the list of keys" {
+  set_time_limit(120s)
+  width = each(320, 440, 559, 560, 831, 832, 1920)
+  tab = open_game()
+  for height in [180, 330, 543, 544, 703, 704, 1100] {
+    tab.resize(width, height)
+    stage = tab.bounding_box(css("#branch"))
+    expect stage.width >= 200.0 and stage.height >= 200.0
+    expect not tab.overflows_horizontally(css("html"))
+    buttons = tab.bounding_boxes(css(".controls button, .menu button"))
+    expect buttons.size == 9
+    expect buttons.all(button => button.width > 0.0 and not button.overlaps(stage))
+
+    tab.click("How to play")
+    expect keys.commands.all(command => tab.is_visible(css(".help dt", text: command.label)))
+    expect not tab.overflows_horizontally(css(".help"))
+    tab.press("escape")
+  }
 }
 
 test "nothing goes wrong under random clicks and keys" {
