@@ -238,9 +238,10 @@ dialog.help { width: 42rem; max-width: calc(100vw - 1.5rem) }
   .menu { padding-block: 0 }
 }
 
-/* On an upright phone, the stage goes between the figures and the buttons. The notice's row has a
-   set height, so that the picture doesn't jump when its words change. */
-@media (width < 52rem) and (orientation: portrait) {
+/* On an upright phone, or wherever the panel would leave too little beside it, the stage goes between
+   the figures and the buttons. The notice's row has a set height, so that the picture doesn't jump
+   when its words change. */
+@media (width < 52rem) and (orientation: portrait), (width < 35rem) {
   .game {
     grid-template:
       "heading menu" auto
@@ -250,7 +251,8 @@ dialog.help { width: 42rem; max-width: calc(100vw - 1.5rem) }
       "controls controls" auto / 1fr auto;
   }
 
-  .game > .legend, .help .shortcuts { display: none }
+  .game > .legend { display: none }
+  .help .shortcuts { grid-template-columns: 1fr }
   .heading { min-width: 0; padding: 0.6rem 0 0 0.8rem }
   .heading h1 { font-size: 0.9rem }
   .heading h2 { margin: 0.3rem 0 0.15rem; font-size: 1.4rem }
