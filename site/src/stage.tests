@@ -1,5 +1,5 @@
 import test_tabs { BrowserTab, TestColor, wait }
-import ./helpers { color_at, color_of, drag, open_game, open_level, point_to, press_all }
+import ./helpers { color_at, color_of, drag, open_game, open_level, pixel_of, point_to, press_all }
 import ./hex { Cell }
 import ./levels
 import ./picture/blade { Blade }
@@ -189,4 +189,16 @@ test "a drag is drawn in coral if there are too few ants for it" {
   point_to(tab, 5, Cell { q: 4, r: -1 })
   wait(200ms)
   expect shade_at(tab, 5, Cell { q: -1, r: -1 }) == (255, 132, 104)
+}
+
+test "a leaf that's hauled beyond the others stays on a phone's canvas" {
+  set_time_limit(120s)
+  tab = open_still(11)
+  tab.resize(844, 390)
+  press_all(tab, "s right right h h s right right right right right right right h h h")
+  wait(200ms)
+
+  // Leaf C's base has gone two rows above any leaf that grew.
+  base = Cell { q: 5, r: -5 }
+  expect pixel_of(tab, 11, center_of(base)).y > 0.0 and is_leaf(color_of(tab, 11, base))
 }
