@@ -1,14 +1,21 @@
 import ./levels
+import ./model { every_position }
 
-test "every leaf is in view, on a phone and on a desktop" {
-  size =
-    each(Point { x: 320.0, y: 300.0 }, Point { x: 390.0, y: 500.0 }, Point { x: 1560.0, y: 1000.0 })
-  for level in levels.all {
-    camera = Camera(frame_of(level.leaves), size)
+test "every leaf is in view wherever it can be hauled, on a phone and on a desktop" {
+  set_time_limit(120s)
+  level = levels.all[each(0..levels.all.size)]
+  cells = Set.of(
+    every_position(level)
+      .flat_map(position => position.game.branch.leaves.flat_map(leaf => leaf.cells()))
+  )
+  for (width, height) in [
+    (320.0, 300.0), (390.0, 500.0), (208.0, 320.0), (492.0, 256.0), (1560.0, 1000.0),
+  ] {
+    camera = Camera(frame_of(level.leaves), Point { x: width, y: height })
     edge = camera.zoom * pitch
-    for cell in level.leaves.flat_map(leaf => leaf.spine) {
+    for cell in cells {
       pixel = camera.to_canvas(center_of(cell))
-      expect edge <= pixel.x <= size.x - edge and edge <= pixel.y <= size.y - edge
+      expect edge <= pixel.x <= width - edge and edge <= pixel.y <= height - edge
       expect camera.to_picture(pixel).distance(center_of(cell)) < 0.001
     }
   }
