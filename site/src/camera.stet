@@ -1,12 +1,18 @@
 // Fits a level into a canvas of any size.
-import ./leaf { Leaf }
+import ./hex { Cell }
+import ./level { Level }
 import ./point { Point, center_of, pitch }
 
-// The box round the centers of the cells where the leaves grew.
+// The box round the centers of some cells.
 pub data Frame { middle: Point, half: Point }
 
-pub fn frame_of(leaves: [Leaf]) -> Frame {
-  centers = leaves.flat_map(leaf => leaf.spine.map(center_of))
+// It holds every cell that a leaf can be hauled to, so the picture never has to move.
+pub fn frame_of(level: Level) -> Frame {
+  Frame(level.leaves.flat_map(leaf => leaf.cells()) + level.outskirts)
+}
+
+pub fn Frame.new(cells: [Cell]) -> Frame {
+  centers = cells.map(center_of)
   var low = centers[0], high = centers[0]
   for center in centers {
     low = Point { x: min(low.x, center.x), y: min(low.y, center.y) }

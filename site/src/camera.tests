@@ -11,7 +11,7 @@ test "every leaf is in view wherever it can be hauled, on a phone and on a deskt
   for (width, height) in [
     (320.0, 300.0), (390.0, 500.0), (208.0, 320.0), (492.0, 256.0), (1560.0, 1000.0),
   ] {
-    camera = Camera(frame_of(level.leaves), Point { x: width, y: height })
+    camera = Camera(frame_of(level), Point { x: width, y: height })
     edge = camera.zoom * pitch
     for cell in cells {
       pixel = camera.to_canvas(center_of(cell))

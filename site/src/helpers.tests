@@ -17,7 +17,7 @@ pub fn open_game() -> BrowserTab {
 // Where a place in a level's picture is on the canvas.
 pub fn pixel_of(tab: BrowserTab, level: Size, place: Point) -> Point {
   box = tab.bounding_box(css("#branch"))
-  Camera(frame_of(levels.all[level].leaves), Point { x: box.width, y: box.height }).to_canvas(place)
+  Camera(frame_of(levels.all[level]), Point { x: box.width, y: box.height }).to_canvas(place)
 }
 
 pub fn color_of(tab: BrowserTab, level: Size, cell: Cell) -> TestColor {

@@ -1,10 +1,20 @@
 // One puzzle, and how a finished one is marked.
 import ./branch { Branch }
 import ./game { Colony, Game }
+import ./hex { Cell }
 import ./leaf { Leaf }
 
-// `par` is the fewest hauls that can make a nest.
-pub data Level { name: Text, lesson: Text, colony: Colony, par: Int, leaves: List<Leaf> }
+pub data Level {
+  name: Text,
+  lesson: Text,
+  colony: Colony,
+  // The fewest hauls that can make a nest.
+  par: Int,
+  leaves: List<Leaf>,
+  // The farthest cells that hauls can take a leaf to, in each way that they can take one beyond
+  // where any grew. The picture leaves room for them, and camera.tests fails if one is missing.
+  outskirts: List<Cell> = [],
+}
 
 pub fn Level.start(self) -> Game {
   Game(@colony, Branch.of(@leaves) else panic("the leaves of {@name} overlap"))

@@ -1,7 +1,7 @@
 // The dialog for choosing a level.
 import icons { Icon }
 import widgets/dialog
-import ./camera { frame_of }
+import ./camera { Frame }
 import ./level { Level }
 import ./levels
 import ./picture/blade { Blade }
@@ -55,7 +55,7 @@ view Tile(level: Level, number: Size, on.choose) {
 }
 
 view Thumbnail(level: Level) {
-  middle = frame_of(level.leaves).middle
+  middle = Frame(level.leaves.flat_map(leaf => leaf.cells())).middle
 
   <svg viewBox="{middle.x - 330.0} {middle.y - 220.0} 660 440" aria-hidden="true">
     for i, leaf in level.leaves key i {

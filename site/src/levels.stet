@@ -1,5 +1,6 @@
 // The branches to play, from the easiest to the hardest.
 import ./game { Colony }
+import ./hex { Cell }
 import ./leaf { Leaf }
 import ./level { Level }
 
@@ -24,6 +25,7 @@ pub const all: List<Level> = [
       Leaf(:grown, -2, 0, [:southeast, :southeast]),
       Leaf(:old, 2, -2, [:west, :west, :southwest]),
     ],
+    outskirts: [Cell { q: 3, r: -3 }],
   },
   Level {
     name: "Soft and Stiff",
@@ -117,6 +119,7 @@ pub const all: List<Level> = [
       Leaf(:grown, 2, 3, [:northwest, :northeast, :northeast]),
       Leaf(:young, -4, 3, [:east, :east, :east]),
     ],
+    outskirts: [Cell { q: 5, r: -5 }],
   },
   Level {
     name: "Close Quarters",
@@ -130,6 +133,7 @@ pub const all: List<Level> = [
       Leaf(:young, -3, -1, [:northeast, :east]),
       Leaf(:old, 1, -3, [:east, :southeast, :southeast]),
     ],
+    outskirts: [Cell { q: -4, r: 0 }],
   },
   Level {
     name: "Tug of War",
@@ -143,6 +147,7 @@ pub const all: List<Level> = [
       Leaf(:grown, 3, 1, [:southwest, :west]),
       Leaf(:old, -2, 4, [:west, :northwest, :northwest]),
     ],
+    outskirts: [Cell { q: 4, r: 0 }, Cell { q: 5, r: -5 }],
   },
   Level {
     name: "Sleight of Leaf",
@@ -156,6 +161,7 @@ pub const all: List<Level> = [
       Leaf(:young, -2, 3, [:northwest, :northwest]),
       Leaf(:grown, -3, 1, [:northwest, :northeast]),
     ],
+    outskirts: [Cell { q: -1, r: 4 }, Cell { q: -3, r: -1 }],
   },
   Level {
     name: "The Canopy",
@@ -170,6 +176,7 @@ pub const all: List<Level> = [
       Leaf(:young, -4, 0, [:northeast, :northeast, :east]),
       Leaf(:young, 1, -4, [:east, :southeast, :southeast]),
     ],
+    outskirts: [Cell { q: -5, r: 5 }, Cell { q: -6, r: 2 }, Cell { q: 6, r: -1 }],
   },
   Level {
     name: "The Royal Chamber",

@@ -15,7 +15,7 @@ import ./pointer
 import ./session
 import ./words
 
-live scenery = Scenery(session.level.leaves)
+live scenery = Scenery(session.level)
 
 live guides = Guides {
   seams: session.seams,

@@ -4,7 +4,7 @@ import math { tau }
 import random
 import ../camera { Frame, frame_of }
 import ../hex { Cell }
-import ../leaf { Leaf }
+import ../level { Level }
 import ../point { Point, at_angle, center_of, pitch, tangent }
 import ./blade { Blade }
 import ./bough { Bough }
@@ -16,10 +16,10 @@ pub data Scenery { frame: Frame, bough: Bough, blades: List<Blade>, roots: List<
 
 const shaded = Colors { light: "#1d4a32", dark: "#173e2b", vein: "#2c6343", rim: "#112f21" }
 
-pub fn Scenery.new(leaves: [Leaf]) -> Scenery {
-  frame = frame_of(leaves)
+pub fn Scenery.new(level: Level) -> Scenery {
+  frame = frame_of(level)
   bough = Bough(frame)
-  blades = leaves.map(leaf => Blade(leaf.spine))
+  blades = level.leaves.map(leaf => Blade(leaf.spine))
   Scenery { frame, roots: blades.map(blade => bough.root_for(blade)), bough, blades }
 }
 
