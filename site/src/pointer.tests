@@ -85,6 +85,26 @@ test "a second finger doesn't disturb a drag, and a canceled touch stretches not
   expect notice(tab).starts_with("The chain runs from A east to B.")
 }
 
+// A touch screen on which a finger has dragged from A to B, and is still down.
+fn open_mid_drag() -> BrowserTab {
+  tab = open_blank_tab()
+  tab.add_touch_screen()
+  tab.resize(900, 560)
+  tab.set_frame_rate(10)
+  tab.visit("/")
+  (from, to) = (pixel_of(tab, 0, center_of(a_base)), pixel_of(tab, 0, center_of(b_tip)))
+  tab.finger_down(css("#branch"), from.x, from.y)
+  tab.finger_move(css("#branch"), to.x, to.y)
+  tab
+}
+
+test "a drag goes on when the browser cancels some other touch, such as a palm" {
+  tab = open_mid_drag()
+  tab.fire_event(css("#branch"), "pointercancel")
+  tab.finger_up()
+  expect notice(tab).starts_with("The chain runs from A east to B.")
+}
+
 test "a tap on a leaf can't drop a chain that has been hauled" {
   tab = open_game()
   press_all(tab, "right h")
