@@ -105,6 +105,32 @@ test "a drag goes on when the browser cancels some other touch, such as a palm" 
   expect notice(tab).starts_with("The chain runs from A east to B.")
 }
 
+type Intrusion = press_and_lift | slide | canceled | mouse_move | mouse_click
+
+fn intrude(tab: BrowserTab, intrusion: Intrusion) {
+  (stage, on_a) = (css("#branch"), pixel_of(tab, 0, center_of(a_base)))
+  match intrusion {
+    :press_and_lift | :slide => {
+      tab.finger_down(stage, on_a.x, on_a.y, finger: 2)
+      if intrusion == :slide { tab.finger_move(stage, on_a.x + 90.0, on_a.y, finger: 2) }
+      tab.finger_up(finger: 2)
+    }
+    :canceled => tab.fire_event(stage, "pointercancel")
+    :mouse_move => point_to(tab, 0, Cell {})
+    :mouse_click => click_at(tab, 0, center_of(b_tip))
+  }
+}
+
+test "whatever other pointers do, a drag ends as its own finger ends it" {
+  set_time_limit(120s)
+  intrusion = Intrusion.all[each(0..Intrusion.all.size)]
+  tab = open_mid_drag()
+  intrude(tab, intrusion)
+  expect not has_chain(tab)
+  tab.finger_up()
+  expect notice(tab).starts_with("The chain runs from A east to B.")
+}
+
 test "a tap on a leaf can't drop a chain that has been hauled" {
   tab = open_game()
   press_all(tab, "right h")
