@@ -36,15 +36,22 @@ pub fn cancel() {
   @first_tap = none
 }
 
+// While one pointer is down, the others are ignored.
+fn is_intruder(id: Int) -> Bool { @press is some(held) and held.id != id }
+
+pub fn interrupt(id: Int) {
+  if not is_intruder(id) { cancel() }
+}
+
 pub fn go_down(id: Int, at: Point) {
-  if @press is some(held) and held.id != id { return }
+  if is_intruder(id) { return }
   @press = Press { id, start: at }
   @place = at
 }
 
 pub fn move(id: Int, at: Point) {
+  if is_intruder(id) { return }
   if edit @press is some(held) {
-    if held.id != id { return }
     if held.start.distance(at) > pitch * 0.3 { held.is_drag = true }
   }
 
@@ -52,8 +59,8 @@ pub fn move(id: Int, at: Point) {
 }
 
 pub fn go_up(id: Int, at: Point) {
+  if is_intruder(id) { return }
   held = @press else return
-  if held.id != id { return }
   earlier_tap = @first_tap
   cancel()
   if session.is_won { return }

@@ -118,7 +118,7 @@ pub view Stage() {
       on.pointerdown={if event.button == 0 { pointer.go_down(event.id, place_of(event)) }}
       on.pointermove={pointer.move(event.id, place_of(event))}
       on.pointerup={pointer.go_up(event.id, place_of(event))}
-      on.pointercancel={pointer.cancel()}
+      on.pointercancel={pointer.interrupt(event.id)}
       on.keydown.space.prevent={session.play(:haul)}
     ></canvas>
   </div>
