@@ -1,5 +1,6 @@
 // What's kept in the browser between visits.
 import storage
+import ./game { Game }
 import ./level { Level }
 import ./levels
 import ./scores { Scores }
@@ -11,7 +12,11 @@ live muted_slot = storage.slot("muted", false)
 pub live progress: Scores = @scores_slot.value
 pub live is_muted: Bool = @muted_slot.value
 
-pub fn record(level: Level, hauls: Int) { @scores_slot.change(it => it.record(level, hauls)) }
+pub fn record(level: Level, game: Game) {
+  proved require game.nest() is not none
+
+  @scores_slot.change(it => it.record(level, game))
+}
 
 // The level that was open last, or else the first.
 pub fn last_level() -> Size {

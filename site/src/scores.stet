@@ -1,5 +1,6 @@
 // The fewest hauls in which the player has finished each level.
 import json { Json }
+import ./game { Game }
 import ./level { Level }
 
 // A level goes by its name, so that levels can be added or reordered. What's saved may have been
@@ -18,16 +19,19 @@ pub fn Scores.best_at(self, level: Level) -> Int? {
   if hauls >= level.par { hauls } else { none }
 }
 
-pub fn Scores.record(edit self, level: Level, hauls: Int) {
+pub fn Scores.record(edit self, level: Level, game: Game) {
+  // This is the one way to add a score, so only a finished nest gets one.
+  proved require game.nest() is not none
+
   // A worse game never replaces a better one, and the other levels keep theirs.
-  claim @best.get(level.name) == min(hauls, old @best_at(level) else hauls)
+  claim @best.get(level.name) == min(game.hauls, old @best_at(level) else game.hauls)
   claim every other, best in old @best { other == level.name or @best.get(other) == best }
   claim every other, _ in @best { other == level.name or (old @best).has(other) }
 
   // Whatever was saved before, a finished game leaves a score that's at least as good.
-  claim if hauls >= level.par { @best_at(level) is some(best) and best <= hauls }
+  claim if game.hauls >= level.par { @best_at(level) is some(best) and best <= game.hauls }
 
-  @best[level.name] = min(hauls, @best_at(level) else hauls)
+  @best[level.name] = min(game.hauls, @best_at(level) else game.hauls)
 }
 
 // A level that hasn't been finished has no stars.

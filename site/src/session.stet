@@ -59,7 +59,7 @@ pub fn play(move: Move) {
   if not replaces_chain(move) { @history.record(@game) }
   show(next)
   sound.play_move(move, @game)
-  if @is_won { saved.record(@level, @game.hauls) }
+  if @is_won { saved.record(@level, @game) }
 }
 
 // A chain that hasn't moved anything makes way for a new one, and the two are one step to undo.
