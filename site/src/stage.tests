@@ -202,3 +202,25 @@ test "a leaf that's hauled beyond the others stays on a phone's canvas" {
   base = Cell { q: 5, r: -5 }
   expect pixel_of(tab, 11, center_of(base)).y > 0.0 and is_leaf(color_of(tab, 11, base))
 }
+
+// Whether the dark ground of a tag is there, just under its words.
+fn has_tag(tab: BrowserTab, middle: Point) -> Bool {
+  wait(200ms)
+  color = color_at(tab, 0, middle + Point { y: 8.0 })
+  color.a > 220 and color.g < 60
+}
+
+test "a drag has a tag while it picks a chain, and a chamber while the ants hold it" {
+  tab = open_still(0)
+  (gap, heart) = (center_of(Cell { q: 1, r: -1 }), center_of(Cell { q: 1 }) + Point { x: 30.0 })
+  point_to(tab, 0, Cell { q: -1, r: -1 })
+  tab.pointer_down()
+  expect not has_tag(tab, gap)
+  point_to(tab, 0, Cell { q: 3, r: -1 })
+  expect has_tag(tab, gap)
+
+  tab.pointer_up()
+  expect not has_tag(tab, heart)
+  press_all(tab, "h h h")
+  expect has_tag(tab, heart)
+}

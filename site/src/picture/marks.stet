@@ -86,6 +86,8 @@ pub fn draw_ring(pen: Pen, center: Point, radius: F64, color: Str) {
 
 // A few words on a dark ground.
 pub fn draw_tag(pen: Pen, center: Point, text: Str, color: Str) {
+  claim label.calls.size == 1 and label(text: text, color: color) called
+
   half = Point { x: 3.2 * F64(text.size) }
   line(pen, [center - half, center + half], "{night}e6", 20.0)
   label(pen, text, center, 12, color)

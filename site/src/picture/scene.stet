@@ -68,6 +68,7 @@ fn Scene.draw_floor(self, pen: Pen) {
 
 // A chamber has the queen in it, or else a note of its size.
 fn Scene.draw_occupants(self, pen: Pen) {
+  claim if @guides.chamber is not none and not @guides.is_won { marks.draw_tag called }
   claim before marks.draw_tag(_, _, text, ink) {
     @guides.chamber is some(shown)
       and text == "{shown.cells.size} of {@game.colony.room}"
@@ -141,6 +142,7 @@ fn Scene.draw_hint(self, pen: Pen) {
 
 // Shows each way that a chain could go from the leaf, and the one that the pointer has picked.
 fn Scene.draw_aim(self, pen: Pen) {
+  claim if @guides.aim?.chain is not none { marks.draw_tag called }
   claim before marks.draw_tag(_, _, text, _) {
     @guides.aim?.chain is some(shown) and text == "{shown.ants} ants"
   }
