@@ -8,6 +8,9 @@ var audio: AudioContext? = none
 
 // `game` is as the move left it.
 pub fn play_move(move: Move, game: Game) {
+  claim if old saved.is_muted { pluck never called }
+  claim run called
+
   match move {
     :stretch(_, _) => run([520.0, 620.0, 740.0], 0.035, 0.06)
     // The note rises as the gap closes.
@@ -18,11 +21,17 @@ pub fn play_move(move: Move, game: Game) {
   }
 }
 
-pub fn play_refusal() { run([130.0, 110.0], 0.08, 0.15) }
+pub fn play_refusal() {
+  claim if old saved.is_muted { pluck never called }
+  claim run called
+
+  run([130.0, 110.0], 0.08, 0.15)
+}
 
 // Plucks each of the frequencies in turn. The times are in seconds.
 fn run(frequencies: [F64], spacing: F64, ring: F64) {
   claim if old saved.is_muted { pluck never called }
+  claim if not old saved.is_muted and @audio is not none { pluck.calls.size == frequencies.size }
 
   if saved.is_muted { return }
   if @audio is none and window.supports("AudioContext") { @audio = AudioContext() }
