@@ -200,7 +200,11 @@ fn is_under_chain(game: Game, seam: Seam) -> Bool {
 
 // Where the leaves would be if the ants hauled until they could go no further.
 pub fn forecast(take game: Game) -> Branch {
+  claim terminates
+
   loop {
+    decreases game.chain?.gap else 0
+
     game.play(:haul) catch _ { return game.branch }
   }
 }

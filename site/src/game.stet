@@ -98,6 +98,7 @@ pub fn Game.silk_left(self) -> Int { @colony.silk - @branch.seams.size }
 pub fn Game.idle_ants(self) -> Int { @colony.ants - (@chain?.ants else 0) }
 
 pub fn Game.play(edit self, move: Move) {
+  claim terminates
   claim succeeds == is_allowed(old self, move)
   claim if succeeds { has_played(old self, self, move) }
   claim if fails reason { is_true_of(reason, old self) }
