@@ -6,8 +6,8 @@ of 15 branches, close off a chamber that's large enough for the queen, in as few
 - **Stretch** a chain by dragging from one leaf to another, or by tapping each. Dashed outlines show
   where it would take the leaves.
 - **Haul** one notch by tapping the chain, and **stitch** by tapping the white mark between two leaves.
-- There are buttons for those too, and for Let go, Undo, Restart and Hint. The whole game can be played
-  from the keyboard, and How to play lists the keys.
+- There are buttons for Haul, Stitch, Let go, Undo, Restart and Hint. The whole game can be played from
+  the keyboard, and How to play lists the keys.
 
 Your best scores and the level that you're on are kept in the browser. A half-built nest isn't.
 
@@ -16,6 +16,18 @@ It's written in Stet, whose pages are experimental. It has been tried only in Ch
     stet run --watch                    # serves it at http://127.0.0.1:8080
     stet prove --thorough
     stet test --thorough --scripts      # the page's tests need Chromium
+
+## Questions for the owner
+
+SPEC.md doesn't settle these, so each says what's built today.
+
+- **Should a half-built nest be kept?** A reload loses it, and so does choosing another branch, with no
+  warning and no Undo. A par game is at most seven hauls. The page could save each branch's moves.
+- **If the less stiff side can't move, should the stiffer one?** The haul is refused. Letting the other
+  side move is also a fair reading of "giving way first", and the pars would have to be worked out again.
+- **Should scores be harder to lose?** A browser that's killed can lose its last minute of saves. If one
+  saved score is damaged, all of them are set aside, under the key "scores.unread". And a level's score
+  stops counting if a later version renames it, or raises its par above that score.
 
 ## The rules
 
@@ -29,7 +41,7 @@ SPEC.md is loose, and these are the choices that fill it in.
 - A haul moves the less stiff side one notch. In a tie, that's the side that the chain starts from.
   It's refused if a stem would go past its reach (3, 2 or 1 notches), or if a leaf is in the way.
 - A seam takes one silk, and joins two touching leaves of different sides. It holds that whole side
-  where it is, and the ants let go.
+  where it is, and the ants let go. After a haul, the page offers only seams that hold a hauled leaf.
 - When the ants let go, an unstitched leaf goes back to where it grew, and a stitched one to where its
   side's last seam held it.
 - Leaves that touch make a wall, stitched or not. Stems and wood don't. A chamber counts once the ants
@@ -55,7 +67,10 @@ For any leaves and any moves:
   joins those two sides alone and holds them where they are, and every other leaf springs back.
 - Letting go springs every leaf back. Whenever there's no chain, every unstitched leaf is where it grew.
 - The colony never uses more ants or more silk than it has.
-- A refused move changes nothing, and only a haul adds to the count.
+- A refused move changes nothing, and only a haul adds to the count. Every move comes to an end.
+- What a refusal says about the position is so. For instance, a leaf that's said to be in the way or
+  overbent really would be. That leaves out the reasons that are about the places that the player
+  picked, and the exact number of ants that a gap is said to take.
 - A nest is one connected space of open cells, with at least as many as the queen needs, and no open
   path leads out of it. If there's such a space and the ants have let go, the largest one is found.
 - Every chain on offer crosses such a row of open cells, and has ants enough. Of those between two sides
@@ -67,29 +82,38 @@ For any leaves and any moves:
 
 And about the page's own code, if it runs as Stet's experimental model of a page says:
 
+- Only a game with a finished nest is scored, and its score is its own count of hauls.
+- The page's own refusals are true in the same way. It says that no edges touch only if none do, and
+  the arrow keys never blame the leaves for a lack of ants.
 - The words on a badge are its leaf's letter and its side's stiffness, which is the number that a haul
-  goes by. A tag on a chamber gives its cells and the queen's, and one on a drag gives its ants.
-- `sound.run`, which plays every note, plays none while the sound is off.
+  goes by. The chamber that the picture is given has a tag with its cells and the queen's until she
+  moves in, and the chain that a drag picks has one with its ants.
+- Playing the sound of a move or a refusal starts no note while the sound is off. Otherwise it starts
+  each of them, once the page has opened the browser's audio.
 
-The proofs are about calls that return, so they don't rule out a panic or a search that never ends.
+The proofs don't rule out a panic, or a search for a chamber or a hint that never ends.
 The rules' proofs stop at `Game.play` and `Game.nest`. That the page gives them the move that the player
 meant, and shows the game that they leave, is only tested.
 
 ## What's only tested
 
-- Which reason is given for a refusal, the order of the seams on offer, and the edge that each goes on.
+- The sentence for each refusal, which of several true reasons is given, each leaf's letter, the order
+  of the seams on offer, and the edge that each goes on.
 - That the solver finds the fewest hauls, and says that there's no nest only if there's none. It's
   compared with a search of every legal move, on a plain model that shares no code with the rules. That
-  checks each level's par, and a few hundred positions that random play wanders into.
-- Hints. A player who has only their words follows them from such positions, and has to reach a nest in
-  the fewest hauls. Each hint's arrow is checked on the way.
+  checks each level's par, and all of the 13,000 or so positions that a player can reach. Positions
+  that differ only in which edge a seam is on count as one.
+- Hints. A player who has only their words follows them from each of those positions, and has to reach
+  a nest in the fewest hauls. Each hint's arrow is checked on the way.
+- That every leaf is on the canvas in each of those positions. If a new level fails this, give it
+  `outskirts`.
 - The page: gestures and their interruptions, keys, figures, notices, Undo, saving and loading scores,
-  and the phone's layout. Each level can be finished at par with the pointer.
+  and the layout at 49 sizes of window. Each level can be finished at par with the pointer.
 - That things are drawn in the right places. Pixels are read back for leaves, ants, seams, outlines, the
-  chamber, stitch marks, a drag's lanes, a hint's arrow, and a badge's digits, color and dots.
+  chamber, stitch marks, tags, a drag's lanes, a hint's arrow, and a badge's digits, color and dots.
 
-Random games are also played against the plain model, as a second opinion on the proved rules. Nothing
-checks what the notes sound like, or how the scenery looks.
+Random games are also played against the plain model, as a second opinion on the proved rules. No test
+checks that the page asks for each sound, what the notes sound like, or how the scenery looks.
 
 ## The code
 
