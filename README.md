@@ -9,25 +9,13 @@ of 15 branches, close off a chamber that's large enough for the queen, in as few
 - There are buttons for Haul, Stitch, Let go, Undo, Restart and Hint. The whole game can be played from
   the keyboard, and How to play lists the keys.
 
-Your best scores and the level that you're on are kept in the browser. A half-built nest isn't.
+Your best scores, the branch that you're on and each branch's half-built nest are kept in the browser.
 
 It's written in Stet, whose pages are experimental. It has been tried only in Chromium.
 
     stet run --watch                    # serves it at http://127.0.0.1:8080
     stet prove --thorough
     stet test --thorough --scripts      # the page's tests need Chromium
-
-## Questions for the owner
-
-SPEC.md doesn't settle these, so each says what's built today.
-
-- **Should a half-built nest be kept?** A reload loses it, and so does choosing another branch, with no
-  warning and no Undo. A par game is at most seven hauls. The page could save each branch's moves.
-- **If the less stiff side can't move, should the stiffer one?** The haul is refused. Letting the other
-  side move is also a fair reading of "giving way first", and the pars would have to be worked out again.
-- **Should scores be harder to lose?** A browser that's killed can lose its last minute of saves. If one
-  saved score is damaged, all of them are set aside, under the key "scores.unread". And a level's score
-  stops counting if a later version renames it, or raises its par above that score.
 
 ## The rules
 
@@ -39,7 +27,8 @@ SPEC.md is loose, and these are the choices that fill it in.
 - Leaves that are stitched together are one *side*. A side's stiffness is the sum over its stems. A
   stem's is 1, 2 or 4, by its age, plus one for each notch that it's bent.
 - A haul moves the less stiff side one notch. In a tie, that's the side that the chain starts from.
-  It's refused if a stem would go past its reach (3, 2 or 1 notches), or if a leaf is in the way.
+  It's refused if a stem would go past its reach (3, 2 or 1 notches), or if a leaf is in the way. The
+  stiffer side doesn't move instead.
 - A seam takes one silk, and joins two touching leaves of different sides. It holds that whole side
   where it is, and the ants let go. After a haul, the page offers only seams that hold a hauled leaf.
 - When the ants let go, an unstitched leaf goes back to where it grew, and a stitched one to where its
@@ -49,6 +38,35 @@ SPEC.md is loose, and these are the choices that fill it in.
 - Par earns three stars, up to two hauls more earn two, and any other nest earns one. Undo gives a haul
   back, and hints are free.
 - No game can beat par, so a saved score below par counts as none, and the next nest replaces it.
+- Each move and each refusal sounds, unless the sound is off.
+- The grid is plain wherever a leaf can go, and quieter than the leaves. No stems cross at a branch's
+  start.
+
+### What's kept
+
+These must always hold:
+
+- You get a game back exactly as you left it, and leaving never gives you back a haul or any silk.
+- Whatever is saved, the page opens, and shows only a position that the rules could have reached.
+- Damage to one saved score or game never costs you another.
+
+In detail:
+
+- Each branch keeps its own unfinished game, through a reload or a look at another branch. Opening it
+  makes no sound, and never earns a score. A hint, a refusal or a drag under way isn't kept.
+- Undo then goes back through the same steps, as far as the branch's start, but not past a Restart.
+- Undo and Restart are kept like any other change. A finished nest isn't kept: its score is, and the
+  branch next opens at its start. Undoing the last seam makes the game unfinished again.
+- Branches marks a branch "In progress" just when its kept game differs from its start.
+- A kept game that's damaged, or that the rules couldn't have reached on that branch, is dropped whole.
+- Two tabs on different branches keep each other's games. On the same branch, the latest change is the
+  one kept, and neither tab's game changes while it's being played.
+- A saved score that isn't a whole number of hauls counts as none, and the others stand. Scores that
+  can't be read at all are passed over.
+- If the browser refuses to save, play goes on.
+
+There are limits. A browser that's killed may lose its last saves. Renaming a level or raising its par
+may drop its score.
 
 ## What's proved
 
