@@ -1,5 +1,6 @@
 import test_tabs { BrowserTab, css, role }
-import ./helpers { figures, open_game, open_level, press_all }
+import ./helpers { drag, figures, open_game, open_level, press_all }
+import ./hex { Cell }
 
 with test_tabs
 
@@ -93,4 +94,21 @@ test "a game that isn't finished saves no score, and Undo doesn't take a saved o
   expect tab.stored(:local, "scores") is none
   press_all(tab, "z s z")
   expect tab.stored(:local, "scores") == `{"best":{"First Seam":3}}`
+}
+
+test "one damaged score costs no other its stars, even after the next nest is saved" {
+  set_time_limit(120s)
+  tab = open_level(1)
+  tab.store(:local, "scores", `{"best":{"First Seam":3,"Three Walls":"two","Soft and Stiff":5}}`)
+  tab.reload()
+  tab.click("Branches")
+  expect tab.texts(css(".levels header p")) == ["5 of 45 stars"]
+  expect [1, 2, 3].map(n => tab.count(css(".levels li:nth-child({n}) .earned"))) == [3, 0, 2]
+
+  tab.press("escape")
+  drag(tab, 1, Cell { q: 1, r: 1 }, Cell { q: -2, r: 1 })
+  press_all(tab, "h h s")
+  tab.reload()
+  tab.click("Branches")
+  expect tab.is_visible("8 of 45 stars")
 }
