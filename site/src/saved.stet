@@ -5,7 +5,7 @@ import ./level { Level }
 import ./levels
 import ./scores { Scores }
 
-live scores_slot = storage.slot("scores", Scores())
+live scores_slot = storage.slot("scores", Scores(), from_text: scores.from_text)
 live level_slot = storage.slot("level", Text())
 live muted_slot = storage.slot("muted", false)
 

@@ -10,6 +10,8 @@ pub Scores is Json
 
 pub fn Scores.new() -> Scores { Scores {} }
 
+pub fn from_text(text: Str) -> Scores? { json.try_decode<Scores>(text) }
+
 // No game can beat par, so a score below it counts as none.
 pub fn Scores.best_at(self, level: Level) -> Int? {
   claim if result is some(hauls) { hauls >= level.par and @best.get(level.name) == hauls }
