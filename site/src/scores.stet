@@ -10,7 +10,21 @@ pub Scores is Json
 
 pub fn Scores.new() -> Scores { Scores {} }
 
-pub fn from_text(text: Str) -> Scores? { json.try_decode<Scores>(text) }
+pub fn from_text(text: Str) -> Scores? { json.try_decode<Scores>(text) else return salvage(text) }
+
+// Reads each entry by itself, and leaves out any that isn't a whole number. A strict parser would
+// refuse them all for one name that's repeated, or for half of a character.
+fn salvage(text: Str) -> Scores? {
+  options = json.Options { allow_duplicates: true, keep_deeper_raw: true }
+  document = json.parse_with(json.make_strict(text, :null), options) catch _ { return none }
+  var best = Map<Text, Int>()
+  for entry in try document.at("best").as_object() {
+    hauls = entry.value.decode<Int>() catch _ { continue }
+    best[entry.name] = hauls
+  }
+
+  Scores { best }
+}
 
 // No game can beat par, so a score below it counts as none.
 pub fn Scores.best_at(self, level: Level) -> Int? {
