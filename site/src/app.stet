@@ -5,7 +5,13 @@ import ./keys
 import ./level_list { LevelList }
 import ./panel
 import ./saved
+import ./sound { Speaker, WebAudio }
 import ./stage { Stage }
+
+with Speaker = WebAudio {}
+
+// No note goes round the check that the sound is on.
+claim never uses sound.start_note except [sound.run]
 
 view Page() {
   var shows_levels = false

@@ -45,6 +45,7 @@ fn show(take next: Game) {
 // Every refusal that the player is shown comes through here.
 pub fn refuse(reason: Refusal) {
   proved require is_true_of(reason, @game)
+  claim sound.play_refusal called
 
   @refusal = reason
   @refusal_count += 1
@@ -54,6 +55,9 @@ pub fn refuse(reason: Refusal) {
 pub fn forget_refusal() { @refusal = none }
 
 pub fn play(move: Move) {
+  // A move sounds if it's made, and otherwise its refusal does.
+  claim old @is_won or (show called and sound.play_move(move) called) or refuse called
+
   if @is_won { return }
   next = after(move) catch reason { return refuse(reason) }
   if not replaces_chain(move) { @history.record(@game) }

@@ -3,12 +3,14 @@ import browser
 import ./game { Game, Move }
 import ./saved
 
-// A browser allows sound only after a click or a key press, so this is made for the first note.
-var audio: AudioContext? = none
+// A test listens here. The times are in seconds.
+pub port Speaker {
+  pluck(frequency: F64, delay: F64, ring: F64)
+}
 
 // `game` is as the move left it.
 pub fn play_move(move: Move, game: Game) {
-  claim if old saved.is_muted { pluck never called }
+  claim if old saved.is_muted { Speaker.pluck never called }
   claim run called
 
   match move {
@@ -22,26 +24,37 @@ pub fn play_move(move: Move, game: Game) {
 }
 
 pub fn play_refusal() {
-  claim if old saved.is_muted { pluck never called }
+  claim if old saved.is_muted { Speaker.pluck never called }
   claim run called
 
   run([130.0, 110.0], 0.08, 0.15)
 }
 
-// Plucks each of the frequencies in turn. The times are in seconds.
+// Plucks each of the frequencies in turn.
 fn run(frequencies: [F64], spacing: F64, ring: F64) {
-  claim if old saved.is_muted { pluck never called }
-  claim if not old saved.is_muted and @audio is not none { pluck.calls.size == frequencies.size }
+  claim Speaker.pluck.calls.size == if old saved.is_muted { 0 } else { frequencies.size }
 
   if saved.is_muted { return }
-  if @audio is none and window.supports("AudioContext") { @audio = AudioContext() }
-  context = @audio else return
-  for i, frequency in frequencies {
-    pluck(context, frequency, context.current_time + spacing * F64(i), ring)
+  for i, frequency in frequencies { Speaker.pluck(frequency, spacing * F64(i), ring) }
+}
+
+// A browser allows sound only after a click or a key press, so this is made for the first note.
+var audio: AudioContext? = none
+
+pub data WebAudio {}
+
+pub WebAudio is Speaker {
+  fn pluck(self, frequency: F64, delay: F64, ring: F64) {
+    claim start_note called
+
+    start_note(frequency, delay, ring)
   }
 }
 
-fn pluck(context: AudioContext, frequency: F64, start: F64, ring: F64) {
+fn start_note(frequency: F64, delay: F64, ring: F64) {
+  if @audio is none and window.supports("AudioContext") { @audio = AudioContext() }
+  context = @audio else return
+  start = context.current_time + delay
   tone = OscillatorNode(context, frequency: frequency, type: :triangle)
   volume = GainNode(context)
   volume.gain.set_value_at_time(0.12, start)

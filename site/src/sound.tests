@@ -1,0 +1,34 @@
+import test_tabs { BrowserTab }
+import ./helpers { notice, open_game, open_level }
+
+type Silence {}
+
+Silence is Speaker {
+  fn pluck(self, _frequency: F64, _delay: F64, _ring: F64) {}
+}
+
+with test_tabs, Speaker = Silence {}
+
+// How many notes each of the keys starts.
+fn notes_of(tab: BrowserTab, keys: Str) -> List<Int> {
+  keys.split(' ').list().map(key => {
+    before = Speaker.pluck.calls.size
+    tab.press(key)
+    Speaker.pluck.calls.size - before
+  })
+}
+
+test "each move and each refusal starts its notes" {
+  expect notes_of(open_game(), "h right h l right h h h s") == [2, 3, 1, 3, 3, 1, 1, 1, 5]
+}
+
+test "a seam that doesn't finish the nest sounds, and so do the page's own refusals" {
+  expect notes_of(open_level(2), "s right h right h s") == [2, 3, 1, 2, 1, 5]
+}
+
+test "with the sound off, nothing starts a note" {
+  tab = open_game()
+  tab.click("Sound")
+  expect notes_of(tab, "h right h l right h h h s") == [0; 9]
+  expect notice(tab).starts_with("The queen moves in!")
+}
