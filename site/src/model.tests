@@ -205,7 +205,7 @@ fn random_spot(game: Game) -> Spot {
 }
 
 // Most moves that are wholly random get refused, so some are drawn from those on offer.
-fn random_move(game: Game) -> Move {
+pub fn random_move(game: Game) -> Move {
   (chains, seams) = (choices.chains(game), choices.seams(game))
   match Random.below(12) {
     0 => :release
@@ -220,7 +220,7 @@ fn random_move(game: Game) -> Move {
   }
 }
 
-fn is_accepted(edit game: Game, move: Move) -> Bool {
+pub fn is_accepted(edit game: Game, move: Move) -> Bool {
   game.play(move) catch _ { return false }
   true
 }

@@ -1,5 +1,6 @@
 // The level that's being played, and all that a player can do in it.
 import extra/undo
+import ./attempt as attempts { Attempt }
 import ./branch { Seam }
 import ./chain { Chain }
 import ./chamber
@@ -10,8 +11,10 @@ import ./saved
 import ./sound
 
 pub var level_number: Size = saved.last_level()
-pub var game = levels.all[@level_number].start()
-var history = undo.History<Game>.new()
+var attempt = Attempt(levels.all[@level_number].start())
+
+// The attempts that Restart has set aside since the level was opened.
+var restarted = undo.History<Attempt>.new()
 
 // Why the latest move was refused, if it was.
 pub var refusal: Refusal? = none
@@ -21,23 +24,24 @@ pub var refusal_count = 0
 var seam_number = 0
 
 pub live level = levels.all[@level_number]
+pub live game: Game = @attempt.game()
 pub live largest_chamber = chamber.largest(@game.branch)
 pub live is_won = @game.nest() is not none
-pub live can_undo = @history.can_undo()
-pub live has_begun = @game != @level.start()
+pub live can_undo = not @attempt.moves.is_empty() or @restarted.can_undo()
+pub live has_begun = @attempt.has_begun()
 pub live seams: List<Seam> = if @is_won { [] } else { choices.seams(@game) }
 pub live next_seam = @seams.get(@seam_number)
 
 pub fn open_level(number: Size) {
   @level_number = number
-  @history.clear()
+  @restarted.clear()
   saved.keep_level(@level.name)
-  show(levels.all[number].start())
+  show(Attempt(levels.all[number].start()))
 }
 
 // Every change to the game comes through here.
-fn show(take next: Game) {
-  @game = next
+fn show(take next: Attempt) {
+  @attempt = next
   @refusal = none
   @seam_number = 0
 }
@@ -59,29 +63,17 @@ pub fn play(move: Move) {
   claim old @is_won or (show called and sound.play_move(move) called) or refuse called
 
   if @is_won { return }
-  next = after(move) catch reason { return refuse(reason) }
-  if not replaces_chain(move) { @history.record(@game) }
+  var next = @attempt
+  next.play(move) catch reason { return refuse(reason) }
   show(next)
   sound.play_move(move, @game)
   if @is_won { saved.record(@level, @game) }
 }
 
-// A chain that hasn't moved anything makes way for a new one, and the two are one step to undo.
-fn replaces_chain(move: Move) -> Bool {
-  move is :stretch(_, _) and @game.chain is not none and not choices.has_hauled(@game)
-}
-
-fn after(move: Move) -> Game {
-  var next = @game
-  if replaces_chain(move) { next.play(:release) }
-  next.play(move)
-  next
-}
-
 // The game as it would be with this chain stretched.
 pub fn with_chain(chain: Chain?) -> Game {
   next = chain else return @game
-  after(:stretch(next.from, next.direction)) catch _ { @game }
+  @attempt.after(:stretch(next.from, next.direction)) catch _ { @game }
 }
 
 pub fn stretch(chain: Chain) { play(:stretch(chain.from, chain.direction)) }
@@ -103,13 +95,15 @@ pub fn cycle_seam() {
 }
 
 pub fn undo_move() {
-  var earlier = @game
-  if @history.undo(edit earlier) { show(earlier) }
+  if not @can_undo { return }
+  var earlier = @attempt
+  if earlier.moves.is_empty() { @restarted.undo(edit earlier) } else { earlier.undo() }
+  show(earlier)
 }
 
 // A restart can be undone too.
 pub fn restart() {
   if not @has_begun { return }
-  @history.record(@game)
-  show(@level.start())
+  @restarted.record(@attempt)
+  show(Attempt(@level.start()))
 }

@@ -1,0 +1,71 @@
+// A game, with the moves that led to it from its start. Each move is one step to undo.
+import ./game { Game, Move, is_true_of }
+
+// `games` has the start, and then the game that each move left.
+pub type Attempt { games: List<Game>, pub readonly moves: List<Move> }
+  claim @games.size == @moves.size + 1
+  // Every position in it is one that the rules have reached.
+  claim every i, move in @moves { outcome(@games[i], move) == @games[i + 1] }
+
+// This is none if the move is refused, or if the queen has already moved in.
+fn outcome(game: Game, move: Move) -> Game? {
+  if game.nest() is not none { return none }
+  played(game, move) catch _ { return none }
+}
+
+fn played(take game: Game, move: Move) -> Game {
+  game.play(move)
+  game
+}
+
+pub fn Attempt.new(start: Game) -> Attempt { Attempt { games: [start], moves: [] } }
+
+// Returns none unless every one of the moves can be made.
+pub fn Attempt.replay(start: Game, moves: [Move]) -> Attempt? {
+  claim if result is some(found) { found.start() == start and found.moves == moves }
+
+  // Any attempt comes back from its moves, with every position that it went through.
+  claim every left: Attempt {
+    if left.start() == start and left.moves == moves { result == left }
+  }
+
+  var games: List<Game> = [start]
+  for i, move in moves { games.push(try outcome(games[i], move)) }
+  Attempt { games, moves }
+}
+
+pub fn Attempt.start(self) -> read Game { @games[0] }
+pub fn Attempt.game(self) -> read Game { @games[@moves.size] }
+
+// A chain that was let go before any haul leaves steps to undo, but the game as it started.
+pub fn Attempt.has_begun(self) -> Bool { @game() != @start() }
+
+// The game as the move would leave it.
+pub fn Attempt.after(self, move: Move) -> Game {
+  played(@games[@moves.size - if @replaces_chain(move) { 1 } else { 0 }], move)
+}
+
+// A chain that hasn't moved anything makes way for a new one, and the two are one step to undo.
+fn Attempt.replaces_chain(self, move: Move) -> Bool {
+  move is :stretch(_, _) and @moves.last() is some(:stretch(_, _))
+}
+
+pub fn Attempt.play(edit self, move: Move) {
+  proved require @game().nest() is none
+  claim @start() == old @start()
+  claim if succeeds { @moves.last() == move }
+  claim if fails reason { is_true_of(reason, @game()) and identical(self, old self) }
+
+  next = @after(move)
+  if @replaces_chain(move) { @undo() }
+  @games.push(next)
+  @moves.push(move)
+}
+
+pub fn Attempt.undo(edit self) {
+  require not @moves.is_empty()
+  claim @games == (old @games)[..old @moves.size]
+
+  _ = @games.pop()
+  _ = @moves.pop()
+}
