@@ -58,9 +58,13 @@ pub fn click_at(tab: BrowserTab, level: Size, place: Point) {
   tab.pointer_up()
 }
 
-pub fn open_level(number: Size) -> BrowserTab {
-  tab = open_game()
+pub fn choose_level(tab: BrowserTab, number: Size) {
   tab.click("Branches")
   tab.click(css(".levels li:nth-child({number + 1}) button"))
+}
+
+pub fn open_level(number: Size) -> BrowserTab {
+  tab = open_game()
+  choose_level(tab, number)
   tab
 }

@@ -1,6 +1,8 @@
 // What's kept in the browser between visits.
 import storage
+import ./attempt { Attempt }
 import ./game { Game }
+import ./kept
 import ./level { Level }
 import ./levels
 import ./scores { Scores }
@@ -8,6 +10,10 @@ import ./scores { Scores }
 live scores_slot = storage.slot("scores", Scores(), from_text: scores.from_text)
 live level_slot = storage.slot("level", Text())
 live muted_slot = storage.slot("muted", false)
+
+// Each level's game has a key of its own, so that neither damage nor another tab's save can touch
+// the others. They aren't slots, since a game that's being played mustn't follow another tab's.
+const game_prefix = "game/"
 
 pub live progress: Scores = @scores_slot.value
 pub live is_muted: Bool = @muted_slot.value
@@ -25,5 +31,17 @@ pub fn last_level() -> Size {
 }
 
 pub fn keep_level(name: Str) { @level_slot.set(name) }
+
+fn key_of(level: Level) -> Text { game_prefix + level.name }
+
+// The level's unfinished game, or else its start.
+pub fn attempt_at(level: Level) -> Attempt {
+  text = Storage.get(:local, key_of(level)) else return Attempt(level.start())
+  kept.from_text(level, text) else Attempt(level.start())
+}
+
+pub fn keep_attempt(level: Level, attempt: Attempt) {
+  _ = Storage.set(:local, key_of(level), kept.to_text(level, attempt))
+}
 
 pub fn toggle_sound() { @muted_slot.set(not @is_muted) }

@@ -11,7 +11,7 @@ import ./saved
 import ./sound
 
 pub var level_number: Size = saved.last_level()
-var attempt = Attempt(levels.all[@level_number].start())
+var attempt = saved.attempt_at(levels.all[@level_number])
 
 // The attempts that Restart has set aside since the level was opened.
 var restarted = undo.History<Attempt>.new()
@@ -33,13 +33,21 @@ pub live seams: List<Seam> = if @is_won { [] } else { choices.seams(@game) }
 pub live next_seam = @seams.get(@seam_number)
 
 pub fn open_level(number: Size) {
+  // Opening a game makes no sound, earns no score, and replaces no kept game.
+  claim sound.run never called and saved.record never called and saved.keep_attempt never called
+
   @level_number = number
   @restarted.clear()
   saved.keep_level(@level.name)
-  show(Attempt(levels.all[number].start()))
+  show(saved.attempt_at(@level))
 }
 
-// Every change to the game comes through here.
+// Every change that the player makes to the game comes through here.
+fn change(take next: Attempt) {
+  saved.keep_attempt(@level, next)
+  show(next)
+}
+
 fn show(take next: Attempt) {
   @attempt = next
   @refusal = none
@@ -60,12 +68,12 @@ pub fn forget_refusal() { @refusal = none }
 
 pub fn play(move: Move) {
   // A move sounds if it's made, and otherwise its refusal does.
-  claim old @is_won or (show called and sound.play_move(move) called) or refuse called
+  claim old @is_won or (change called and sound.play_move(move) called) or refuse called
 
   if @is_won { return }
   var next = @attempt
   next.play(move) catch reason { return refuse(reason) }
-  show(next)
+  change(next)
   sound.play_move(move, @game)
   if @is_won { saved.record(@level, @game) }
 }
@@ -98,12 +106,12 @@ pub fn undo_move() {
   if not @can_undo { return }
   var earlier = @attempt
   if earlier.moves.is_empty() { @restarted.undo(edit earlier) } else { earlier.undo() }
-  show(earlier)
+  change(earlier)
 }
 
 // A restart can be undone too.
 pub fn restart() {
   if not @has_begun { return }
   @restarted.record(@attempt)
-  show(Attempt(@level.start()))
+  change(Attempt(@level.start()))
 }

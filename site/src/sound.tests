@@ -1,5 +1,5 @@
 import test_tabs { BrowserTab }
-import ./helpers { notice, open_game, open_level }
+import ./helpers { choose_level, notice, open_game, open_level }
 
 type Silence {}
 
@@ -31,4 +31,13 @@ test "with the sound off, nothing starts a note" {
   tab.click("Sound")
   expect notes_of(tab, "h right h l right h h h s") == [0; 9]
   expect notice(tab).starts_with("The queen moves in!")
+}
+
+test "a kept game opens without a sound" {
+  tab = open_game()
+  expect notes_of(tab, "right h") == [3, 1]
+  tab.reload()
+  choose_level(tab, 1)
+  choose_level(tab, 0)
+  expect Speaker.pluck.calls.size == 4 and notes_of(tab, "h") == [1]
 }

@@ -1,0 +1,148 @@
+import test_tabs { BrowserTab, css }
+import ./helpers { choose_level, figures, notice, open_game, open_level, press_all }
+
+with test_tabs
+
+// All that the page says about the game.
+fn position(tab: BrowserTab) -> List<Text> {
+  figures(tab) + [notice(tab), tab.name_of(css("#branch")), "{tab.is_disabled("Undo")}"]
+}
+
+fn is_at_start(tab: BrowserTab) -> Bool { tab.is_disabled("Restart") and tab.is_disabled("Undo") }
+
+test "a reload keeps a half-built nest, and of a finished one only the score" {
+  set_time_limit(120s)
+  tab = open_game()
+  press_all(tab, "right h")
+  tab.reload()
+  expect notice(tab).starts_with("The chain runs from A east to B.")
+  expect figures(tab) == ["0", "1", "0", "1"]
+  expect tab.name_of(css("#branch")).contains("A: stiffness 2,")
+
+  press_all(tab, "h h s")
+  expect notice(tab) == "The queen moves in! You closed 2 cells in 3 hauls."
+  expect tab.count(css(".result .earned")) == 3
+  tab.reload()
+  expect is_at_start(tab) and tab.stored(:local, "game/First Seam") is none
+  tab.click("Branches")
+  expect tab.count(css(".levels li:first-child .earned")) == 3
+}
+
+test "a look at another branch gives back no haul" {
+  set_time_limit(120s)
+  tab = open_game()
+  as_grown = tab.name_of(css("#branch"))
+  press_all(tab, "right h l")
+  choose_level(tab, 1)
+  expect is_at_start(tab)
+  choose_level(tab, 0)
+  expect tab.name_of(css("#branch")) == as_grown and figures(tab) == ["6", "1", "0", "1"]
+  press_all(tab, "right h h h s")
+  expect notice(tab) == "The queen moves in! You closed 2 cells in 4 hauls."
+  expect tab.count(css(".result .earned")) == 2
+}
+
+test "Undo goes on after a reload, and is kept too" {
+  set_time_limit(120s)
+  tab = open_level(2)
+  press_all(tab, "right h h s")
+  left = position(tab)
+  tab.reload()
+  expect position(tab) == left and figures(tab) == ["4", "1", "0", "2"]
+  tab.press("z")
+  expect notice(tab).starts_with("The edges meet.") and tab.is_enabled("Stitch A to B")
+  expect figures(tab) == ["0", "2", "0", "2"]
+  tab.reload()
+  press_all(tab, "z z z")
+  expect is_at_start(tab) and figures(tab) == ["4", "2", "0", "0"]
+}
+
+test "a Restart is kept, and so is a nest whose last seam is undone" {
+  set_time_limit(120s)
+  tab = open_game()
+  press_all(tab, "right h r")
+  tab.reload()
+  expect is_at_start(tab)
+  press_all(tab, "right h h h s z")
+  tab.reload()
+  expect notice(tab).starts_with("The edges meet.") and figures(tab) == ["0", "1", "2", "3"]
+  tab.click("Branches")
+  expect tab.count(css(".levels li:first-child .earned")) == 3
+}
+
+test "Undo has the same steps after a reload, whatever was replaced, let go or restarted" {
+  set_time_limit(120s)
+  tab = open_game()
+  var earlier = List<List<Text>>()
+  for keys in ["right right", "l", "left right", "h r z"] {
+    earlier.push(position(tab))
+    press_all(tab, keys)
+    tab.reload()
+  }
+
+  for expected in earlier.reversed() {
+    tab.press("z")
+    expect position(tab) == expected
+  }
+}
+
+test "Next opens a kept game without its hint or refusal, and the finished branch starts again" {
+  set_time_limit(120s)
+  tab = open_level(1)
+  press_all(tab, "right h")
+  left = position(tab)
+  press_all(tab, "t right")
+  choose_level(tab, 0)
+  press_all(tab, "right h h h s")
+  tab.click("Next")
+  expect position(tab) == left
+  choose_level(tab, 0)
+  expect is_at_start(tab)
+}
+
+test "a damaged game, or another branch's, is dropped and costs nothing else" {
+  set_time_limit(120s)
+  tab = open_game()
+  tab.store(:local, "scores", `{"best":{"First Seam":4}}`)
+  press_all(tab, "right h")
+  choose_level(tab, 2)
+  press_all(tab, "right h h s")
+  left = position(tab)
+  other = tab.stored(:local, "game/Soft and Stiff") else panic("it wasn't kept")
+  tab.store(:local, "game/First Seam", each("nonsense", other[..]))
+  tab.reload()
+  expect position(tab) == left
+  choose_level(tab, 0)
+  tab.reload()
+  expect is_at_start(tab) and tab.stored(:local, "scores") == `{"best":{"First Seam":4}}`
+}
+
+test "two tabs on different branches keep each other's games" {
+  set_time_limit(120s)
+  (first, second) = (open_game(), open_game())
+  press_all(first, "right h")
+  choose_level(second, 2)
+  press_all(second, "right h h s")
+  first.press("h")
+
+  third = open_game()
+  for number in [0, 2] {
+    choose_level(third, number)
+    expect figures(third)[3] == "2"
+  }
+}
+
+test "two tabs on one branch each play their own game, and the latest change is kept" {
+  set_time_limit(120s)
+  (first, second) = (open_game(), open_game())
+  press_all(first, "right h h")
+  expect is_at_start(second)
+  press_all(second, "left h")
+  expect figures(first)[3] == "2"
+
+  // Neither a refusal nor leaving is a change.
+  first.press("right")
+  choose_level(first, 1)
+  choose_level(first, 0)
+  expect position(first) == position(second) and figures(first)[3] == "1"
+}
