@@ -15,6 +15,12 @@ live muted_slot = storage.slot("muted", false)
 // the others. They aren't slots, since a game that's being played mustn't follow another tab's.
 const game_prefix = "game/"
 
+// A change that the browser refused to save. It counts in this tab for as long as its key holds the
+// text that it should have replaced.
+data Unsaved { text: Text?, replaces: Text? }
+
+var unsaved = Map<Text, Unsaved>()
+
 pub live progress: Scores = @scores_slot.value
 pub live is_muted: Bool = @muted_slot.value
 
@@ -36,12 +42,22 @@ fn key_of(level: Level) -> Text { game_prefix + level.name }
 
 // The level's unfinished game, or else its start.
 pub fn attempt_at(level: Level) -> Attempt {
-  text = Storage.get(:local, key_of(level)) else return Attempt(level.start())
+  text = latest_text(key_of(level)) else return Attempt(level.start())
   kept.from_text(level, text) else Attempt(level.start())
 }
 
+fn latest_text(key: Str) -> Text? {
+  stored = Storage.get(:local, key)
+  if @unsaved.get(key) is some(change) and change.replaces == stored { change.text } else { stored }
+}
+
 pub fn keep_attempt(level: Level, attempt: Attempt) {
-  _ = Storage.set(:local, key_of(level), kept.to_text(level, attempt))
+  (key, text) = (key_of(level), kept.to_text(level, attempt))
+  if Storage.set(:local, key, text) {
+    _ = @unsaved.swap_remove(key)
+  } else {
+    @unsaved[key] = Unsaved { text, replaces: Storage.get(:local, key) }
+  }
 }
 
 pub fn toggle_sound() { @muted_slot.set(not @is_muted) }

@@ -146,3 +146,34 @@ test "two tabs on one branch each play their own game, and the latest change is 
   choose_level(first, 0)
   expect position(first) == position(second) and figures(first)[3] == "1"
 }
+
+test "if the browser refuses to save, play goes on, and the tab still keeps its games" {
+  set_time_limit(120s)
+  tab = open_game()
+  tab.press("right")
+  tab.set_storage_full(true)
+  press_all(tab, "h h")
+  choose_level(tab, 1)
+  choose_level(tab, 0)
+  expect figures(tab)[3] == "2"
+  press_all(tab, "h s")
+  expect notice(tab) == "The queen moves in! You closed 2 cells in 3 hauls."
+
+  // The first save that's allowed has the whole game.
+  tab.set_storage_full(false)
+  tab.press("z")
+  tab.reload()
+  expect figures(tab) == ["0", "1", "2", "3"]
+}
+
+test "a change that couldn't be saved gives way to a later one from another tab" {
+  set_time_limit(120s)
+  (first, second) = (open_game(), open_game())
+  first.set_storage_full(true)
+  press_all(first, "right h")
+  first.set_storage_full(false)
+  press_all(second, "right h h")
+  choose_level(first, 1)
+  choose_level(first, 0)
+  expect figures(first)[3] == "2"
+}
