@@ -165,6 +165,7 @@ dialog.levels { width: 56rem; max-width: calc(100vw - 1.5rem) }
 
 .tile {
   display: grid;
+  align-content: start;
   justify-items: center;
   gap: 0.2rem;
   width: 100%;
@@ -181,6 +182,7 @@ dialog.levels { width: 56rem; max-width: calc(100vw - 1.5rem) }
 .tile > svg { width: 100%; height: 5.2rem }
 .tile b { font-size: 0.8rem }
 .tile small { color: var(--faint) }
+.tile .in-progress { color: var(--amber); font-size: 0.8rem; font-weight: 600 }
 .leaf-young { fill: #c0dc58 }
 .leaf-grown { fill: #41a856 }
 .leaf-old { fill: #b06e37 }

@@ -1,5 +1,6 @@
 // The dialog for choosing a level.
 import icons { Icon }
+import storage
 import widgets/dialog
 import ./camera { Frame }
 import ./level { Level }
@@ -10,7 +11,12 @@ import ./session
 import ./words
 
 pub view LevelList(on.close) {
+  var in_progress = saved.in_progress()
+
+  live other_tabs = storage.watch(saved.game_prefix, on.outside_change: read_games())
   live total = levels.all.sum(level => saved.progress.stars(level))
+
+  fn read_games() { @in_progress = saved.in_progress() }
 
   <dialog.Dialog class="levels" aria-label="Branches" on.close={on.close()}>
     <header>
@@ -26,6 +32,7 @@ pub view LevelList(on.close) {
           <Tile
             level={level}
             number={number}
+            is_in_progress={@in_progress[number]}
             on.choose={
               if number != session.level_number { session.open_level(number) }
               on.close()
@@ -37,7 +44,7 @@ pub view LevelList(on.close) {
   </dialog.Dialog>
 }
 
-view Tile(level: Level, number: Size, on.choose) {
+view Tile(level: Level, number: Size, is_in_progress: Bool, on.choose) {
   live is_open = number == session.level_number
 
   <button class="plain tile" aria-pressed={@is_open} autofocus={@is_open} on.click={on.choose()}>
@@ -51,6 +58,7 @@ view Tile(level: Level, number: Size, on.choose) {
         "Par {level.par}"
       }
     </small>
+    if is_in_progress { <span class="in-progress">"In progress"</span> }
   </button>
 }
 

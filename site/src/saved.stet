@@ -13,7 +13,7 @@ live muted_slot = storage.slot("muted", false)
 
 // Each level's game has a key of its own, so that neither damage nor another tab's save can touch
 // the others. They aren't slots, since a game that's being played mustn't follow another tab's.
-const game_prefix = "game/"
+pub const game_prefix = "game/"
 
 // A change that the browser refused to save. It counts in this tab for as long as its key holds the
 // text that it should have replaced.
@@ -45,6 +45,9 @@ pub fn attempt_at(level: Level) -> Attempt {
   text = latest_text(key_of(level)) else return Attempt(level.start())
   kept.from_text(level, text) else Attempt(level.start())
 }
+
+// For each level, whether it has a kept game that differs from its start.
+pub fn in_progress() -> List<Bool> { levels.all.map(level => attempt_at(level).has_begun()) }
 
 fn latest_text(key: Str) -> Text? {
   stored = Storage.get(:local, key)

@@ -10,6 +10,16 @@ fn position(tab: BrowserTab) -> List<Text> {
 
 fn is_at_start(tab: BrowserTab) -> Bool { tab.is_disabled("Restart") and tab.is_disabled("Undo") }
 
+const marked_tiles = ".tile:has(.in-progress) b"
+
+// The branches that the list marks as in progress.
+fn marked(tab: BrowserTab) -> List<Text> {
+  tab.click("Branches")
+  names = tab.texts(css(marked_tiles))
+  tab.click("Close")
+  names
+}
+
 test "a reload keeps a half-built nest, and of a finished one only the score" {
   set_time_limit(120s)
   tab = open_game()
@@ -24,6 +34,7 @@ test "a reload keeps a half-built nest, and of a finished one only the score" {
   expect tab.count(css(".result .earned")) == 3
   tab.reload()
   expect is_at_start(tab) and tab.stored(:local, "game/First Seam") is none
+  expect marked(tab) == []
   tab.click("Branches")
   expect tab.count(css(".levels li:first-child .earned")) == 3
 }
@@ -34,7 +45,7 @@ test "a look at another branch gives back no haul" {
   as_grown = tab.name_of(css("#branch"))
   press_all(tab, "right h l")
   choose_level(tab, 1)
-  expect is_at_start(tab)
+  expect is_at_start(tab) and marked(tab) == ["1. First Seam"]
   choose_level(tab, 0)
   expect tab.name_of(css("#branch")) == as_grown and figures(tab) == ["6", "1", "0", "1"]
   press_all(tab, "right h h h s")
@@ -62,12 +73,15 @@ test "a Restart is kept, and so is a nest whose last seam is undone" {
   tab = open_game()
   press_all(tab, "right h r")
   tab.reload()
-  expect is_at_start(tab)
+  expect is_at_start(tab) and marked(tab) == []
   press_all(tab, "right h h h s z")
   tab.reload()
   expect notice(tab).starts_with("The edges meet.") and figures(tab) == ["0", "1", "2", "3"]
   tab.click("Branches")
   expect tab.count(css(".levels li:first-child .earned")) == 3
+  expect ["Best: 3 hauls", "In progress"].all(
+    text => tab.has_text(css(".levels li:first-child"), text)
+  )
 }
 
 test "Undo has the same steps after a reload, whatever was replaced, let go or restarted" {
@@ -115,6 +129,7 @@ test "a damaged game, or another branch's, is dropped and costs nothing else" {
   choose_level(tab, 0)
   tab.reload()
   expect is_at_start(tab) and tab.stored(:local, "scores") == `{"best":{"First Seam":4}}`
+  expect marked(tab) == ["3. Soft and Stiff"]
 }
 
 test "two tabs on different branches keep each other's games" {
@@ -126,6 +141,7 @@ test "two tabs on different branches keep each other's games" {
   first.press("h")
 
   third = open_game()
+  expect marked(third) == ["1. First Seam", "3. Soft and Stiff"]
   for number in [0, 2] {
     choose_level(third, number)
     expect figures(third)[3] == "2"
@@ -154,6 +170,8 @@ test "if the browser refuses to save, play goes on, and the tab still keeps its 
   tab.set_storage_full(true)
   press_all(tab, "h h")
   choose_level(tab, 1)
+  tab.press("right")
+  expect marked(tab) == ["1. First Seam", "2. Three Walls"]
   choose_level(tab, 0)
   expect figures(tab)[3] == "2"
   press_all(tab, "h s")
@@ -176,4 +194,21 @@ test "a change that couldn't be saved gives way to a later one from another tab"
   choose_level(first, 1)
   choose_level(first, 0)
   expect figures(first)[3] == "2"
+}
+
+test "a chain alone is progress, and one that's let go before any haul isn't" {
+  tab = open_game()
+  tab.press("right")
+  expect marked(tab) == ["1. First Seam"]
+  tab.press("l")
+  expect marked(tab) == [] and tab.is_enabled("Undo")
+}
+
+test "an open list follows another tab's game" {
+  (first, second) = (open_game(), open_level(1))
+  second.click("Branches")
+  first.press("right")
+  expect second.texts(css(marked_tiles)) == ["1. First Seam"]
+  first.press("z")
+  expect second.texts(css(marked_tiles)) == []
 }
