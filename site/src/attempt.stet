@@ -5,7 +5,14 @@ import ./game { Game, Move, is_true_of }
 pub type Attempt { games: List<Game>, pub readonly moves: List<Move> }
   claim @games.size == @moves.size + 1
   // Every position in it is one that the rules have reached.
-  claim every i, move in @moves { outcome(@games[i], move) == @games[i + 1] }
+  claim every i, move in @moves {
+    if outcome(@games[i], move) returns next { next == @games[i + 1] }
+  }
+  // These follow from that, and show why a refusal of a chain that replaces another is true.
+  claim every game in @games { game.colony == @games[0].colony }
+  claim every i, move in @moves {
+    move is not :stretch(_, _) or @games[i + 1].chain is not none
+  }
 
 // This is none if the move is refused, or if the queen has already moved in.
 fn outcome(game: Game, move: Move) -> Game? {
@@ -30,7 +37,14 @@ pub fn Attempt.replay(start: Game, moves: [Move]) -> Attempt? {
   }
 
   var games: List<Game> = [start]
-  for i, move in moves { games.push(try outcome(games[i], move)) }
+  for i, move in moves {
+    invariant every left: Attempt {
+      if left.start() == start and left.moves == moves { games.is_prefix_of(left.games) }
+    }
+
+    games.push(try outcome(games[i], move))
+  }
+
   Attempt { games, moves }
 }
 

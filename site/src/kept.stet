@@ -9,8 +9,15 @@ import ./level { Level }
 data KeptGame { level: Text, moves: List<Move> }
 KeptGame is Json { is_saved = true }
 
+spec fn is_text_of(text: Str, level: Level, attempt: Attempt) -> Bool {
+  json.spells(text, KeptGame { level: level.name, moves: attempt.moves })
+}
+
 // There's nothing to keep before the first move, or once the queen has moved in.
 pub fn to_text(level: Level, attempt: Attempt) -> Text? {
+  claim (result is none) == (attempt.moves.is_empty() or attempt.game().nest() is not none)
+  claim if result is some(text) { is_text_of(text, level, attempt) }
+
   if attempt.moves.is_empty() or attempt.game().nest() is not none { return none }
   json.encode(KeptGame { level: level.name, moves: attempt.moves })
 }
@@ -21,14 +28,17 @@ pub fn from_text(level: Level, text: Str) -> Attempt? {
     found.start() == level.start() and found.game().nest() is none
   }
 
+  // An unfinished game comes back exactly as it was left, with each of its steps to undo.
+  claim every left: Attempt {
+    if is_text_of(text, level, left)
+        and left.start() == level.start()
+        and left.game().nest() is none {
+      result == left
+    }
+  }
+
   kept = try json.try_decode<KeptGame>(text)
   if kept.level != level.name { return none }
   attempt = try Attempt.replay(level.start(), kept.moves)
   if attempt.game().nest() is none { attempt } else { none }
-}
-
-// An unfinished game comes back exactly as it was left, with each of its steps to undo.
-pub proof fn reads_back(level: Level, left: Attempt) {
-  require left.start() == level.start() and not left.moves.is_empty() and left.game().nest() is none
-  claim to_text(level, left) is some(text) and from_text(level, text) == left
 }
