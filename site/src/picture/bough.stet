@@ -1,8 +1,7 @@
 // The forked bough that curves round a level, and that its stems grow from.
 import math { pi, tau }
 import ../camera { Frame }
-import ../point { Point, at_angle, curve, pitch, tangent }
-import ./blade { Blade }
+import ../point { Point, at_angle, curve, pitch }
 import ./pen { Pen, line, shape, tapered }
 
 // The bough forks at the lower left. One limb goes round each way, and they stop short of meeting.
@@ -30,11 +29,10 @@ fn limb_point(frame: Frame, turn: F64, along: F64) -> Point {
     + Point { x: way.x * (frame.half.x + clearance), y: way.y * (frame.half.y + clearance) }
 }
 
-// Where a leaf's twig leaves the bough, which is the nearest place behind the leaf.
-pub fn Bough.root_for(self, blade: Blade) -> Point {
-  behind = blade.midrib[0] - tangent(blade.midrib, 0) * (pitch * 1.6)
+// The nearest point that a stem can grow from.
+pub fn Bough.nearest(self, place: Point) -> Point {
   points = @limbs.flat_map(limb => limb[..limb.size - 3])
-  points.min_by(point => point.distance(behind)) else panic("the bough has no limbs")
+  points.min_by(point => point.distance(place)) else panic("the bough has no limbs")
 }
 
 pub fn Bough.draw(self, pen: Pen) {

@@ -1,9 +1,9 @@
-// Draws a leaf and its stem.
+// Draws a leaf.
 import browser
 import ../leaf { Age }
-import ../point { Point, curve, pitch, tangent }
+import ../point { Point }
 import ./blade { Blade }
-import ./pen { Pen, dot, line, shape, stroke_path, tapered }
+import ./pen { Pen, line, shape, stroke_path, tapered }
 
 pub data Colors { light: Str, dark: Str, vein: Str, rim: Str }
 
@@ -47,15 +47,4 @@ fn add_vein(pen: Pen, blade: Blade, edge: [Point], at: Size) {
 pub fn draw_fold(pen: Pen, from: Point, to: Point, colors: Colors) {
   line(pen, [from, from.toward(to, 0.33)], colors.rim, 34.0)
   line(pen, [from, from.toward(to, 0.33)], colors.dark, 30.0)
-}
-
-// A twig runs from the bough to the leaf, and its green end reddens as it nears its limit.
-pub fn draw_stem(pen: Pen, root: Point, blade: Blade, shift: Point, strain: F64) {
-  (grown_at, way) = (blade.midrib[0], tangent(blade.midrib, 0))
-  base = grown_at + shift
-  lead = way * min(pitch * 0.9, root.distance(grown_at) * 0.4)
-  path = curve(root, root.toward(grown_at - lead, 0.55), base - lead, base, steps: 20)
-  dot(pen, root, 5.0, "#5a4330")
-  shape(pen, tapered(path, 10.0, 4.0), "#5a4330")
-  line(pen, path[13..], "hsl({85.0 - 75.0 * strain} {42.0 + 25.0 * strain}% 48%)", 5.5)
 }

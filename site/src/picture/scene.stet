@@ -7,7 +7,7 @@ import ../chamber { Chamber }
 import ../game { Game, next_pull }
 import ../point { Point, center_of, pitch }
 import ./crew { Crew }
-import ./foliage { colors_of, draw_blade, draw_fold, draw_stem }
+import ./foliage { colors_of, draw_blade, draw_fold }
 import ./marks
 import ./motion { Motion }
 import ./nest
@@ -54,7 +54,7 @@ pub fn Scene.draw(self, pen: Pen) {
 fn Scene.draw_stems(self, pen: Pen) {
   for i, leaf in @game.branch.leaves {
     strain = F64(leaf.bend.notches()) / F64(leaf.age.reach)
-    draw_stem(pen, @scenery.roots[i], @scenery.blades[i], @motion.shift(i), strain)
+    @scenery.stems[i].draw(pen, @motion.shift(i), strain)
   }
 }
 

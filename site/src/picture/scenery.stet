@@ -10,9 +10,10 @@ import ./blade { Blade }
 import ./bough { Bough }
 import ./foliage { Colors, draw_blade }
 import ./pen { Pen, add_line, dot, hexagon, placed, shape, stroke_path }
+import ./stem { Stem }
 
-// `blades` and `roots` have an item for each of the level's leaves.
-pub data Scenery { frame: Frame, bough: Bough, blades: List<Blade>, roots: List<Point> }
+// `blades` and `stems` have an item for each of the level's leaves.
+pub data Scenery { frame: Frame, bough: Bough, blades: List<Blade>, stems: List<Stem> }
 
 const shaded = Colors { light: "#1d4a32", dark: "#173e2b", vein: "#2c6343", rim: "#112f21" }
 
@@ -20,7 +21,7 @@ pub fn Scenery.new(level: Level) -> Scenery {
   frame = frame_of(level)
   bough = Bough(frame)
   blades = level.leaves.map(leaf => Blade(leaf.spine))
-  Scenery { frame, roots: blades.map(blade => bough.root_for(blade)), bough, blades }
+  Scenery { frame, stems: stem.grow(bough, blades), bough, blades }
 }
 
 pub fn Scenery.draw(self, pen: Pen, seed: Int) {

@@ -1,0 +1,31 @@
+// The twig that runs from the bough to a leaf.
+import ../point { Point, curve, pitch, tangent }
+import ./blade { Blade }
+import ./bough { Bough }
+import ./pen { Pen, dot, line, shape, tapered }
+
+// `base` is where it meets the leaf as that grew, and `lead` is how it swings in to get there.
+pub data Stem { root: Point, base: Point, lead: Point }
+
+// It leaves the bough at the nearest place behind the leaf.
+fn Stem.new(bough: Bough, blade: Blade) -> Stem {
+  (base, way) = (blade.midrib[0], tangent(blade.midrib, 0))
+  root = bough.nearest(base - way * (pitch * 1.6))
+  Stem { root, base, lead: way * min(pitch * 0.9, root.distance(base) * 0.4) }
+}
+
+pub fn grow(bough: Bough, blades: [Blade]) -> List<Stem> { blades.map(blade => Stem(bough, blade)) }
+
+// Its middle line, when the leaf is `shift` from where it grew.
+pub fn Stem.path(self, shift: Point = Point {}) -> List<Point> {
+  end = @base + shift
+  curve(@root, @root.toward(@base - @lead, 0.55), end - @lead, end, steps: 20)
+}
+
+// Its green end reddens as it nears its limit.
+pub fn Stem.draw(self, pen: Pen, shift: Point, strain: F64) {
+  path = @path(shift: shift)
+  dot(pen, @root, 5.0, "#5a4330")
+  shape(pen, tapered(path, 10.0, 4.0), "#5a4330")
+  line(pen, path[13..], "hsl({85.0 - 75.0 * strain} {42.0 + 25.0 * strain}% 48%)", 5.5)
+}
