@@ -1,0 +1,25 @@
+import ../levels
+import ./scenery { Scenery }
+
+fn is_left_of(point: Point, from: Point, to: Point) -> Bool {
+  (to.x - from.x) * (point.y - from.y) < (to.y - from.y) * (point.x - from.x)
+}
+
+fn cross(first: [Point], second: [Point]) -> Bool {
+  for i in 1..first.size {
+    for j in 1..second.size {
+      (a, b, c, d) = (first[i - 1], first[i], second[j - 1], second[j])
+      if is_left_of(a, c, d) != is_left_of(b, c, d) and is_left_of(c, a, b) != is_left_of(d, a, b) {
+        return true
+      }
+    }
+  }
+
+  false
+}
+
+test "the stems don't make an X on Three Walls or The Royal Chamber" {
+  (number, a, b) = each((1, 0, 2), (14, 2, 3))
+  stems = Scenery(levels.all[number]).stems
+  expect not cross(stems[a].path(), stems[b].path())
+}
