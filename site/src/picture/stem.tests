@@ -23,3 +23,28 @@ test "the stems don't make an X on Three Walls or The Royal Chamber" {
   stems = Scenery(levels.all[number]).stems
   expect not cross(stems[a].path(), stems[b].path())
 }
+
+// A stem is at most ten wide, so two that are nearer than that may look as if they cross.
+fn touch(first: [Point], second: [Point]) -> Bool {
+  for i in 1..second.size {
+    if first.any(point => point.distance_to_line(second[i - 1], second[i]) < 10.0) { return true }
+  }
+
+  cross(first, second)
+}
+
+test "at each level's start, each stem runs from the bough to its leaf, and touches no other" {
+  var tangled = Set<Text>()
+  for level in levels.all {
+    Scenery { bough, blades, stems, .. } = Scenery(level)
+    expect stems.size == level.leaves.size
+    for i, stem in stems {
+      path = stem.path()
+      expect bough.limbs.any(limb => limb.has(path[0]))
+      expect path[path.size - 1].distance(blades[i].midrib[0]) < 0.001
+      if stems[..i].any(other => touch(path, other.path())) { tangled.add(level.name) }
+    }
+  }
+
+  expect tangled == Set<Text>()
+}
