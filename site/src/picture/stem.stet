@@ -7,14 +7,32 @@ import ./pen { Pen, dot, line, shape, tapered }
 // `base` is where it meets the leaf as that grew, and `lead` is how it swings in to get there.
 pub data Stem { root: Point, base: Point, lead: Point }
 
-// It leaves the bough at the nearest place behind the leaf.
-fn Stem.new(bough: Bough, blade: Blade) -> Stem {
-  (base, way) = (blade.midrib[0], tangent(blade.midrib, 0))
+// With a `sweep` of one, it leaves the bough behind the leaf, and curves into the midrib. With
+// zero, it runs straight from the nearest wood.
+fn Stem.new(bough: Bough, blade: Blade, sweep: F64) -> Stem {
+  (base, way) = (blade.midrib[0], tangent(blade.midrib, 0) * sweep)
   root = bough.nearest(base - way * (pitch * 1.6))
   Stem { root, base, lead: way * min(pitch * 0.9, root.distance(base) * 0.4) }
 }
 
-pub fn grow(bough: Bough, blades: [Blade]) -> List<Stem> { blades.map(blade => Stem(bough, blade)) }
+// A stem for each blade. Those that crowd each other are straightened until they're clear, since
+// two that each take the shortest way to the bough can't cross.
+pub fn grow(bough: Bough, blades: [Blade]) -> List<Stem> {
+  var stems = blades.map(blade => Stem(bough, blade, 1.0))
+  for sweep in [0.8, 0.6, 0.4, 0.2, 0.0] {
+    paths = stems.map(stem => stem.path())
+    for i, path in paths {
+      others = paths[..i] + paths[i + 1..]
+      if others.any(other => are_close(path, other)) { stems[i] = Stem(bough, blades[i], sweep) }
+    }
+  }
+
+  stems
+}
+
+fn are_close(first: [Point], second: [Point]) -> Bool {
+  first.any(a => second.any(b => a.distance(b) < pitch * 0.3))
+}
 
 // Its middle line, when the leaf is `shift` from where it grew.
 pub fn Stem.path(self, shift: Point = Point {}) -> List<Point> {
