@@ -1,0 +1,39 @@
+import test_tabs { BrowserTab, css, wait }
+import ../camera { Camera }
+import ../helpers { open_level }
+import ../hex { Direction }
+import ../levels
+import ../point { heading }
+
+with test_tabs
+
+data Phone { tab: BrowserTab, camera: Camera }
+
+fn open_on_phone(number: Size) -> Phone {
+  tab = open_level(number)
+  tab.resize(390, 800)
+  wait(200ms)
+  box = tab.bounding_box(css("#branch"))
+  Phone { tab, camera: Camera(frame_of(levels.all[number]), Point { x: box.width, y: box.height }) }
+}
+
+fn brightness(r: Int, g: Int, b: Int) -> Int { (30 * r + 59 * g + 11 * b) / 100 }
+
+fn Phone.brightness_at(self, place: Point) -> Int {
+  pixel = @camera.to_canvas(place)
+  color = @tab.color_at(css(".stage canvas:first-child"), pixel.x, pixel.y)
+  brightness(color.r, color.g, color.b)
+}
+
+fn edge_of(cell: Cell, way: Direction) -> Point { center_of(cell) + heading(way) * (pitch / 2.0) }
+
+// A line is plain if it's this much brighter than the ground, out of 255.
+const plain = 25
+
+test "the cells of the first gap can be counted on a phone" {
+  phone = open_on_phone(0)
+  for q in 0..=2 {
+    cell = Cell { q, r: -1 }
+    expect phone.brightness_at(edge_of(cell, :east)) - phone.brightness_at(center_of(cell)) >= plain
+  }
+}
