@@ -1,9 +1,13 @@
+import codec
 import test_tabs { BrowserTab, css, wait }
 import ../camera { Camera }
 import ../helpers { open_level }
 import ../hex { Direction }
+import ../leaf { Age }
 import ../levels
+import ../model { every_position }
 import ../point { heading }
+import ./foliage { colors_of }
 
 with test_tabs
 
@@ -35,5 +39,29 @@ test "the cells of the first gap can be counted on a phone" {
   for q in 0..=2 {
     cell = Cell { q, r: -1 }
     expect phone.brightness_at(edge_of(cell, :east)) - phone.brightness_at(center_of(cell)) >= plain
+  }
+}
+
+fn leaf_brightness(age: Age) -> Int {
+  color = codec.from_hex(colors_of(age).light[1..]) else panic("a leaf's color isn't in hex")
+  brightness(color[0], color[1], color[2])
+}
+
+test "on a phone, the grid is plain wherever a leaf can go, and quieter than any leaf" {
+  set_time_limit(300s)
+  number: Size = each(0..levels.all.size)
+  cells = Set.of(
+    every_position(levels.all[number])
+      .flat_map(position => position.game.branch.leaves.flat_map(leaf => leaf.cells()))
+  )
+  phone = open_on_phone(number)
+  for cell in cells {
+    ground = phone.brightness_at(center_of(cell))
+    for way in [Direction.east, :southeast, :southwest] {
+      if not cells.has(cell.step(way)) { continue }
+      line = phone.brightness_at(edge_of(cell, way))
+      expect line - ground >= plain
+      expect Age.all.all(age => line < leaf_brightness(age))
+    }
   }
 }
