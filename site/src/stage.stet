@@ -55,7 +55,7 @@ fn paint_scenery(canvas: HTMLCanvasElement) {
   loop {
     wanted = (session.level_number, size_of(canvas), window.device_pixel_ratio)
     if painted != wanted and fresh_pen(canvas) is some(pen) {
-      @scenery.draw(pen, session.level_number)
+      @scenery.draw(pen, session.level_number, Camera(@scenery.frame, size_of(canvas)).zoom)
     }
 
     painted = wanted

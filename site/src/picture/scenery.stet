@@ -24,13 +24,14 @@ pub fn Scenery.new(level: Level) -> Scenery {
   Scenery { frame, stems: stem.grow(bough, blades), bough, blades }
 }
 
-pub fn Scenery.draw(self, pen: Pen, seed: Int) {
+// `zoom` is pixels to a unit of the picture.
+pub fn Scenery.draw(self, pen: Pen, seed: Int, zoom: F64) {
   var rng = random.new(seed)
   spare = Blade([Cell { q: 1 }, Cell { q: 2 }, Cell { q: 3 }])
   @draw_light(pen)
   @draw_canopy(pen, spare, edit rng)
   @draw_outer_leaves(pen, spare, edit rng)
-  @draw_grid(pen)
+  @draw_grid(pen, zoom)
   @bough.draw(pen)
 }
 
@@ -74,19 +75,19 @@ fn Scenery.draw_outer_leaves(self, pen: Pen, blade: Blade, edit rng: random.Rng)
   }
 }
 
-// The grid fades out toward the bough.
-fn Scenery.draw_grid(self, pen: Pen) {
+// The grid fades out only at the bough, and its lines don't shrink with the picture.
+fn Scenery.draw_grid(self, pen: Pen, zoom: F64) {
   reach = @frame.half + Point { x: pitch * 1.9, y: pitch * 1.9 }
   for q in -12..=12 {
     for r in -8..=8 {
       center = center_of(Cell { q, r })
       offset = center - @frame.middle
-      strength = 1.0 - (offset.x / reach.x).hypot(offset.y / reach.y).powi(4)
+      strength = min((0.96 - (offset.x / reach.x).hypot(offset.y / reach.y)) / 0.08, 1.0)
       if strength <= 0.0 { continue }
       pen.begin_path()
-      add_line(pen, hexagon(center, 0.94))
+      add_line(pen, hexagon(center, 1.0))
       pen.close_path()
-      stroke_path(pen, "rgb(190 240 210 / {0.13 * strength})", 1.0)
+      stroke_path(pen, "rgb(190 240 210 / {0.17 * strength})", 1.5 / zoom)
     }
   }
 }

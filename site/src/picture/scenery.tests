@@ -18,6 +18,9 @@ fn open_on_phone(number: Size) -> Phone {
   tab.resize(390, 800)
   wait(200ms)
   box = tab.bounding_box(css("#branch"))
+
+  // A hidden tab draws no more frames, which makes its pixels much quicker to read.
+  tab.hide()
   Phone { tab, camera: Camera(frame_of(levels.all[number]), Point { x: box.width, y: box.height }) }
 }
 
