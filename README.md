@@ -63,10 +63,12 @@ In detail:
   one kept, and neither tab's game changes while it's being played.
 - A saved score that isn't a whole number of hauls counts as none, and the others stand. Scores that
   can't be read at all are passed over.
-- If the browser refuses to save, play goes on.
+- If the browser refuses to save, play goes on, and the tab keeps its games until it's reloaded.
+- The tabs share one record of the branch that you're on, so a reload opens the one chosen last in any.
 
-There are limits. A browser that's killed may lose its last saves. Renaming a level or raising its par
-may drop its score.
+There are limits. A browser that's killed may lose its last saves, and one that refuses a save doesn't
+have it after a reload. Either way, the game comes back as it was last saved. Renaming a level or raising
+its par may drop its score, and renaming it or changing its leaves may drop its game.
 
 ## What's proved
 
@@ -97,6 +99,9 @@ For any leaves and any moves:
   that after a haul, one of the two has to be a leaf that the chain has moved.
 - Stars go by hauls over par, as above, and a saved score below par is never given out. Recording a
   score keeps the better of the new one and an old one that could have been earned.
+- The text that's written for an unfinished game reads back as exactly that game, with the same steps to
+  undo. Any text that's read at all gives an unfinished game that the rules reach from that branch's
+  start. No text is written for a finished nest.
 
 And about the page's own code, if it runs as Stet's experimental model of a page says:
 
@@ -106,12 +111,14 @@ And about the page's own code, if it runs as Stet's experimental model of a page
 - The words on a badge are its leaf's letter and its side's stiffness, which is the number that a haul
   goes by. The chamber that the picture is given has a tag with its cells and the queen's until she
   moves in, and the chain that a drag picks has one with its ants.
-- Playing the sound of a move or a refusal starts no note while the sound is off. Otherwise it starts
-  each of them, once the page has opened the browser's audio.
+- Each move and each refusal plays its sound. That asks the speaker for each of its notes, or for none
+  while the sound is off.
+- Going to a branch makes no sound, records no score, and replaces no kept game.
 
 The proofs don't rule out a panic, or a search for a chamber or a hint that never ends.
-The rules' proofs stop at `Game.play` and `Game.nest`. That the page gives them the move that the player
-meant, and shows the game that they leave, is only tested.
+The rules' proofs stop at `Game.play`, `Game.nest` and a kept game's text. That the page gives them the
+move that the player meant, shows the game that they leave, and stores and fetches the right branch's
+text, is only tested.
 
 ## What's only tested
 
@@ -127,11 +134,17 @@ meant, and shows the game that they leave, is only tested.
   `outskirts`.
 - The page: gestures and their interruptions, keys, figures, notices, Undo, saving and loading scores,
   and the layout at 49 sizes of window. Each level can be finished at par with the pointer.
+- Kept games in the page: reloads, Branches, Next, the "In progress" mark, two tabs, refused saves, and
+  that a damaged game or score costs no other.
+- How many notes each kind of move and a refusal have, and that a reload plays none.
+- That no two stems touch at a branch's start, and that on a phone the grid is plain between any two
+  cells that a leaf can reach, and dimmer than the lit side of any leaf.
 - That things are drawn in the right places. Pixels are read back for leaves, ants, seams, outlines, the
   chamber, stitch marks, tags, a drag's lanes, a hint's arrow, and a badge's digits, color and dots.
 
 Random games are also played against the plain model, as a second opinion on the proved rules. No test
-checks that the page asks for each sound, what the notes sound like, or how the scenery looks.
+checks that the browser plays the notes that it's asked for, what they sound like, or how the rest of the
+scenery looks.
 
 ## The code
 
@@ -140,6 +153,7 @@ checks that the page asks for each sound, what the notes sound like, or how the 
 | hex, leaf, branch, chain, chamber, game | The rules and their claims |
 | proofs/chamber | Why the search for chambers misses none |
 | level, levels, scores | The puzzles and their marking |
+| attempt, kept | A game with its moves, for Undo, and the text that it's kept as |
 | choices, solver, advice, aim, words | The moves on offer, hints, what a drag means, and the sentences |
 | session, pointer, keys, hints, saved, sound | The page's state |
 | app, panel, stage, level_list, help | The views |
@@ -147,4 +161,5 @@ checks that the page asks for each sound, what the notes sound like, or how the 
 
 The page uses Stet's look, icons, dialog, shortcuts, storage and extra/undo. It leaves out toasts, since
 a notice here describes the position and has to stay until that changes, and extra/zoomable, since a
-level always fits the canvas and a drag is already how a chain is stretched.
+level always fits the canvas and a drag is already how a chain is stretched. Games are kept with `Storage`
+itself, since a slot has one fixed key, and `storage.records` loads only after the page has opened.
