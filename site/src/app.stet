@@ -5,10 +5,14 @@ import ./keys
 import ./level_list { LevelList }
 import ./panel
 import ./saved
+import ./session
 import ./sound { Speaker, WebAudio }
 import ./stage { Stage }
 
 with Speaker = WebAudio {}
+
+// No change to the game goes round the function that keeps it.
+claim never uses session.show except [session.change, session.open_level]
 
 // No note goes round the check that the sound is on.
 claim never uses sound.start_note except [sound.run]

@@ -43,7 +43,9 @@ pub fn open_level(number: Size) {
 }
 
 // Every change that the player makes to the game comes through here.
-fn change(take next: Attempt) {
+fn change(next: Attempt) {
+  claim saved.keep_attempt(attempt: next) called and @attempt == next
+
   saved.keep_attempt(@level, next)
   show(next)
 }
@@ -71,7 +73,7 @@ pub fn play(move: Move) {
   claim old @is_won or (change called and sound.play_move(move) called) or refuse called
 
   if @is_won { return }
-  var next = @attempt
+  var next = copy @attempt
   next.play(move) catch reason { return refuse(reason) }
   change(next)
   sound.play_move(move, @game)
@@ -104,7 +106,7 @@ pub fn cycle_seam() {
 
 pub fn undo_move() {
   if not @can_undo { return }
-  var earlier = @attempt
+  var earlier = copy @attempt
   if earlier.moves.is_empty() { @restarted.undo(edit earlier) } else { earlier.undo() }
   change(earlier)
 }
