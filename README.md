@@ -41,6 +41,37 @@ SPEC.md is loose, and these are the choices that fill it in.
 - Each move and each refusal sounds, unless the sound is off.
 - The grid is plain wherever a leaf can go, and quieter than the leaves. No stems cross at a branch's
   start.
+- Where no nest can be made, a hint gives the fewest presses of Undo that reach a position where one can.
+
+### Wild branches
+
+A wild branch is named by a size and a number from 1 to 999999, as in "Medium 4821". These must always hold:
+
+- Every wild branch can be finished in exactly its par, and never in fewer hauls.
+- A name always gives the same branch, on any device and any day, whatever is saved or was opened before.
+- Playing one branch never changes another's score or game.
+
+| Size | Leaves | Par | The queen needs at least |
+|-|-|-|-|
+| Small | 4 | 3 to 5 | 4 cells |
+| Medium | 5 | 5 to 7 | 6 cells |
+| Large | 6 | 6 to 9 | 9 cells |
+
+- It starts with no chamber. Every way to par hauls a side that's already stitched, and there's another
+  nest, with the leaves placed differently, that can't be made at par.
+- Among numbers 1 to 100 of a size, no two have the same leaves, even shifted, turned or mirrored.
+- Every rule of play, of the picture and of what's kept applies to it. "Of 45 stars" counts only the 15.
+- Today opens the Medium whose number is the local date when it's pressed, as YYMMDD. A size's button, and
+  Next after a wild nest, open a random number other than the open one.
+- A typed number may have leading zeros and surrounding spaces, and nothing else but its digits.
+- Branches lists the ten that were opened last, latest first. One that's left before it has grown wasn't
+  opened. Dropping off the list, or damage to the list, costs no score or game.
+- While a branch is growing, the page says so and takes no moves. The last choice is the one that opens.
+- While a wild branch is open, the address ends as in `#medium-4821`, and choosing one of the 15 clears
+  that. A choice adds no step to the browser's Back.
+- A link opens its branch, whatever its capitals and leading zeros, and counts as a choice. Any other
+  ending leaves the player on their usual branch, which in an open tab is the one that it's on. The page
+  says "That link isn't a branch." until the next choice or change to the game.
 
 ### What's kept
 
@@ -64,7 +95,8 @@ In detail:
 - A saved score that isn't a whole number of hauls counts as none, and the others stand. Scores that
   can't be read at all are passed over.
 - If the browser refuses to save, play goes on, and the tab keeps its games until it's reloaded.
-- The tabs share one record of the branch that you're on, so a reload opens the one chosen last in any.
+- The tabs share one record of the branch that you're on, so with no link, a reload opens the one chosen
+  last in any, wild or not.
 
 There are limits. A browser that's killed may lose its last saves, and one that refuses a save doesn't
 have it after a reload. Either way, the game comes back as it was last saved. Renaming a level or raising
