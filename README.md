@@ -161,7 +161,8 @@ text, is only tested.
   checks each level's par, and all of the 13,000 or so positions that a player can reach. Positions
   that differ only in which edge a seam is on count as one.
 - Hints. A player who has only their words follows them from each of those positions, and has to reach
-  a nest in the fewest hauls. Each hint's arrow is checked on the way.
+  a nest in the fewest hauls. Each hint's arrow is checked on the way. From each dead end, the presses
+  of Undo that it gives are compared with the model's.
 - That every leaf is on the canvas in each of those positions. If a new level fails this, give it
   `outskirts`.
 - The page: gestures and their interruptions, keys, figures, notices, Undo, saving and loading scores,

@@ -2,7 +2,14 @@ import ./branch { Spot }
 import ./levels
 import ./model { detours, every_position }
 
-fn advice_for(game: Game) -> Advice { of(game, solver.solve(game)) }
+fn advice_on(attempt: Attempt) -> Advice {
+  var scouts = Scouts(attempt)
+  loop {
+    if scouts.step() is some(found) { return found }
+  }
+}
+
+fn advice_for(game: Game) -> Advice { advice_on(Attempt(game)) }
 
 test "a hint for a new chain comes with its arrow" {
   hint = advice_for(levels.all[0].start())
@@ -70,12 +77,7 @@ test "from anywhere, doing as the hints say ends in a nest in the fewest hauls" 
   for level in levels.all {
     for detour in detours(level, 2) + every_position(level) {
       var game = copy detour.game
-      hauls_left = detour.hauls_left else {
-        expect advice_for(game)
-          == Advice { text: "Hint: no nest can be made from here. Undo, or restart." }
-        continue
-      }
-
+      hauls_left = detour.hauls_left else continue
       for _ in 0..30 {
         if game.nest() is not none { break }
         hint = advice_for(game)
@@ -93,4 +95,16 @@ test "from anywhere, doing as the hints say ends in a nest in the fewest hauls" 
   }
 
   expect followed > 50 and let_go > 20
+}
+
+test "from every dead end, a hint gives the fewest presses of Undo that get out of it" {
+  set_time_limit(300s)
+  level = levels.all[each(0..levels.all.size)]
+  for detour in detours(level, 2) + every_position(level) {
+    if detour.hauls_left is not none { continue }
+    attempt = Attempt.replay(level.start(), detour.moves) else panic("a move was refused")
+    count = ["once", "twice"].get(detour.undos - 1) else "{detour.undos} times"
+    expect advice_on(attempt)
+      == Advice { text: "Hint: no nest can be made from here. Undo {count}, or restart." }
+  }
 }

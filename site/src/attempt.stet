@@ -54,6 +54,24 @@ pub fn Attempt.game(self) -> read Game { @games[@moves.size] }
 // A chain that was let go before any haul leaves steps to undo, but the game as it started.
 pub fn Attempt.has_begun(self) -> Bool { @game() != @start() }
 
+// The game as this many presses of Undo would leave it.
+pub fn Attempt.earlier(self, undos: Size) -> read Game { @games[@moves.size - undos] }
+
+// For each seam, latest first, the presses of Undo that just take it out.
+pub fn Attempt.undos_to_seams(self) -> List<Size> {
+  claim every undos in result { 1 <= undos <= @moves.size }
+  claim every undos in 1..=@moves.size {
+    result.has(undos) == (@moves[@moves.size - undos] is :stitch(_))
+  }
+
+  var found = List<Size>()
+  for undos in 1..=@moves.size {
+    if @moves[@moves.size - undos] is :stitch(_) { found.push(undos) }
+  }
+
+  found
+}
+
 // The game as the move would leave it.
 pub fn Attempt.after(self, move: Move) -> Game {
   played(@games[@moves.size - if @replaces_chain(move) { 1 } else { 0 }], move)

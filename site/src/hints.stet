@@ -1,20 +1,19 @@
 // Once a hint has been asked for, it keeps up with the player until the next seam.
-import ./advice { Advice }
+import ./advice { Advice, Scouts }
+import ./attempt { Attempt }
 import ./chain { Chain }
 import ./choices
-import ./game { Game }
 import ./session
-import ./solver { Search }
 
 const steps_per_frame = 12
 
 var is_wanted = false
-var answer: (Game, Advice)? = none
+var answer: (Attempt, Advice)? = none
 
-// An answer only holds for the position that it was worked out for.
+// An answer only holds for the position, and the steps to undo, that it was worked out for.
 pub live current: Advice? = match @answer {
   _ if not @is_wanted => none
-  some((game, found)) if game == session.game => found
+  some((attempt, found)) if attempt == session.attempt => found
   else => Advice { text: "The scouts are looking…" }
 }
 
@@ -39,14 +38,14 @@ task forget_question {
 
 task find_answer {
   run while @is_wanted
-  restart on session.game
+  restart on session.attempt
 
-  game = session.game
-  var search = Search(game)
+  attempt = session.attempt
+  var scouts = Scouts(attempt)
   loop {
     for _ in 0..steps_per_frame {
-      outcome = search.step() else continue
-      @answer = (game, advice.of(game, outcome))
+      found = scouts.step() else continue
+      @answer = (attempt, found)
       return
     }
 

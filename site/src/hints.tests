@@ -28,7 +28,30 @@ test "a hint says when the game is lost" {
   tab.press("s")
   expect notice(tab) == "The silk is gone, and the nest is still open. Undo, or restart."
   tab.click("Hint")
-  expect hint(tab) == "Hint: no nest can be made from here. Undo, or restart."
+  expect hint(tab) == "Hint: no nest can be made from here. Undo once, or restart."
+}
+
+test "a hint counts the presses of Undo out of a dead end, even after a reload" {
+  set_time_limit(120s)
+  tab = open_level(1)
+  press_all(tab, "s t")
+  expect hint(tab) == "Hint: no nest can be made from here. Undo once, or restart."
+  press_all(tab, "right h")
+  tab.reload()
+  tab.press("t")
+  expect hint(tab) == "Hint: no nest can be made from here. Undo 3 times, or restart."
+  tab.press("z")
+  expect hint(tab) == "Hint: no nest can be made from here. Undo twice, or restart."
+  press_all(tab, "z z t")
+  expect hint(tab) == "Hint: stretch a chain from B east to A, then haul twice, then stitch A to B."
+}
+
+test "a chain that's replaced is one press of Undo, and one that's let go is two" {
+  tab = open_level(1)
+  press_all(tab, "s t right right")
+  expect hint(tab).ends_with("Undo twice, or restart.")
+  tab.press("l")
+  expect hint(tab).ends_with("Undo 3 times, or restart.")
 }
 
 test "a search doesn't follow the player to another level" {

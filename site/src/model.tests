@@ -257,20 +257,24 @@ test "each level's par is the fewest hauls that any moves can do it in" {
   expect model_of(level).fewest_hauls() == level.par
 }
 
-// A position that a player has wandered into, and the fewest hauls that would finish it.
-pub data Detour { game: Game, hauls_left: Int? }
+// A position that a player has wandered into, and the fewest hauls that would finish it. `moves`
+// led to it, and taking back the last `undos` of them, and no fewer, would leave a nest to be made.
+pub data Detour { game: Game, hauls_left: Int?, moves: List<Move>, undos: Int }
 
 // Each position of a few random games, as long as there's silk and no nest.
 pub fn detours(level: Level, games: Int) -> List<Detour> {
   var found = List<Detour>()
   for _ in 0..games {
-    var game = level.start(), model = model_of(level)
+    var game = level.start(), model = model_of(level), moves = List<Move>(), undos = 0
     for _ in 0..40 {
       move = random_move(game)
       model = model.after(move) else continue
       expect is_accepted(edit game, move)
       if game.silk_left() == 0 or model.has_nest() { break }
-      found.push(Detour { game, hauls_left: model.fewest_hauls() })
+      hauls_left = model.fewest_hauls()
+      moves.push(move)
+      undos = if hauls_left is none { undos + 1 } else { 0 }
+      found.push(Detour { game, hauls_left, moves, undos })
     }
   }
 
@@ -305,6 +309,7 @@ data Step { from: Size, to: Size, hauls: Int }
 pub fn every_position(level: Level) -> List<Detour> {
   var models: List<Model> = [model_of(level)], games: List<Game> = [level.start()]
   var numbers = Map<Layout, Size>(), steps = List<Step>(), hauls_left = List<Int?>()
+  var arrivals = List<(Size, Move)>()
   numbers[models[0].layout()] = 0
   moves = models[0].all_moves()
   while hauls_left.size < models.size {
@@ -320,11 +325,24 @@ pub fn every_position(level: Level) -> List<Detour> {
       expect is_accepted(edit game, move)
       games.push(game)
       models.push(next)
+      arrivals.push((from, move))
     }
   }
 
   work_back(edit hauls_left, steps)
-  List.filled_by(games.size, i => Detour { game: games[i], hauls_left: hauls_left[i] })
+  var found: List<Detour> = [
+    Detour { game: games[0], hauls_left: hauls_left[0], moves: [], undos: 0 },
+  ]
+  for i, (from, move) in arrivals {
+    found.push(Detour {
+      game: games[i + 1],
+      hauls_left: hauls_left[i + 1],
+      moves: copy found[from].moves + [move],
+      undos: if hauls_left[i + 1] is none { found[from].undos + 1 } else { 0 },
+    })
+  }
+
+  found
 }
 
 // Counts the hauls back from the nests, until no position's count can be bettered.

@@ -11,7 +11,7 @@ import ./saved
 import ./sound
 
 pub var level_number: Size = saved.last_level()
-var attempt = saved.attempt_at(levels.all[@level_number])
+pub var attempt = saved.attempt_at(levels.all[@level_number])
 
 // The attempts that Restart has set aside since the level was opened.
 var restarted = undo.History<Attempt>.new()
