@@ -374,3 +374,44 @@ test "from every position of every level, the solver finds the fewest hauls" {
     expect game.nest() is not none and game.hauls - position.game.hauls == position.hauls_left
   }
 }
+
+// A position with no chain: each leaf's cells and the first leaf of its side, the size of the
+// largest chamber, and the fewest hauls that lead to it.
+pub data Stop { cells: List<List<(Int, Int)>>, sides: List<Size>, chamber: Int, hauls: Int }
+
+// Every such position that a player can reach, or can reach without moving a stitched side.
+pub fn every_stop(level: Level, may_haul_stitched: Bool = true) -> List<Stop> {
+  var seen = Set<Layout>(), waiting: List<Model> = [model_of(level)], hauls = 0
+  var stops = List<Stop>()
+  moves = waiting[0].all_moves()
+  while not waiting.is_empty() {
+    var hauled = List<Model>()
+    while waiting.pop() is some(model) {
+      if not seen.add(model.layout()) { continue }
+      if model.link is none { stops.push(model.stop(hauls)) }
+      if model.has_nest() { continue }
+      for move in moves {
+        next = model.after(move) else continue
+        if move != :haul {
+          waiting.push(next)
+        } else if may_haul_stitched or next.pieces.count(it => not model.pieces.has(it)) == 1 {
+          hauled.push(next)
+        }
+      }
+    }
+
+    waiting = hauled
+    hauls += 1
+  }
+
+  stops
+}
+
+fn Model.stop(self, hauls: Int) -> Stop {
+  Stop {
+    cells: @pieces.map(piece => piece.cells),
+    sides: List.filled_by(@pieces.size, i => @side(i).sorted()[0]),
+    chamber: @largest_room(),
+    hauls,
+  }
+}

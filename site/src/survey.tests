@@ -1,0 +1,46 @@
+import ./level { Level }
+import ./levels
+import ./model { Stop, every_position, every_stop }
+
+fn stop_at(level: Level, rest: Rest, hauls: Int) -> Stop {
+  cells = List.filled_by(level.leaves.size, i => {
+    Leaf { ..level.leaves[i], bend: rest.bends[i] }.cells().map(cell => (cell.q, cell.r))
+  })
+
+  Stop { cells, sides: rest.sides, chamber: rest.chamber, hauls }
+}
+
+fn in_order(stops: [Stop]) -> List<Stop> { stops.sorted_by(stop => (stop.cells, stop.sides)) }
+
+pub fn check_against_model(level: Level) {
+  found = of(level.leaves, level.colony, 100_000) else panic("there are too many positions")
+  expect in_order(found.rests.map(rest => stop_at(level, rest, rest.hauls)))
+    == in_order(every_stop(level))
+
+  loose = found.rests.filter_map(rest => rest.loose_hauls.map(hauls => stop_at(level, rest, hauls)))
+  expect in_order(loose) == in_order(every_stop(level, may_haul_stitched: false))
+
+  covered = every_position(level)
+    .flat_map(position => position.game.branch.leaves.flat_map(leaf => leaf.cells()))
+  expect Set.of(found.cells) == Set.of(covered)
+}
+
+test "a survey finds the model's positions, chambers, hauls and cells" {
+  set_time_limit(300s)
+  check_against_model(levels.all[each(0..levels.all.size)])
+}
+
+test "a survey gives up just when there are too many positions" {
+  level = levels.all[3]
+  count = every_stop(level).size
+  expect of(level.leaves, level.colony, count)?.rests.size == count
+  expect of(level.leaves, level.colony, count - 1) is none
+}
+
+test "the board has room for the farthest leaves and the most ants" {
+  way = Direction.all[each(0..6)]
+  (far, near) = (Cell {}.step(way, count: 8), Cell {}.step(way, count: 3))
+  leaves = [Leaf(:young, far.q, far.r, []), Leaf(:young, near.q, near.r, [])]
+  colony = Colony { ants: 8, silk: 1, room: 1 }
+  check_against_model(Level { name: "Edge", lesson: "", colony, par: 0, leaves })
+}
