@@ -26,6 +26,9 @@ const middle = farthest_leaf + 3 + most_ants / 2 + 1
 const width = 2 * middle + 1
 const steps: List<Int> = Direction.all.map(way => way.q + way.r * width)
 
+const is_beyond_leaves: List<Bool> =
+  List.filled_by(width * width, square => cell_at(square).notches() > farthest_leaf + 3)
+
 // What a square holds, if it isn't a leaf's number.
 const open = -1
 
@@ -43,6 +46,9 @@ type Surveyor {
   bends: List<Cell>,
   board: List<Int> = List.filled(width * width, open),
   was_covered: List<Bool> = List.filled(width * width, false),
+  // The floods so far, and the last of them to reach each square.
+  floods: Int = 0,
+  last_flood: List<Int> = List.filled(width * width, 0),
   rests: List<Rest> = [],
   numbers: Map<Int, Size> = Map(),
 }
@@ -193,17 +199,18 @@ fn Surveyor.try_seams(edit self, from: Rest, hauls: Int, has_hauled_stitched: Bo
 
 // A side goes by the number of its first leaf, so that each position has just one key.
 fn Surveyor.stitch(edit self, from: Rest, a: Size, b: Size, hauls: Int, loose_hauls: Int?) {
-  sides: List<Size> = from.sides.map(side => if side == a or side == b { min(a, b) } else { side })
-  bends = List.filled_by(sides.size, i => {
-    if sides[i] == min(a, b) { @bends[i] } else { from.bends[i] }
-  })
-
+  (kept, merged) = (min(a, b), max(a, b))
   var key = 0
-  for i, bend in bends {
-    key = ((key * 7 + bend.q + 3) * 7 + bend.r + 3) * 6 + sides[i]
+  for i, side in from.sides {
+    is_held = side == a or side == b
+    bend = if is_held { @bends[i] } else { from.bends[i] }
+    key = ((key * 7 + bend.q + 3) * 7 + bend.r + 3) * 6 + if is_held { kept } else { side }
   }
 
   number = @numbers.get(key) else {
+    sides: List<Size> = from.sides.map(side => if side == merged { kept } else { side })
+    bends =
+      List.filled_by(sides.size, i => if sides[i] == kept { @bends[i] } else { from.bends[i] })
     @numbers[key] = @rests.size
     @rests.push(Rest { bends, sides, seams: from.seams + 1, hauls, loose_hauls })
     return
@@ -215,15 +222,13 @@ fn Surveyor.stitch(edit self, from: Rest, a: Size, b: Size, hauls: Int, loose_ha
 }
 
 // A chamber's first square has leaves to its west, northwest and northeast.
-fn Surveyor.largest_chamber(self) -> Int {
+fn Surveyor.largest_chamber(edit self) -> Int {
   var largest = 0
-  for squares in @squares {
-    for square in squares {
-      first = square + 1
-      is_corner = @board[first] == open
-        and @board[first - width] != open
-        and @board[first - width + 1] != open
-      if is_corner { largest = max(largest, @flood(first) else 0) }
+  for leaf in 0..@squares.size {
+    for part in 0..@squares[leaf].size {
+      first = @squares[leaf][part] + 1
+      if @board[first] != open or @board[first - width] == open { continue }
+      if @board[first - width + 1] != open { largest = max(largest, @flood(first) else 0) }
     }
   }
 
@@ -232,18 +237,20 @@ fn Surveyor.largest_chamber(self) -> Int {
 
 // The size of the chamber whose first square this is, if there is one. A space that's open to the
 // outside leads to an earlier square, or to one beyond any leaf.
-fn Surveyor.flood(self, first: Int) -> Int? {
-  var found: List<Int> = [first], done = 0
-  while done < found.size {
+fn Surveyor.flood(edit self, first: Int) -> Int? {
+  @floods += 1
+  @last_flood[first] = @floods
+  var waiting: List<Int> = [first], size = 0
+  while waiting.pop() is some(square) {
+    size += 1
     for step in steps {
-      next = found[done] + step
-      if @board[next] != open or found.has(next) { continue }
-      if next < first or cell_at(next).notches() > farthest_leaf + 3 { return none }
-      found.push(next)
+      next = square + step
+      if @board[next] != open or @last_flood[next] == @floods { continue }
+      if next < first or is_beyond_leaves[next] { return none }
+      @last_flood[next] = @floods
+      waiting.push(next)
     }
-
-    done += 1
   }
 
-  found.size
+  size
 }
