@@ -187,7 +187,7 @@ scenery looks.
 | proofs/chamber | Why the search for chambers misses none |
 | level, levels, scores | The puzzles and their marking |
 | attempt, kept | A game with its moves, for Undo, and the text that it's kept as |
-| survey | A quick map of all that can be done with some leaves |
+| wild_name, wild, scatter, survey | A wild branch's name, and how it grows: leaves are scattered, and all that can be done with them is mapped |
 | choices, solver, advice, aim, words | The moves on offer, hints, what a drag means, and the sentences |
 | session, pointer, keys, hints, saved, sound | The page's state |
 | app, panel, stage, level_list, help | The views |

@@ -1,0 +1,104 @@
+// Grows the wild branch that has a name. It scatters leaves until some make a good puzzle.
+//
+// A name has to give the same branch for ever, so any change to what's drawn or accepted here would
+// break players' links, scores and games. It uses only whole numbers, since browsers round angles
+// differently.
+import random { Rng }
+import ./attempt { Attempt }
+import ./game { Colony }
+import ./hex { Cell }
+import ./leaf { Leaf }
+import ./level { Level }
+import ./scatter
+import ./solver
+import ./survey { Rest }
+import ./wild_name { WildName }
+
+// More positions than this would keep a player waiting, for the branch or for a hint.
+const most_rests = 800
+
+pub fn grow(name: WildName) -> Level {
+  claim result.name == name.title() and result.leaves.size == name.scale.leaves
+  claim name.scale.least_par <= result.par <= name.scale.most_par
+  claim result.colony.room >= name.scale.least_room
+  claim any attempt: Attempt { is_nest_at_par(attempt, result) }
+
+  var rng = random.stream(name.number, Int(name.scale))
+  loop {
+    leaves = scatter.leaves(name.scale.leaves, edit rng) else continue
+    ants: Size = if rng.below(2) == 0 { 4 } else { 6 }
+    level = puzzle(name, leaves, ants) else continue
+    if is_solved_at_par(level) { return level }
+  }
+}
+
+// The survey has its own copy of the rules, so the solver has the last word, by the real ones.
+fn is_solved_at_par(level: Level) -> Bool {
+  claim if result {
+    any attempt: Attempt { is_nest_at_par(attempt, level) }
+  }
+
+  :solved(moves) = solver.solve(level.start()) else return false
+  attempt = Attempt.replay(level.start(), moves) else return false
+  if attempt.game().nest() is none or attempt.game().hauls != level.par { return false }
+  prove is_nest_at_par(attempt, level)
+  true
+}
+
+spec fn is_nest_at_par(attempt: Attempt, level: Level) -> Bool {
+  attempt.start() == level.start()
+    and attempt.game().nest() is not none
+    and attempt.game().hauls == level.par
+}
+
+// Finds the silk and the largest queen that make these leaves a good puzzle, if any do.
+fn puzzle(name: WildName, leaves: [Leaf], ants: Size) -> Level? {
+  // No queen ends the game here, so one survey shows the par for each size of chamber.
+  unbounded = Colony { ants, silk: leaves.size - 1, room: 1000 }
+  rests = (try survey.of(leaves, unbounded, most_rests)).rests
+  if rests[0].chamber > 0 { return none }
+
+  for room in reverse name.scale.least_room..=(try rests.map(rest => rest.chamber).max()) {
+    nests = rests.filter(rest => rest.chamber >= room)
+    best = try nests.min_by(nest => (nest.hauls, nest.seams))
+    par = best.hauls
+    if best.chamber != room or not (name.scale.least_par <= par <= name.scale.most_par) { continue }
+    if nests.any(nest => nest.loose_hauls == par) { continue }
+
+    colony = Colony { ants, silk: best.seams, room }
+    found = try survey.of(leaves, colony, most_rests)
+    if not has_slower_nest(found.rests.filter(rest => rest.chamber >= room), par) { continue }
+    if not fit_the_picture(found.cells) { continue }
+    return Level {
+      name: name.title(),
+      lesson: "There is more than one nest here. To make par, haul leaves that you've stitched.",
+      colony,
+      par,
+      leaves,
+      outskirts: found.cells,
+    }
+  }
+
+  none
+}
+
+// The same nest a notch to one side doesn't count as another.
+fn has_slower_nest(nests: [Rest], par: Int) -> Bool {
+  at_par = nests.filter(nest => nest.hauls == par).map(shape)
+  nests.any(nest => not at_par.has(shape(nest)))
+}
+
+fn shape(rest: Rest) -> List<Cell> { rest.bends.map(bend => bend.minus(rest.bends[0])) }
+
+// The box round the cells has to suit a phone. The bough and the grid are an oval round that box,
+// so no cell may be far into a corner of it. A column is half of a cell wide.
+fn fit_the_picture(cells: [Cell]) -> Bool {
+  columns = cells.map(cell => 2 * cell.q + cell.r).sorted()
+  rows = cells.map(cell => cell.r).sorted()
+  (left, right, top, bottom) = (columns[0], columns[cells.size - 1], rows[0], rows[cells.size - 1])
+  (width, height) = (right - left + 7, bottom - top + 4)
+  right - left <= 21 and bottom - top <= 10 and cells.all(cell => {
+    (x, y) = (2 * (2 * cell.q + cell.r) - left - right, 2 * cell.r - top - bottom)
+    4 * ((x * height).pow(2) + (y * width).pow(2)) <= 3 * (width * height).pow(2)
+  })
+}

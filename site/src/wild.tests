@@ -1,0 +1,89 @@
+import ./model { every_stop }
+import ./survey { check_against_model }
+import ./wild_name { Scale }
+
+// Numbers 1 to 100 of a size.
+pub fn first_hundred(scale: Scale) -> List<Level> {
+  List.filled_by(100, i => grow(WildName { scale, number: i + 1 }))
+}
+
+// The ticket's rules, judged by the plain model.
+fn check_puzzle(name: WildName) {
+  level = grow(name)
+  (leaves, least_par, most_par, least_room) = match name.scale {
+    :small => (4, 3, 5, 4)
+    :medium => (5, 5, 7, 6)
+    :large => (6, 6, 9, 9)
+  }
+
+  expect level.leaves.size == leaves and least_par <= level.par <= most_par
+  expect level.colony.room >= least_room
+
+  stops = every_stop(level)
+  expect stops.filter(stop => stop.hauls == 0).all(stop => stop.chamber == 0)
+  nests = stops.filter(stop => stop.chamber >= level.colony.room)
+  expect nests.map(nest => nest.hauls).min() == level.par
+
+  loose = every_stop(level, may_haul_stitched: false)
+  expect loose.all(stop => stop.chamber < level.colony.room or stop.hauls > level.par)
+
+  at_par = nests.filter(nest => nest.hauls == level.par)
+  expect nests.any(nest => at_par.all(best => best.cells != nest.cells))
+}
+
+test "a wild branch is a good puzzle, and its par is the fewest hauls" {
+  set_time_limit(300s)
+  scale = Scale.all[each(0..3)]
+  check_puzzle(WildName {
+    scale,
+    number: each(1, 2, 3, 7, 12, 40, 4821, 270_109, 500_000, 999_999),
+  })
+}
+
+test "so is any other" (name: WildName) {
+  set_time_limit(300s)
+  check_puzzle(name)
+}
+
+test "a survey agrees with the model on leaves that may make no puzzle" (seed: u32) {
+  set_time_limit(300s)
+  var rng = random.new(seed)
+  colony = Colony { ants: 2 * rng.between(2, 3), silk: rng.between(1, 4), room: rng.between(4, 20) }
+  loop {
+    leaves = scatter.leaves(rng.between(4, 5), edit rng) else continue
+    return check_against_model(Level { name: "Scattered", lesson: "", colony, par: 0, leaves })
+  }
+}
+
+type Outline = List<List<(Int, Int)>>
+
+// It's the same for leaves that differ only by a shift, a turn, a mirror, their order or their
+// ages.
+fn outline(level: Level) -> Outline? {
+  var leaves: Outline = level.leaves.map(leaf => leaf.spine.map(cell => (cell.q, cell.r)))
+  var forms = List<Outline>()
+  for turn in 0..12 {
+    leaves =
+      leaves.map(cells => cells.map(((q, r)) => if turn == 6 { (r, q) } else { (-r, q + r) }))
+    first = try leaves.flat_map(cells => cells).min()
+    forms.push(
+      leaves.map(cells => cells.map(((q, r)) => (q - first.0, r - first.1)).sorted()).sorted()
+    )
+  }
+
+  forms.min()
+}
+
+test "leaves that are shifted, turned and mirrored have the same outline" {
+  level = grow(WildName { scale: :small, number: 1 })
+  leaves = level.leaves.reversed().map(leaf => {
+    Leaf { ..leaf, spine: leaf.spine.map(cell => Cell { q: 3 - cell.q - cell.r, r: cell.r + 1 }) }
+  })
+
+  expect outline(Level { ..level, leaves }) == outline(level)
+}
+
+test "no two of a size's first hundred have the same leaves" {
+  set_time_limit(300s)
+  expect Set.of(first_hundred(Scale.all[each(0..3)]).map(outline)).size == 100
+}
