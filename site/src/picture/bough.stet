@@ -29,10 +29,9 @@ fn limb_point(frame: Frame, turn: F64, along: F64) -> Point {
     + Point { x: way.x * (frame.half.x + clearance), y: way.y * (frame.half.y + clearance) }
 }
 
-// The nearest point that a stem can grow from.
-pub fn Bough.nearest(self, place: Point) -> Point {
-  points = @limbs.flat_map(limb => limb[..limb.size - 3])
-  points.min_by(point => point.distance(place)) else panic("the bough has no limbs")
+// The points that a stem can grow from, with the nearest to this place first.
+pub fn Bough.roots_near(self, place: Point) -> List<Point> {
+  @limbs.flat_map(limb => limb[..limb.size - 3]).sorted_by(point => point.distance(place))
 }
 
 pub fn Bough.draw(self, pen: Pen) {

@@ -11,7 +11,7 @@ pub data Stem { root: Point, base: Point, lead: Point }
 // zero, it runs straight from the nearest wood.
 fn Stem.new(bough: Bough, blade: Blade, sweep: F64) -> Stem {
   (base, way) = (blade.midrib[0], tangent(blade.midrib, 0) * sweep)
-  root = bough.nearest(base - way * (pitch * 1.6))
+  root = bough.roots_near(base - way * (pitch * 1.6))[0]
   Stem { root, base, lead: way * min(pitch * 0.9, root.distance(base) * 0.4) }
 }
 
@@ -27,7 +27,20 @@ pub fn grow(bough: Bough, blades: [Blade]) -> List<Stem> {
     }
   }
 
+  // They can still want the same piece of wood, and then one of them moves along it.
+  for i in 0..stems.size {
+    others = (stems[..i] + stems[i + 1..]).map(stem => stem.path())
+    if is_clear(stems[i], others) { continue }
+    moved = bough.roots_near(stems[i].base).map(root => Stem { ..stems[i], root })
+    if moved.first_where(stem => is_clear(stem, others)) is some(stem) { stems[i] = stem }
+  }
+
   stems
+}
+
+fn is_clear(stem: Stem, others: [List<Point>]) -> Bool {
+  path = stem.path()
+  not others.any(other => are_close(path, other))
 }
 
 fn are_close(first: [Point], second: [Point]) -> Bool {

@@ -1,4 +1,7 @@
+import ../level { Level }
 import ../levels
+import ../wild { first_hundred }
+import ../wild_name { Scale }
 import ./scenery { Scenery }
 
 fn is_left_of(point: Point, from: Point, to: Point) -> Bool {
@@ -34,8 +37,17 @@ fn touch(first: [Point], second: [Point]) -> Bool {
 }
 
 test "at each level's start, each stem runs from the bough to its leaf, and touches no other" {
+  expect tangled_among(levels.all) == Set<Text>()
+}
+
+test "the same goes for wild branches" {
+  set_time_limit(300s)
+  expect tangled_among(first_hundred(Scale.all[each(0..3)])) == Set<Text>()
+}
+
+fn tangled_among(some_levels: [Level]) -> Set<Text> {
   var tangled = Set<Text>()
-  for level in levels.all {
+  for level in some_levels {
     Scenery { bough, blades, stems, .. } = Scenery(level)
     expect stems.size == level.leaves.size
     for i, stem in stems {
@@ -46,5 +58,5 @@ test "at each level's start, each stem runs from the bough to its leaf, and touc
     }
   }
 
-  expect tangled == Set<Text>()
+  tangled
 }
