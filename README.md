@@ -189,7 +189,7 @@ scenery looks.
 | attempt, kept | A game with its moves, for Undo, and the text that it's kept as |
 | wild_name, wild, scatter, survey | A wild branch's name, and how it grows: leaves are scattered, and all that can be done with them is mapped |
 | choices, solver, advice, aim, words | The moves on offer, hints, what a drag means, and the sentences |
-| session, pointer, keys, hints, saved, sound | The page's state |
+| session, pick, grove, links, pointer, keys, hints, saved, sound | The page's state |
 | app, panel, stage, level_list, help | The views |
 | point, camera, picture/ | The drawing |
 

@@ -39,6 +39,23 @@ body { background: var(--panel) }
   height: 100%;
 }
 
+.stage .spinner { position: absolute; inset: 0; margin: auto; font-size: 2rem }
+
+.bad-link {
+  position: absolute;
+  top: 0.5rem;
+  left: 50%;
+  translate: -50%;
+  margin: 0;
+  padding: 0.3rem 0.8rem;
+  border: 1px solid #ff8468;
+  border-radius: var(--radius);
+  background: var(--panel);
+  color: #ffc4b5;
+  white-space: nowrap;
+  pointer-events: none;
+}
+
 #branch { touch-action: none; outline-offset: -3px; -webkit-tap-highlight-color: transparent }
 #branch.over-control { cursor: pointer }
 

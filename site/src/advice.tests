@@ -28,7 +28,7 @@ test "a hint says to let go of a wrong chain, and has no arrow until the leaves 
 }
 
 // A player who has only the hint's words, and takes the first chain or seam that fits them.
-fn obey(edit game: Game, step: Str) {
+pub fn obey(edit game: Game, step: Str) {
   match step.words().list() {
     ["let", "go"] => game.play(:release)
     ["stretch", "a", "chain", "from", from, way, "to", to] => {
@@ -55,7 +55,7 @@ fn obey(edit game: Game, step: Str) {
 
 fn leaf_named(letter: Str) -> Size { "ABCDEF".bytes.find(letter[0]) else panic("no such leaf") }
 
-fn steps_of(hint: Advice) -> List<Text> {
+pub fn steps_of(hint: Advice) -> List<Text> {
   sentence = hint.text.strip_prefix("Hint: ")?.strip_suffix(".") else panic("that isn't a hint")
   sentence.split_text(", then ").map(step => Text(step))
 }

@@ -3,6 +3,7 @@ import icons { Icon }
 import ./help { Help, Legend }
 import ./keys
 import ./level_list { LevelList }
+import ./links
 import ./panel
 import ./saved
 import ./session

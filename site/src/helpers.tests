@@ -1,23 +1,42 @@
 // Steps that the page's tests share.
-import test_tabs { BrowserTab, TestColor, css, open_blank_tab }
+import test_tabs { BrowserTab, TestColor, becomes_true, css, open_blank_tab }
 import ./camera { Camera, frame_of }
 import ./hex { Cell }
+import ./level { Level }
 import ./levels
 import ./point { Point, center_of }
 
 // Every frame has to be drawn, so the tests use a small window and a low rate.
-pub fn open_game() -> BrowserTab {
-  tab = open_blank_tab()
+pub fn open_game(address: Str = "/", browser: Str = "tab", zone: Str = "UTC") -> BrowserTab {
+  tab = open_blank_tab(browser: browser)
   tab.resize(900, 560)
   tab.set_frame_rate(10)
-  tab.visit("/")
+  tab.set_time_zone(zone)
+  tab.visit(address)
+  tab
+}
+
+// The heading, once its branch has grown.
+pub fn heading(tab: BrowserTab) -> Text {
+  expect becomes_true(2s, () => tab.count(css("#branch")) == 1)
+  tab.texts(css(".heading h2")).join("")
+}
+
+// Opens a link to a wild branch, and waits for that to grow.
+pub fn open_wild(ending: Str) -> BrowserTab {
+  tab = open_game(address: "/#{ending}")
+  _ = heading(tab)
   tab
 }
 
 // Where a place in a level's picture is on the canvas.
 pub fn pixel_of(tab: BrowserTab, level: Size, place: Point) -> Point {
+  pixel_in(tab, levels.all[level], place)
+}
+
+pub fn pixel_in(tab: BrowserTab, level: Level, place: Point) -> Point {
   box = tab.bounding_box(css("#branch"))
-  Camera(frame_of(levels.all[level]), Point { x: box.width, y: box.height }).to_canvas(place)
+  Camera(frame_of(level), Point { x: box.width, y: box.height }).to_canvas(place)
 }
 
 pub fn color_of(tab: BrowserTab, level: Size, cell: Cell) -> TestColor {

@@ -18,20 +18,20 @@ pub live current: Advice? = match @answer {
 }
 
 // A newcomer is shown the very first drag without asking.
-pub live pointed_chain: Chain? = if session.level_number == 0 and not session.has_begun {
+pub live pointed_chain: Chain? = if session.picked == :listed(0) and not session.has_begun {
   choices.chains(session.game).first()
 } else {
   @current?.chain
 }
 
 pub fn ask() {
-  if session.is_won { return }
+  if not session.takes_moves { return }
   session.forget_refusal()
   @is_wanted = true
 }
 
 task forget_question {
-  restart on session.level_number, session.game.branch.seams
+  restart on session.picked, session.game.branch.seams
 
   @is_wanted = false
 }

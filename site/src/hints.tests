@@ -1,13 +1,64 @@
 import test_tabs { BrowserTab, becomes_true, css, wait }
-import ./helpers { color_at, notice, open_game, open_level, press_all }
+import ./advice { obey, steps_of }
+import ./game { Game }
+import ./helpers { color_at, notice, open_game, open_level, pixel_in, press_all }
 import ./hex { Cell }
-import ./point { center_of, pitch }
+import ./level { Level }
+import ./point { Point, center_of, pitch }
+import ./wild
+import ./wild_name { WildName }
 
 with test_tabs
 
-fn hint(tab: BrowserTab) -> Text {
+pub fn hint(tab: BrowserTab) -> Text {
   expect becomes_true(30s, () => notice(tab).starts_with("Hint"))
   notice(tab)
+}
+
+fn point_to(tab: BrowserTab, level: Level, place: Point) {
+  pixel = pixel_in(tab, level, place)
+  tab.point_at(css("#branch"), pixel.x, pixel.y)
+}
+
+// Asks for a hint, and does as it says with the pointer. `game` keeps up with the page's. Returns
+// the most leaves that one of its hauls moved.
+pub fn follow_hint(tab: BrowserTab, level: Level, edit game: Game) -> Int {
+  tab.click("Hint")
+  var most_moved = 0
+  for step in steps_of(Advice { text: hint(tab) }) {
+    var before = copy game
+    obey(edit game, step)
+    if step.starts_with("stretch") and game.chain is some(held) {
+      point_to(tab, level, center_of(game.branch.cell_of(held.from)))
+      tab.pointer_down()
+      point_to(tab, level, center_of(game.branch.cell_of(held.to)))
+      tab.pointer_up()
+    }
+
+    while before.hauls < game.hauls {
+      leaves = copy before.branch.leaves
+      before.play(:haul)
+      most_moved = max(most_moved, before.branch.leaves.count(leaf => not leaves.has(leaf)))
+      tab.click("Haul")
+    }
+
+    for seam in game.branch.seams[before.branch.seams.size..] {
+      ends = [seam.a, seam.b].map(end => center_of(game.branch.cell_of(end)))
+      point_to(tab, level, ends[0].toward(ends[1], 0.5))
+      tab.pointer_down()
+      tab.pointer_up()
+    }
+  }
+
+  most_moved
+}
+
+// Follows the hints from a wild branch's start to its nest.
+pub fn follow_hints(tab: BrowserTab, name: WildName) -> Int {
+  level = wild.grow(name)
+  var game = level.start(), most_moved = 0
+  while game.nest() is none { most_moved = max(most_moved, follow_hint(tab, level, edit game)) }
+  most_moved
 }
 
 test "a hint keeps up with the player until the seam is stitched" {

@@ -34,7 +34,7 @@ pub view LevelList(on.close) {
             number={number}
             is_in_progress={@in_progress[number]}
             on.choose={
-              if number != session.level_number { session.open_level(number) }
+              session.choose(:listed(number))
               on.close()
             }
           />
@@ -45,7 +45,7 @@ pub view LevelList(on.close) {
 }
 
 view Tile(level: Level, number: Size, is_in_progress: Bool, on.choose) {
-  live is_open = number == session.level_number
+  live is_open = session.picked == :listed(number)
 
   <button class="plain tile" aria-pressed={@is_open} autofocus={@is_open} on.click={on.choose()}>
     <Thumbnail level={level}/>

@@ -4,16 +4,22 @@ import ./hints
 import ./level_list { Stars }
 import ./levels
 import ./session
+import ./wild
 import ./words
 
 pub view Heading() {
   <header class="heading">
     <h1>"Ants Pull the Leaves Together"</h1>
-    <h2>
-      <small>"Branch {session.level_number + 1} of {levels.all.size}"</small>
-      {session.level.name}
-    </h2>
-    <p>{session.level.lesson}</p>
+    match session.picked {
+      :listed(number) => {
+        <h2><small>"Branch {number + 1} of {levels.all.size}"</small>{session.level.name}</h2>
+        <p>{session.level.lesson}</p>
+      }
+      :wild(name) => {
+        <h2>{name.title()}</h2>
+        <p>{wild.lesson}</p>
+      }
+    }
   </header>
 }
 
@@ -32,12 +38,17 @@ pub view Supplies() {
 view Figure(name: Str, amount: Int, note: Str) {
   <div>
     <dt>{name}</dt>
-    <dd><b>"{amount}"</b>" "<small>{note}</small></dd>
+    if session.is_growing {
+      <dd><b>"–"</b>" "<small>"…"</small></dd>
+    } else {
+      <dd><b>"{amount}"</b>" "<small>{note}</small></dd>
+    }
   </div>
 }
 
 pub view Notice() {
   live text = match (session.refusal, hints.current) {
+    _ if session.is_growing => "{session.picked.title()} is growing…"
     (some(reason), _) => words.refusal(session.game, reason)
     (none, some(hint)) => hint.text
     (none, none) => words.situation(session.game)
@@ -51,7 +62,11 @@ pub view Notice() {
 pub view Controls(on.list_levels) {
   <div class="controls">
     <div class="moves">
-      if session.is_won { <Result on.list_levels={on.list_levels()}/> } else { <Moves/> }
+      if session.is_won and not session.is_growing {
+        <Result on.list_levels={on.list_levels()}/>
+      } else {
+        <Moves/>
+      }
     </div>
     <div class="tools">
       <button class="ghost" disabled={not session.can_undo} on.click={session.undo_move()}>
@@ -60,7 +75,7 @@ pub view Controls(on.list_levels) {
       <button class="ghost" disabled={not session.has_begun} on.click={session.restart()}>
         <Icon name={icons.rotate_ccw}/>"Restart"
       </button>
-      <button class="ghost" disabled={session.is_won} on.click={hints.ask()}>
+      <button class="ghost" disabled={not session.takes_moves} on.click={hints.ask()}>
         <Icon name={icons.lightbulb}/>"Hint"
       </button>
     </div>
@@ -68,7 +83,7 @@ pub view Controls(on.list_levels) {
 }
 
 view Moves() {
-  live gap = session.game.chain?.gap
+  live gap = if session.is_growing { none } else { session.game.chain?.gap }
 
   <button
     class.primary={(@gap else 0) > 0}
@@ -90,11 +105,11 @@ view Moves() {
 // The stars take the place of Haul and Stitch, so that a double click can't skip past the nest.
 view Result(on.list_levels) {
   <div class="result"><Stars count={session.level.stars(session.game.hauls)}/></div>
-  if session.level_number + 1 < levels.all.size {
-    <button class="primary" autofocus on.click={session.open_level(session.level_number + 1)}>
+  if session.picked == :listed(levels.all.size - 1) {
+    <button class="primary" autofocus on.click={on.list_levels()}>"Scores"</button>
+  } else {
+    <button class="primary" autofocus on.click={session.choose(session.picked.next())}>
       "Next"<Icon name={icons.arrow_right}/>
     </button>
-  } else {
-    <button class="primary" autofocus on.click={on.list_levels()}>"Scores"</button>
   }
 }

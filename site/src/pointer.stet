@@ -26,7 +26,7 @@ fn current_aim() -> Aim? {
 
 // A gesture means nothing once the leaves have changed under it, as they do at an Undo.
 task forget_gesture {
-  restart on session.game
+  restart on session.game, session.picked
 
   cancel()
 }

@@ -5,6 +5,7 @@ import ./game { Game }
 import ./kept
 import ./level { Level }
 import ./levels
+import ./pick { Pick }
 import ./scores { Scores }
 
 live scores_slot = storage.slot("scores", Scores(), from_text: scores.from_text)
@@ -30,13 +31,10 @@ pub fn record(level: Level, game: Game) {
   @scores_slot.change(it => it.record(level, game))
 }
 
-// The level that was open last, or else the first.
-pub fn last_level() -> Size {
-  name = @level_slot.value
-  levels.all.find_where(level => level.name == name) else 0
-}
+// The level that was chosen last, or else the first.
+pub fn last_pick() -> Pick { pick.from_title(@level_slot.value) else :listed(0) }
 
-pub fn keep_level(name: Str) { @level_slot.set(name) }
+pub fn keep_pick(picked: Pick) { @level_slot.set(picked.title()) }
 
 fn key_of(level: Level) -> Text { game_prefix + level.name }
 

@@ -4,11 +4,11 @@ import ./helpers { choose_level, figures, notice, open_game, open_level, press_a
 with test_tabs
 
 // All that the page says about the game.
-fn position(tab: BrowserTab) -> List<Text> {
+pub fn position(tab: BrowserTab) -> List<Text> {
   figures(tab) + [notice(tab), tab.name_of(css("#branch")), "{tab.is_disabled("Undo")}"]
 }
 
-fn is_at_start(tab: BrowserTab) -> Bool { tab.is_disabled("Restart") and tab.is_disabled("Undo") }
+pub fn is_at_start(tab: BrowserTab) -> Bool { tab.is_disabled("Restart") and tab.is_disabled("Undo") }
 
 const marked_tiles = ".tile:has(.in-progress) b"
 

@@ -6,12 +6,25 @@ import ./chain { Chain }
 import ./chamber
 import ./choices
 import ./game as rules { Game, Move, Refusal, is_true_of }
+import ./grove
+import ./level { Level }
 import ./levels
+import ./pick { Pick }
 import ./saved
 import ./sound
 
-pub var level_number: Size = saved.last_level()
-pub var attempt = saved.attempt_at(levels.all[@level_number])
+pub var picked: Pick = saved.last_pick()
+
+// Until the wild branch that's picked has grown, `level` is another, which isn't shown or played.
+pub var is_growing = @picked is :wild(_)
+pub var level: Level = levels.all[if @picked is :listed(number) { number } else { 0 }]
+pub var attempt = saved.attempt_at(@level)
+
+tested claim @is_growing or @level.name == @picked.title()
+tested claim @attempt.start() == @level.start()
+
+// Whether a link that isn't a branch has been opened since the latest choice or change.
+pub var has_bad_link = false
 
 // The attempts that Restart has set aside since the level was opened.
 var restarted = undo.History<Attempt>.new()
@@ -23,30 +36,60 @@ pub var refusal_count = 0
 // Which of the seams on offer the Stitch button is for.
 var seam_number = 0
 
-pub live level = levels.all[@level_number]
 pub live game: Game = @attempt.game()
 pub live largest_chamber = chamber.largest(@game.branch)
 pub live is_won = @game.nest() is not none
-pub live can_undo = not @attempt.moves.is_empty() or @restarted.can_undo()
-pub live has_begun = @attempt.has_begun()
-pub live seams: List<Seam> = if @is_won { [] } else { choices.seams(@game) }
+pub live takes_moves = not @is_growing and not @is_won
+pub live can_undo = not @is_growing and (not @attempt.moves.is_empty() or @restarted.can_undo())
+pub live has_begun = not @is_growing and @attempt.has_begun()
+pub live seams: List<Seam> = if @takes_moves { choices.seams(@game) } else { [] }
 pub live next_seam = @seams.get(@seam_number)
 
-pub fn open_level(number: Size) {
+// Choosing the branch that's already open leaves its game alone.
+pub fn choose(next: Pick) {
+  claim sound.run never called and saved.record never called and saved.keep_attempt never called
+
+  saved.keep_pick(next)
+  @has_bad_link = false
+  if next == @picked { return }
+  @picked = next
+  match next {
+    :listed(number) => open_level(levels.all[number])
+    :wild(_) => {
+      @is_growing = true
+      @refusal = none
+    }
+  }
+}
+
+// Another choice stops this, so the last one is the one that opens.
+task open_when_grown {
+  run while @is_growing
+  restart on @picked
+
+  name = @picked.wild_name() else return
+  open_level(await grove.level_of(name))
+}
+
+fn open_level(next: Level) {
   // Opening a game makes no sound, earns no score, and replaces no kept game.
   claim sound.run never called and saved.record never called and saved.keep_attempt never called
 
-  @level_number = number
+  @level = next
+  @is_growing = false
   @restarted.clear()
-  saved.keep_level(@level.name)
-  show(saved.attempt_at(@level))
+  show(saved.attempt_at(next))
 }
+
+pub fn refuse_link() { @has_bad_link = true }
 
 // Every change that the player makes to the game comes through here.
 fn change(next: Attempt) {
+  proved require not @is_growing
   claim saved.keep_attempt(attempt: next) called and @attempt == next
 
   saved.keep_attempt(@level, next)
+  @has_bad_link = false
   show(next)
 }
 
@@ -70,9 +113,9 @@ pub fn forget_refusal() { @refusal = none }
 
 pub fn play(move: Move) {
   // A move sounds if it's made, and otherwise its refusal does.
-  claim old @is_won or (change called and sound.play_move(move) called) or refuse called
+  claim not old @takes_moves or (change called and sound.play_move(move) called) or refuse called
 
-  if @is_won { return }
+  if not @takes_moves { return }
   var next = copy @attempt
   next.play(move) catch reason { return refuse(reason) }
   change(next)
@@ -89,14 +132,14 @@ pub fn with_chain(chain: Chain?) -> Game {
 pub fn stretch(chain: Chain) { play(:stretch(chain.from, chain.direction)) }
 
 pub fn stitch() {
-  if @is_won { return }
+  if not @takes_moves { return }
   if @seams.is_empty() { return refuse(choices.why_no_seam(@game)) }
   play(:stitch(@seams[@seam_number]))
 }
 
 // Stretches the next of the possible chains, or with a step of -1, the one before.
 pub fn cycle_chain(step: Int) {
-  if @is_won { return }
+  if not @takes_moves { return }
   stretch(choices.next_chain(@game, step) catch reason { return refuse(reason) })
 }
 

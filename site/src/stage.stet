@@ -5,6 +5,7 @@ import ./camera { Camera }
 import ./choices
 import ./game { next_pull }
 import ./hints
+import ./pick { Pick }
 import ./picture/crew { Crew }
 import ./picture/motion { Motion }
 import ./picture/pen { Pen }
@@ -16,6 +17,11 @@ import ./session
 import ./words
 
 live scenery = Scenery(session.level)
+
+live scenery_seed: Int = match session.picked {
+  :listed(number) => number
+  :wild(name) => name.number
+}
 
 live guides = Guides {
   seams: session.seams,
@@ -51,11 +57,11 @@ fn size_of(canvas: HTMLCanvasElement) -> Point {
 }
 
 fn paint_scenery(canvas: HTMLCanvasElement) {
-  var painted: (Size, Point, F64)? = none
+  var painted: (Pick, Point, F64)? = none
   loop {
-    wanted = (session.level_number, size_of(canvas), window.device_pixel_ratio)
+    wanted = (session.picked, size_of(canvas), window.device_pixel_ratio)
     if painted != wanted and fresh_pen(canvas) is some(pen) {
-      @scenery.draw(pen, session.level_number, Camera(@scenery.frame, size_of(canvas)).zoom)
+      @scenery.draw(pen, @scenery_seed, Camera(@scenery.frame, size_of(canvas)).zoom)
     }
 
     painted = wanted
@@ -65,16 +71,16 @@ fn paint_scenery(canvas: HTMLCanvasElement) {
 
 // Starts afresh for each level, since the picture keeps a spring for each leaf.
 fn animate(canvas: HTMLCanvasElement) {
-  loop { await animate_level(canvas, session.level_number) }
+  loop { await animate_level(canvas, session.picked) }
 }
 
-fn animate_level(canvas: HTMLCanvasElement, level_number: Size) {
+fn animate_level(canvas: HTMLCanvasElement, picked: Pick) {
   var motion = Motion(session.game.branch), refusal_count = session.refusal_count
   var crew = Crew(session.game, @scenery.blades, motion)
   var last_frame: F64? = none
   loop {
     now = await Window.next_frame()
-    if session.level_number != level_number { return }
+    if session.picked != picked { return }
 
     // A hidden tab gets no frames, so a long gap counts as a short one.
     seconds = min(now - (last_frame else now), 100.0) / 1000.0
@@ -107,19 +113,26 @@ fn place_of(event: PointerEvent) -> Point {
 
 pub view Stage() {
   <div class="stage">
-    <canvas aria-hidden="true" on.mount={await paint_scenery(element)}></canvas>
-    <canvas
-      id="branch"
-      role="img"
-      aria-label="The branch. {words.leaves(session.game.branch)}"
-      tabindex="0"
-      class.over-control={pointer.is_over_control}
-      on.mount={await animate(element)}
-      on.pointerdown={if event.button == 0 { pointer.go_down(event.id, place_of(event)) }}
-      on.pointermove={pointer.move(event.id, place_of(event))}
-      on.pointerup={pointer.go_up(event.id, place_of(event))}
-      on.pointercancel={pointer.interrupt(event.id)}
-      on.keydown.space.prevent={session.play(:haul)}
-    ></canvas>
+    if session.is_growing { <span class="spinner" aria-hidden="true"></span> } else { <Canvases/> }
+    if session.has_bad_link {
+      <p class="bad-link" role="alert">"That link isn't a branch."</p>
+    }
   </div>
+}
+
+view Canvases() {
+  <canvas aria-hidden="true" on.mount={await paint_scenery(element)}></canvas>
+  <canvas
+    id="branch"
+    role="img"
+    aria-label="The branch. {words.leaves(session.game.branch)}"
+    tabindex="0"
+    class.over-control={pointer.is_over_control}
+    on.mount={await animate(element)}
+    on.pointerdown={if event.button == 0 { pointer.go_down(event.id, place_of(event)) }}
+    on.pointermove={pointer.move(event.id, place_of(event))}
+    on.pointerup={pointer.go_up(event.id, place_of(event))}
+    on.pointercancel={pointer.interrupt(event.id)}
+    on.keydown.space.prevent={session.play(:haul)}
+  ></canvas>
 }

@@ -14,6 +14,9 @@ import ./solver
 import ./survey { Rest }
 import ./wild_name { WildName }
 
+pub const lesson =
+  "There is more than one nest here. To make par, haul leaves that you've stitched."
+
 // More positions than this would keep a player waiting, for the branch or for a hint.
 const most_rests = 800
 
@@ -69,14 +72,7 @@ fn puzzle(name: WildName, leaves: [Leaf], ants: Size) -> Level? {
     found = try survey.of(leaves, colony, most_rests)
     if not has_slower_nest(found.rests.filter(rest => rest.chamber >= room), par) { continue }
     if not fit_the_picture(found.cells) { continue }
-    return Level {
-      name: name.title(),
-      lesson: "There is more than one nest here. To make par, haul leaves that you've stitched.",
-      colony,
-      par,
-      leaves,
-      outskirts: found.cells,
-    }
+    return Level { name: name.title(), lesson, colony, par, leaves, outskirts: found.cells }
   }
 
   none

@@ -1,0 +1,30 @@
+// The end of the address, which names the wild branch that's open.
+import router
+import ./session
+import ./wild_name
+
+// The ending as the page left it. Any other is a link that the player has opened.
+var own_ending = ""
+
+task follow_and_show {
+  restart on router.fragment(), session.picked, session.has_bad_link
+
+  ending = router.fragment()
+  if ending != @own_ending and not ending.is_empty() {
+    match wild_name.from_ending(ending) {
+      some(name) => session.choose(:wild(name))
+      none => session.refuse_link()
+    }
+  }
+
+  // On one of the 15, a bad link stays for as long as its notice, so that it can be corrected.
+  @own_ending = session.picked.wild_name()?.ending()
+    else if session.has_bad_link { ending } else { "" }
+  if @own_ending != ending { show(@own_ending) }
+}
+
+fn show(ending: Str) {
+  (page, _) = router.url.cut('#')
+  address = if ending.is_empty() { page } else { "{page}#{ending}" }
+  if Href.on_this_site(address) is some(to) { router.replace(to) }
+}

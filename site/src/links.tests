@@ -1,0 +1,136 @@
+import test_tabs { BrowserTab, css, role, wait }
+import ./helpers { choose_level, figures, heading, notice, open_game, open_wild, press_all }
+import ./hints { follow_hints }
+import ./saved { is_at_start, position }
+import ./wild
+import ./wild_name { WildName }
+
+with test_tabs
+
+fn has_complaint(tab: BrowserTab) -> Bool {
+  tab.texts(role(:alert)).has("That link isn't a branch.")
+}
+
+test "a link opens its branch, and the hints lead to its nest at par" {
+  set_time_limit(300s)
+  (ending, title, leaves) = each(
+    ("small-1", "Small 1", 4),
+    ("medium-500000", "Medium 500000", 5),
+    ("large-999999", "Large 999999", 6),
+  )
+  tab = open_wild(ending)
+  expect heading(tab) == title and figures(tab)[2..] == ["0", "0"]
+  expect tab.name_of(css("#branch")).split(':').list().size == leaves + 1
+
+  expect follow_hints(tab, wild_name.from_title(title) else panic("that isn't a title")) >= 2
+  expect notice(tab).starts_with("The queen moves in!") and tab.count(css(".result .earned")) == 3
+  expect tab.texts(css(".supplies small"))[3] == "par {figures(tab)[3]}"
+}
+
+test "a link opens in a tab that's already open, whatever its capitals and zeros" {
+  set_time_limit(120s)
+  tab = open_game(address: "/?from=friend")
+  tab.press("right")
+  tab.visit("/?from=friend#MEDIUM-04821")
+  expect heading(tab) == "Medium 4821" and tab.address() == "/?from=friend#medium-4821"
+  expect is_at_start(tab)
+  choose_level(tab, 0)
+  expect tab.address() == "/?from=friend" and notice(tab).starts_with("The chain runs")
+}
+
+test "any other ending leaves the player where they were, and says so" {
+  set_time_limit(120s)
+  is_new_tab = each(false, true)
+  first = open_game()
+  press_all(first, "right h")
+  for ending in ["medium-0", "large-1000000", "huge-3", "small-", "%", "branch"] {
+    tab = if is_new_tab { open_game(address: "/#{ending}") } else { first }
+    if not is_new_tab { tab.visit("/#{ending}") }
+    expect heading(tab).ends_with("First Seam") and figures(tab)[3] == "1" and has_complaint(tab)
+    if is_new_tab { tab.close() }
+  }
+}
+
+test "a bad link's notice outlasts a hint and a refusal, but not a move or a choice" {
+  set_time_limit(120s)
+  tab = open_game(address: "/#huge-3")
+  press_all(tab, "t h")
+  expect has_complaint(tab)
+  if each(false, true) { tab.press("right") } else { choose_level(tab, 0) }
+  expect not has_complaint(tab) and tab.address() == "/"
+}
+
+test "on a wild branch, a bad or empty ending gives way to the branch's own" {
+  set_time_limit(120s)
+  first = open_wild("small-3")
+  first.visit("/#")
+  expect first.address() == "/#small-3" and not has_complaint(first)
+  first.visit("/#huge-3")
+  for tab in [first, open_game(address: "/#huge-3")] {
+    expect heading(tab) == "Small 3" and tab.address() == "/#small-3" and has_complaint(tab)
+  }
+}
+
+test "a link wins over the branch chosen last, which is otherwise the one that opens" {
+  set_time_limit(120s)
+  (first, second) = (open_wild("large-12"), open_game())
+  choose_level(second, 1)
+  first.reload()
+  expect heading(first) == "Large 12"
+  choose_level(first, 2)
+  first.reload()
+  expect heading(first).ends_with("Soft and Stiff") and first.address() == "/"
+
+  first.visit("/#small-3")
+  third = open_game()
+  expect heading(third) == "Small 3" and third.address() == "/#small-3"
+}
+
+test "a growing branch takes no moves, for itself or for the one before it" {
+  set_time_limit(120s)
+  tab = open_game()
+  press_all(tab, "right h")
+  left = position(tab)
+  tab.visit("/#large-40")
+  press_all(tab, "h right s l z r t")
+  expect notice(tab) == "Large 40 is growing…" and figures(tab) == ["–", "–", "–", "–"]
+  expect ["Haul", "Stitch", "Let go", "Undo", "Restart", "Hint"].all(it => tab.is_disabled(it))
+  expect heading(tab) == "Large 40" and is_at_start(tab) and notice(tab).starts_with("Drag")
+  choose_level(tab, 0)
+  expect position(tab) == left
+}
+
+test "the last choice is the one that opens" {
+  set_time_limit(120s)
+  tab = open_game()
+  tab.visit("/#large-40")
+  expect notice(tab) == "Large 40 is growing…"
+  choose_level(tab, 0)
+  wait(10s)
+  expect heading(tab).ends_with("First Seam") and is_at_start(tab) and tab.address() == "/"
+
+  tab.visit("/#large-40")
+  tab.visit("/#small-2")
+  wait(1s)
+  expect heading(tab) == "Small 2" and not tab.name_of(css("#branch")).contains("E:")
+}
+
+test "a wild game is kept, and it's no other branch's" {
+  set_time_limit(120s)
+  tab = open_wild("small-7")
+  press_all(tab, "right h")
+  left = position(tab)
+  tab.visit("/#medium-7")
+  expect heading(tab) == "Medium 7" and is_at_start(tab)
+  tab.visit("/#small-7")
+  tab.reload()
+  expect heading(tab) == "Small 7" and position(tab) == left
+}
+
+test "Next opens another wild branch of the same size" {
+  set_time_limit(120s)
+  tab = open_wild("small-2")
+  _ = follow_hints(tab, WildName { scale: :small, number: 2 })
+  tab.click("Next")
+  expect heading(tab).starts_with("Small ") and heading(tab) != "Small 2" and is_at_start(tab)
+}
