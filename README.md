@@ -190,7 +190,7 @@ scenery looks.
 | wild_name, wild, scatter, survey | A wild branch's name, and how it grows: leaves are scattered, and all that can be done with them is mapped |
 | choices, solver, advice, aim, words | The moves on offer, hints, what a drag means, and the sentences |
 | session, pick, grove, links, pointer, keys, hints, saved, sound | The page's state |
-| app, panel, stage, level_list, help | The views |
+| app, panel, stage, level_list, wild_list, help | The views |
 | point, camera, picture/ | The drawing |
 
 The page uses Stet's look, icons, dialog, shortcuts, storage and extra/undo. It leaves out toasts, since

@@ -167,7 +167,33 @@ dialog > header { display: flex; align-items: center; gap: 1rem }
 dialog h2 { margin: 0 auto 0 0; font: 700 1.6rem var(--font-heading) }
 dialog > header p { margin: 0; color: var(--faint) }
 
-dialog.levels { width: 56rem; max-width: calc(100vw - 1.5rem) }
+dialog.levels {
+  width: 56rem;
+  max-width: calc(100vw - 1.5rem);
+  padding-top: 0;
+  scroll-padding-top: 4.5rem;
+}
+
+/* The list opens at the branch that's being played, so the way to the wild ones stays in sight. */
+.levels > header {
+  position: sticky;
+  top: 0;
+  z-index: 1;
+  gap: 0.2rem 0.6rem;
+  margin: 0;
+  padding-block: 0.8rem 0.5rem;
+  background: var(--panel);
+}
+
+.levels h3 { margin: 1.2rem 0 0.5rem; color: var(--amber); font: 700 1.2rem var(--font-heading) }
+.wild h3 { margin-block: 0.3rem 0 }
+.wild > p { margin: 0.1rem 0 0.7rem; color: var(--faint); font-size: 0.85rem }
+.wild .ways { display: flex; flex-wrap: wrap; align-items: start; gap: 0.6rem 1.5rem }
+.wild .ways > * { flex: 1 1 18rem; display: grid; gap: 0.4rem; margin: 0 }
+.wild .draws { grid-template-columns: repeat(4, auto) }
+.wild .draws button { justify-content: center; padding-inline: 0.3rem }
+.wild form { grid-template-columns: auto minmax(0, 1fr) auto }
+.wild form p { grid-column: 1 / -1; margin: 0; color: #ffc4b5 }
 
 .levels ol {
   display: grid;

@@ -5,9 +5,11 @@ import widgets/dialog
 import ./camera { Frame }
 import ./level { Level }
 import ./levels
+import ./pick { Pick }
 import ./picture/blade { Blade }
 import ./saved
 import ./session
+import ./wild_list { WildList }
 import ./words
 
 pub view LevelList(on.close) {
@@ -18,14 +20,22 @@ pub view LevelList(on.close) {
 
   fn read_games() { @in_progress = saved.in_progress() }
 
+  fn choose(picked: Pick) {
+    session.choose(picked)
+    on.close()
+  }
+
   <dialog.Dialog class="levels" aria-label="Branches" on.close={on.close()}>
     <header>
       <h2>"Branches"</h2>
       <p>"{@total} of {levels.all.size * 3} stars"</p>
+      <button class="small" on.click={Window.scroll_to("wild")}>"Wild"</button>
       <button class="ghost icon" aria-label="Close" on.click={on.close()}>
         <Icon name={icons.x}/>
       </button>
     </header>
+    <WildList on.choose={choose(value)}/>
+    <h3>"The {levels.all.size}"</h3>
     <ol>
       for number, level in levels.all key number {
         <li>
@@ -33,10 +43,7 @@ pub view LevelList(on.close) {
             level={level}
             number={number}
             is_in_progress={@in_progress[number]}
-            on.choose={
-              session.choose(:listed(number))
-              on.close()
-            }
+            on.choose={choose(:listed(number))}
           />
         </li>
       }
