@@ -185,7 +185,7 @@ scenery looks.
 |-|-|
 | hex, leaf, branch, chain, chamber, game | The rules and their claims |
 | proofs/chamber | Why the search for chambers misses none |
-| level, levels, scores | The puzzles and their marking |
+| level, levels, scores, recent | The puzzles, their marking, and the wild ones opened last |
 | attempt, kept | A game with its moves, for Undo, and the text that it's kept as |
 | wild_name, wild, scatter, survey | A wild branch's name, and how it grows: leaves are scattered, and all that can be done with them is mapped |
 | choices, solver, advice, aim, words | The moves on offer, hints, what a drag means, and the sentences |

@@ -193,6 +193,7 @@ dialog.levels {
 .wild .draws { grid-template-columns: repeat(4, auto) }
 .wild .draws button { justify-content: center; padding-inline: 0.3rem }
 .wild form { grid-template-columns: auto minmax(0, 1fr) auto }
+.levels .wild ol { margin-top: 0.8rem }
 .wild form p { grid-column: 1 / -1; margin: 0; color: #ffc4b5 }
 
 .levels ol {

@@ -79,7 +79,7 @@ pub fn click_at(tab: BrowserTab, level: Size, place: Point) {
 
 pub fn choose_level(tab: BrowserTab, number: Size) {
   tab.click("Branches")
-  tab.click(css(".levels li:nth-child({number + 1}) button"))
+  tab.click(css(".listed li:nth-child({number + 1}) button"))
 }
 
 pub fn open_level(number: Size) -> BrowserTab {

@@ -110,7 +110,7 @@ test "a search doesn't follow the player to another level" {
   tab.click("Hint")
   expect notice(tab) == "The scouts are looking…"
   tab.click("Branches")
-  tab.click(css(".levels li:first-child button"))
+  tab.click(css(".listed li:first-child button"))
   expect not becomes_true(2s, () => not notice(tab).starts_with("Drag from one leaf"))
 }
 

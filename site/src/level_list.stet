@@ -13,12 +13,7 @@ import ./wild_list { WildList }
 import ./words
 
 pub view LevelList(on.close) {
-  var in_progress = saved.in_progress()
-
-  live other_tabs = storage.watch(saved.game_prefix, on.outside_change: read_games())
   live total = levels.all.sum(level => saved.progress.stars(level))
-
-  fn read_games() { @in_progress = saved.in_progress() }
 
   fn choose(picked: Pick) {
     session.choose(picked)
@@ -36,43 +31,58 @@ pub view LevelList(on.close) {
     </header>
     <WildList on.choose={choose(value)}/>
     <h3>"The {levels.all.size}"</h3>
-    <ol>
+    <ol class="listed">
       for number, level in levels.all key number {
-        <li>
-          <Tile
-            level={level}
-            number={number}
-            is_in_progress={@in_progress[number]}
-            on.choose={choose(:listed(number))}
-          />
-        </li>
+        <li><Tile picked={:listed(number)} level={level} on.choose={choose(value)}/></li>
       }
     </ol>
   </dialog.Dialog>
 }
 
-view Tile(level: Level, number: Size, is_in_progress: Bool, on.choose) {
-  live is_open = session.picked == :listed(number)
+// A wild branch has no `level` until it has grown.
+pub view Tile(picked: Pick, level: Level?, on.choose: Pick) {
+  live is_open = session.picked == picked
 
-  <button class="plain tile" aria-pressed={@is_open} autofocus={@is_open} on.click={on.choose()}>
-    <Thumbnail level={level}/>
-    <b>"{number + 1}. {level.name}"</b>
-    <Stars count={saved.progress.stars(level)}/>
-    <small>
-      if saved.progress.best_at(level) is some(hauls) {
-        "Best: {words.hauls(hauls)}"
-      } else {
-        "Par {level.par}"
-      }
-    </small>
-    if is_in_progress { <span class="in-progress">"In progress"</span> }
+  <button
+    class="plain tile"
+    aria-pressed={@is_open}
+    autofocus={@is_open}
+    on.click={on.choose(picked)}
+  >
+    if level is some(grown) { <Thumbnail level={grown}/> } else { <svg aria-hidden="true"></svg> }
+    <b>
+      if picked is :listed(number) { "{number + 1}. " }
+      {picked.title()}
+    </b>
+    if level is some(grown) { <Standing level={grown}/> } else { <small>"Growing…"</small> }
   </button>
 }
 
-view Thumbnail(level: Level) {
-  middle = Frame(level.leaves.flat_map(leaf => leaf.cells())).middle
+view Standing(level: Level) {
+  var is_in_progress = saved.attempt_at(level).has_begun()
 
-  <svg viewBox="{middle.x - 330.0} {middle.y - 220.0} 660 440" aria-hidden="true">
+  live other_tabs = storage.watch(saved.key_of(level), on.outside_change: read_game())
+
+  fn read_game() { @is_in_progress = saved.attempt_at(level).has_begun() }
+
+  <Stars count={saved.progress.stars(level)}/>
+  <small>
+    if saved.progress.best_at(level) is some(hauls) {
+      "Best: {words.hauls(hauls)}"
+    } else {
+      "Par {level.par}"
+    }
+  </small>
+  if @is_in_progress { <span class="in-progress">"In progress"</span> }
+}
+
+view Thumbnail(level: Level) {
+  Frame { middle, half } = Frame(level.leaves.flat_map(leaf => leaf.cells()))
+
+  // Some wild branches are a row taller than any of the 15.
+  height = if half.y > 200.0 { 520.0 } else { 440.0 }
+
+  <svg viewBox="{middle.x - 330.0} {middle.y - height / 2.0} 660 {height}" aria-hidden="true">
     for i, leaf in level.leaves key i {
       <polygon class="leaf-{leaf.age.name}" points={Blade(leaf.spine).svg_points()}/>
     }

@@ -5,7 +5,7 @@ import ./hex { Cell }
 with test_tabs
 
 fn first_tile(tab: BrowserTab) -> (Text, Text) {
-  tile = ".levels li:first-child"
+  tile = ".listed li:first-child"
   (tab.name_of(css("{tile} .stars")), tab.texts(css("{tile} small")).join(""))
 }
 
@@ -103,7 +103,7 @@ test "one damaged score costs no other its stars, even after the next nest is sa
   tab.reload()
   tab.click("Branches")
   expect tab.texts(css(".levels header p")) == ["5 of 45 stars"]
-  expect [1, 2, 3].map(n => tab.count(css(".levels li:nth-child({n}) .earned"))) == [3, 0, 2]
+  expect [1, 2, 3].map(n => tab.count(css(".listed li:nth-child({n}) .earned"))) == [3, 0, 2]
 
   tab.press("escape")
   drag(tab, 1, Cell { q: 1, r: 1 }, Cell { q: -2, r: 1 })

@@ -1,30 +1,11 @@
 import test_tabs { BrowserTab, css, role, wait }
 import ./helpers { choose_level, figures, heading, notice, open_game, open_wild, press_all }
-import ./hints { follow_hints }
 import ./saved { is_at_start, position }
-import ./wild
-import ./wild_name { WildName }
 
 with test_tabs
 
 fn has_complaint(tab: BrowserTab) -> Bool {
   tab.texts(role(:alert)).has("That link isn't a branch.")
-}
-
-test "a link opens its branch, and the hints lead to its nest at par" {
-  set_time_limit(300s)
-  (ending, title, leaves) = each(
-    ("small-1", "Small 1", 4),
-    ("medium-500000", "Medium 500000", 5),
-    ("large-999999", "Large 999999", 6),
-  )
-  tab = open_wild(ending)
-  expect heading(tab) == title and figures(tab)[2..] == ["0", "0"]
-  expect tab.name_of(css("#branch")).split(':').list().size == leaves + 1
-
-  expect follow_hints(tab, wild_name.from_title(title) else panic("that isn't a title")) >= 2
-  expect notice(tab).starts_with("The queen moves in!") and tab.count(css(".result .earned")) == 3
-  expect tab.texts(css(".supplies small"))[3] == "par {figures(tab)[3]}"
 }
 
 test "a link opens in a tab that's already open, whatever its capitals and zeros" {
@@ -125,12 +106,4 @@ test "a wild game is kept, and it's no other branch's" {
   tab.visit("/#small-7")
   tab.reload()
   expect heading(tab) == "Small 7" and position(tab) == left
-}
-
-test "Next opens another wild branch of the same size" {
-  set_time_limit(120s)
-  tab = open_wild("small-2")
-  _ = follow_hints(tab, WildName { scale: :small, number: 2 })
-  tab.click("Next")
-  expect heading(tab).starts_with("Small ") and heading(tab) != "Small 2" and is_at_start(tab)
 }

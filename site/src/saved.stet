@@ -4,17 +4,19 @@ import ./attempt { Attempt }
 import ./game { Game }
 import ./kept
 import ./level { Level }
-import ./levels
 import ./pick { Pick }
+import ./recent { Recent }
 import ./scores { Scores }
+import ./wild_name { WildName }
 
 live scores_slot = storage.slot("scores", Scores(), from_text: scores.from_text)
 live level_slot = storage.slot("level", Text())
+live recent_slot = storage.slot("wild", Recent())
 live muted_slot = storage.slot("muted", false)
 
 // Each level's game has a key of its own, so that neither damage nor another tab's save can touch
 // the others. They aren't slots, since a game that's being played mustn't follow another tab's.
-pub const game_prefix = "game/"
+const game_prefix = "game/"
 
 // A change that the browser refused to save. It counts in this tab for as long as its key holds the
 // text that it should have replaced.
@@ -23,6 +25,7 @@ data Unsaved { text: Text?, replaces: Text? }
 var unsaved = Map<Text, Unsaved>()
 
 pub live progress: Scores = @scores_slot.value
+pub live recent_names: List<WildName> = @recent_slot.value.names()
 pub live is_muted: Bool = @muted_slot.value
 
 pub fn record(level: Level, game: Game) {
@@ -36,16 +39,15 @@ pub fn last_pick() -> Pick { pick.from_title(@level_slot.value) else :listed(0) 
 
 pub fn keep_pick(picked: Pick) { @level_slot.set(picked.title()) }
 
-fn key_of(level: Level) -> Text { game_prefix + level.name }
+pub fn keep_recent(name: WildName) { @recent_slot.change(it => it.put_first(name)) }
+
+pub fn key_of(level: Level) -> Text { game_prefix + level.name }
 
 // The level's unfinished game, or else its start.
 pub fn attempt_at(level: Level) -> Attempt {
   text = latest_text(key_of(level)) else return Attempt(level.start())
   kept.from_text(level, text) else Attempt(level.start())
 }
-
-// For each level, whether it has a kept game that differs from its start.
-pub fn in_progress() -> List<Bool> { levels.all.map(level => attempt_at(level).has_begun()) }
 
 fn latest_text(key: Str) -> Text? {
   stored = Storage.get(:local, key)

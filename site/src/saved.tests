@@ -8,7 +8,9 @@ pub fn position(tab: BrowserTab) -> List<Text> {
   figures(tab) + [notice(tab), tab.name_of(css("#branch")), "{tab.is_disabled("Undo")}"]
 }
 
-pub fn is_at_start(tab: BrowserTab) -> Bool { tab.is_disabled("Restart") and tab.is_disabled("Undo") }
+pub fn is_at_start(tab: BrowserTab) -> Bool {
+  tab.is_disabled("Restart") and tab.is_disabled("Undo")
+}
 
 const marked_tiles = ".tile:has(.in-progress) b"
 
@@ -36,7 +38,7 @@ test "a reload keeps a half-built nest, and of a finished one only the score" {
   expect is_at_start(tab) and tab.stored(:local, "game/First Seam") is none
   expect marked(tab) == []
   tab.click("Branches")
-  expect tab.count(css(".levels li:first-child .earned")) == 3
+  expect tab.count(css(".listed li:first-child .earned")) == 3
 }
 
 test "a look at another branch gives back no haul" {
@@ -78,9 +80,9 @@ test "a Restart is kept, and so is a nest whose last seam is undone" {
   tab.reload()
   expect notice(tab).starts_with("The edges meet.") and figures(tab) == ["0", "1", "2", "3"]
   tab.click("Branches")
-  expect tab.count(css(".levels li:first-child .earned")) == 3
+  expect tab.count(css(".listed li:first-child .earned")) == 3
   expect ["Best: 3 hauls", "In progress"].all(
-    text => tab.has_text(css(".levels li:first-child"), text)
+    text => tab.has_text(css(".listed li:first-child"), text)
   )
 }
 

@@ -51,7 +51,11 @@ pub fn choose(next: Pick) {
 
   saved.keep_pick(next)
   @has_bad_link = false
-  if next == @picked { return }
+  if next == @picked {
+    if next is :wild(name) and not @is_growing { saved.keep_recent(name) }
+    return
+  }
+
   @picked = next
   match next {
     :listed(number) => open_level(levels.all[number])
@@ -68,7 +72,9 @@ task open_when_grown {
   restart on @picked
 
   name = @picked.wild_name() else return
-  open_level(await grove.level_of(name))
+  grown = await grove.level_of(name)
+  saved.keep_recent(name)
+  open_level(grown)
 }
 
 fn open_level(next: Level) {

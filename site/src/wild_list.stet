@@ -1,10 +1,19 @@
 // The part of Branches for choosing a wild one.
 import locale
+import ./grove
+import ./level_list { Tile }
 import ./pick { Pick }
+import ./saved
 import ./session
 import ./wild_name { Scale, WildName }
 
 pub view WildList(on.choose: Pick) {
+  task grow_recent {
+    restart on saved.recent_names
+
+    for name in copy saved.recent_names { _ = await grove.level_of(name) }
+  }
+
   fn choose_today() {
     today = locale.local_date(Clock.now()) else panic("the browser doesn't know its own time zone")
     on.choose(:wild(wild_name.of_day(today)))
@@ -26,6 +35,15 @@ pub view WildList(on.choose: Pick) {
       </div>
       <NameForm on.choose={on.choose(:wild(value))}/>
     </div>
+    if not saved.recent_names.is_empty() {
+      <ol aria-label="Opened last">
+        for name in saved.recent_names key name.title() {
+          <li>
+            <Tile picked={:wild(name)} level={grove.grown.get(name)} on.choose={on.choose(value)}/>
+          </li>
+        }
+      </ol>
+    }
   </section>
 }
 

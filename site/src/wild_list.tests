@@ -1,8 +1,10 @@
 import clock { FakeClock }
-import test_tabs { BrowserTab, css, role, wait }
-import ./helpers { figures, heading, notice, open_game, open_level, press_all }
-import ./hints { follow_hint }
-import ./saved { position }
+import test_tabs { BrowserTab, becomes_true, css, role, wait }
+import ./helpers {
+  choose_level, figures, heading, notice, open_game, open_level, open_wild, press_all,
+}
+import ./hints { follow_hint, follow_hints }
+import ./saved { is_at_start, position }
 import ./wild
 
 with test_tabs
@@ -13,11 +15,23 @@ fn press_wild(tab: BrowserTab, button: Str) -> Text {
   heading(tab)
 }
 
-pub fn type_name(tab: BrowserTab, size: Str, number: Str) {
+fn type_name(tab: BrowserTab, size: Str, number: Str) {
   tab.click("Branches")
   tab.type("Size", size)
   tab.type("Number", number)
   tab.click("Open")
+}
+
+// Opens Branches, and gives the wild ones that it lists once they've all grown.
+fn listed(tab: BrowserTab) -> List<Text> {
+  tab.click("Branches")
+  expect becomes_true(2s, () => tab.count(css(".wild .stars")) == tab.count(css(".wild .tile")))
+  tab.texts(css(".wild .tile b"))
+}
+
+fn visit(tab: BrowserTab, ending: Str) {
+  tab.visit("/#{ending}")
+  _ = heading(tab)
 }
 
 // All that the page says about a branch at its start.
@@ -82,6 +96,8 @@ test "Today goes by the local date, and midnight doesn't change an open game"
   tokyo.show()
   expect heading(tokyo) == "Medium 270109" and notice(tokyo).starts_with("The chain runs")
   expect press_wild(tokyo, "Today") == "Medium 270110"
+  expect listed(tokyo) == ["Medium 270110", "Medium 270109"]
+  expect tokyo.texts(css(".tile:has(.in-progress) b")) == ["Medium 270109"]
 
   london = open_game(browser: "other", zone: "Europe/London")
   expect press_wild(london, "Today") == "Medium 270109"
@@ -96,4 +112,92 @@ test "on a phone, the wild branches are a tap away wherever the list opens" {
   expect 0.0 <= jump.y < 100.0 and not tab.overflows_horizontally(css(".levels"))
   tab.click(role(:button, "Wild"))
   expect ["Today", "Open"].all(it => jump.y + jump.height < tab.bounding_box(it).y < 500.0)
+}
+
+test "the hints lead to each link's nest at par, and the list has their stars apart from the 45" {
+  set_time_limit(300s)
+  tab = open_game()
+  var bests = List<Text>()
+  for (ending, leaves) in [("small-1", 4), ("medium-500000", 5), ("large-999999", 6)] {
+    visit(tab, ending)
+    expect figures(tab)[2..] == ["0", "0"]
+    expect tab.name_of(css("#branch")).split(':').list().size == leaves + 1
+    expect follow_hints(tab, wild_name.from_ending(ending) else panic("that isn't a link")) >= 2
+    expect notice(tab).starts_with("The queen moves in!") and tab.count(css(".result .earned")) == 3
+    expect tab.texts(css(".supplies small"))[3] == "par {figures(tab)[3]}"
+    bests.insert(0, "Best: {figures(tab)[3]} hauls")
+  }
+
+  tab.reload()
+  _ = heading(tab)
+  expect listed(tab) == ["Large 999999", "Medium 500000", "Small 1"]
+  expect tab.count(css(".wild .earned")) == 9 and tab.texts(css(".wild .tile small")) == bests
+  expect [1, 2, 3].map(n => tab.count(css(".wild li:nth-child({n}) polygon"))) == [6, 5, 4]
+  expect tab.is_visible("0 of 45 stars") and tab.count(css(".listed .earned")) == 0
+}
+
+test "a game outlasts its place in the list, and damage to the list" {
+  set_time_limit(300s)
+  tab = open_wild("small-7")
+  level = wild.grow(WildName { scale: :small, number: 7 })
+  var game = level.start()
+  _ = follow_hint(tab, level, edit game)
+  left = position(tab)
+  visit(tab, "medium-7")
+  expect is_at_start(tab)
+  for number in 11..=19 { visit(tab, "small-{number}") }
+  expect listed(tab) == List.filled_by(9, i => "Small {19 - i}") + ["Medium 7"]
+  tab.click("Close")
+
+  // A tab that's open would only write its own copy of the list back.
+  tab.store(:local, "wild", "nonsense")
+  tab.visit("/?anew#small-7")
+  expect heading(tab) == "Small 7" and position(tab) == left
+  for _ in 0..5 { tab.press("z") }
+  expect is_at_start(tab) and listed(tab) == ["Small 7"]
+  expect tab.texts(css(".wild .tile small")) == ["Par {level.par}"]
+}
+
+test "a branch that's left before it has grown isn't listed, and Next lists another first" {
+  set_time_limit(300s)
+  tab = open_game()
+  type_name(tab, "Large", "40")
+  expect notice(tab) == "Large 40 is growing…"
+  choose_level(tab, 0)
+  wait(10s)
+  expect heading(tab).ends_with("First Seam") and is_at_start(tab)
+
+  type_name(tab, "Small", "2")
+  expect heading(tab) == "Small 2"
+  _ = follow_hints(tab, WildName { scale: :small, number: 2 })
+  tab.click("Next")
+  next = heading(tab)
+  expect next.starts_with("Small ") and next != "Small 2" and is_at_start(tab)
+  expect listed(tab) == [next, "Small 2"]
+  expect [1, 2].map(n => tab.count(css(".wild li:nth-child({n}) .earned"))) == [0, 3]
+}
+
+test "two tabs share the list, and keep each other's wild games" {
+  set_time_limit(120s)
+  (first, second) = (open_wild("small-1"), open_wild("small-11"))
+  expect listed(first) == ["Small 11", "Small 1"]
+  second.press("right")
+  expect first.texts(css(".tile:has(.in-progress) b")) == ["Small 11"]
+  first.click(css(".wild li:nth-child(2) button"))
+  press_all(first, "left")
+  expect listed(second) == ["Small 1", "Small 11"] and second.count(css(".in-progress")) == 2
+  second.click(css(".wild li:first-child button"))
+  expect heading(second) == "Small 1" and position(second) == position(first)
+}
+
+test "if the browser refuses to save, wild branches still open, and the tab keeps their games" {
+  set_time_limit(120s)
+  tab = open_game()
+  tab.set_storage_full(true)
+  type_name(tab, "Small", "1")
+  expect heading(tab) == "Small 1"
+  tab.press("right")
+  type_name(tab, "Small", "2")
+  expect heading(tab) == "Small 2" and listed(tab) == ["Small 2", "Small 1"]
+  expect tab.texts(css(".tile:has(.in-progress) b")) == ["Small 1"]
 }
