@@ -80,6 +80,14 @@ body { background: var(--panel) }
   text-transform: uppercase;
 }
 
+.wild-title { display: flex; flex-wrap: wrap; align-items: baseline; column-gap: 0.6rem }
+.wild-title button, .levels button:not(.primary, .ghost, .tile) {
+  border-color: var(--edge);
+  background: var(--raised);
+}
+
+.wild-title + p { margin-top: 0.25rem }
+
 .supplies {
   grid-area: supplies;
   display: grid;
@@ -179,12 +187,15 @@ dialog.levels {
   position: sticky;
   top: 0;
   z-index: 1;
-  gap: 0.2rem 0.6rem;
+  flex-wrap: nowrap;
+  gap: 0.5rem;
   margin: 0;
   padding-block: 0.8rem 0.5rem;
   background: var(--panel);
 }
 
+.levels > header > :not(p) { flex: none }
+.levels > header p { font-size: 0.85rem; line-height: 1.1 }
 .levels h3 { margin: 1.2rem 0 0.5rem; color: var(--amber); font: 700 1.2rem var(--font-heading) }
 .wild h3 { margin-block: 0.3rem 0 }
 .wild > p { margin: 0.1rem 0 0.7rem; color: var(--faint); font-size: 0.85rem }
@@ -320,5 +331,6 @@ dialog.help { width: 42rem; max-width: calc(100vw - 1.5rem) }
   .supplies b { font-size: 1.2rem }
   .notice { align-self: center; margin: 0 0.8rem }
   .notice p { font-size: 0.92rem; line-height: 1.35 }
+  .toasts { --toasts-inset: auto 0.8rem 11rem auto }
   .controls { gap: 0.2rem; padding: 0 0.8rem 0.4rem }
 }

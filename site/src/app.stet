@@ -1,9 +1,9 @@
 // A puzzle in which weaver ants haul leaves together to make a nest for their queen.
 import icons { Icon }
+import widgets/toasts
 import ./help { Help, Legend }
 import ./keys
 import ./level_list { LevelList }
-import ./links
 import ./panel
 import ./saved
 import ./session
@@ -47,5 +47,6 @@ view Page() {
     </nav>
     if @shows_levels { <LevelList on.close={@shows_levels = false}/> }
     if @shows_help { <Help on.close={@shows_help = false}/> }
+    <toasts.ToastList/>
   </main>
 }

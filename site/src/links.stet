@@ -1,5 +1,7 @@
 // The end of the address, which names the wild branch that's open.
+import browser
 import router
+import widgets/toasts
 import ./session
 import ./wild_name
 
@@ -27,4 +29,17 @@ fn show(ending: Str) {
   (page, _) = router.url.cut('#')
   address = if ending.is_empty() { page } else { "{page}#{ending}" }
   if Href.on_this_site(address) is some(to) { router.replace(to) }
+}
+
+pub action copy_link() {
+  skip if running
+
+  // A test's clipboard never refuses, so this stands in for a test of that.
+  claim before toasts.show(_, kind, _) { (kind == :success) == (Clipboard.write returned true) }
+
+  if await Clipboard.write(window.origin + router.url) {
+    toasts.show("Link copied.", kind: :success)
+  } else {
+    toasts.show("The link couldn't be copied. Copy it from the address bar.", kind: :error)
+  }
 }

@@ -107,3 +107,15 @@ test "a wild game is kept, and it's no other branch's" {
   tab.reload()
   expect heading(tab) == "Small 7" and position(tab) == left
 }
+
+test "Copy link copies the whole address, with no moves, and only a wild branch has it" {
+  set_time_limit(120s)
+  tab = open_wild("Small-007")
+  press_all(tab, "right h")
+  tab.click("Copy link")
+  (scheme, some(rest)) = (tab.copied() else "").cut_text("://") else panic("that's no address")
+  expect scheme.starts_with("http") and rest.cut('/').1 == "#small-7"
+  expect tab.is_visible("Link copied.")
+  choose_level(tab, 0)
+  expect not tab.is_visible("Copy link")
+}

@@ -3,6 +3,7 @@ import icons { Icon }
 import ./hints
 import ./level_list { Stars }
 import ./levels
+import ./links
 import ./session
 import ./wild
 import ./words
@@ -16,7 +17,10 @@ pub view Heading() {
         <p>{session.level.lesson}</p>
       }
       :wild(name) => {
-        <h2>{name.title()}</h2>
+        <div class="wild-title">
+          <h2>{name.title()}</h2>
+          <button class="small" on.click={links.copy_link()}>"Copy link"</button>
+        </div>
         <p>{wild.lesson}</p>
       }
     }

@@ -42,6 +42,8 @@ test "a typed name opens the same branch as its link does in another browser, on
   first = open_game()
   type_name(first, "Medium", " 004821 ")
   expect heading(first) == "Medium 4821" and first.address() == "/#medium-4821"
+  first.click("Copy link")
+  expect first.copied()?.ends_with("/#medium-4821") == true
   start = start_of(first)
   level = wild.grow(WildName { scale: :medium, number: 4821 })
   var game = level.start()
