@@ -15,6 +15,10 @@ with Speaker = WebAudio {}
 // No change to the game goes round the function that keeps it.
 claim never uses session.show except [session.change, session.open_level]
 
+// Nothing but playing keeps a game or records a score, so a branch that finishes growing can't.
+claim never uses saved.keep_attempt except [session.change]
+claim never uses saved.record except [session.play]
+
 // No note goes round the check that the sound is on.
 claim never uses sound.start_note except [sound.run]
 

@@ -57,7 +57,10 @@ pub fn follow_hint(tab: BrowserTab, level: Level, edit game: Game) -> Int {
 pub fn follow_hints(tab: BrowserTab, name: WildName) -> Int {
   level = wild.grow(name)
   var game = level.start(), most_moved = 0
-  while game.nest() is none { most_moved = max(most_moved, follow_hint(tab, level, edit game)) }
+  while game.nest() is none {
+    most_moved = max(most_moved, follow_hint(tab, level, edit game))
+  }
+
   most_moved
 }
 

@@ -55,6 +55,9 @@ fn latest_text(key: Str) -> Text? {
 }
 
 pub fn keep_attempt(level: Level, attempt: Attempt) {
+  // It writes under this level's name, and no other.
+  claim before Storage.set(_, written, _) { written == "game/" + level.name }
+
   (key, text) = (key_of(level), kept.to_text(level, attempt))
   if Storage.set(:local, key, text) {
     _ = @unsaved.swap_remove(key)

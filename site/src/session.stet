@@ -47,7 +47,9 @@ pub live next_seam = @seams.get(@seam_number)
 
 // Choosing the branch that's already open leaves its game alone.
 pub fn choose(next: Pick) {
-  claim sound.run never called and saved.record never called and saved.keep_attempt never called
+  claim never uses sound.run
+  claim never uses saved.record
+  claim never uses saved.keep_attempt
 
   saved.keep_pick(next)
   @has_bad_link = false
@@ -93,6 +95,7 @@ pub fn refuse_link() { @has_bad_link = true }
 fn change(next: Attempt) {
   proved require not @is_growing
   claim saved.keep_attempt(attempt: next) called and @attempt == next
+  claim before saved.keep_attempt(kept_at, _) { kept_at == old @level }
 
   saved.keep_attempt(@level, next)
   @has_bad_link = false

@@ -18,6 +18,9 @@ pub data WildName { scale: Scale, number: Number }
 // Its heading, which is also what its score and its game are saved under.
 pub fn WildName.title(self) -> Text { "{@scale.label} {@number}" }
 
+// So no two wild branches can share a score or a game.
+pub proof fn titles_differ(a: WildName, b: WildName) { claim a == b or a.title() != b.title() }
+
 // What follows the `#` in its link.
 pub fn WildName.ending(self) -> Text { "{@scale.name}-{@number}" }
 
