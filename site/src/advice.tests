@@ -1,6 +1,7 @@
 import ./branch { Spot }
 import ./levels
 import ./model { detours, every_position }
+import ./wild { some_levels }
 
 fn advice_on(attempt: Attempt) -> Advice {
   var scouts = Scouts(attempt)
@@ -74,7 +75,7 @@ test "from anywhere, doing as the hints say ends in a nest in the fewest hauls" 
   set_time_limit(300s)
   asks_after_each_step = each(false, true)
   var followed = 0, let_go = 0
-  for level in levels.all {
+  for level in some_levels() {
     for detour in detours(level, 2) + every_position(level) {
       var game = copy detour.game
       hauls_left = detour.hauls_left else continue
@@ -99,7 +100,7 @@ test "from anywhere, doing as the hints say ends in a nest in the fewest hauls" 
 
 test "from every dead end, a hint gives the fewest presses of Undo that get out of it" {
   set_time_limit(300s)
-  level = levels.all[each(0..levels.all.size)]
+  level = some_levels()[each(0..levels.all.size + 3)]
   for detour in detours(level, 2) + every_position(level) {
     if detour.hauls_left is not none { continue }
     attempt = Attempt.replay(level.start(), detour.moves) else panic("a move was refused")

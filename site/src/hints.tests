@@ -1,7 +1,7 @@
 import test_tabs { BrowserTab, becomes_true, css, wait }
 import ./advice { obey, steps_of }
 import ./game { Game }
-import ./helpers { color_at, notice, open_game, open_level, pixel_in, press_all }
+import ./helpers { color_at, notice, open_game, open_level, open_wild, pixel_in, press_all }
 import ./hex { Cell }
 import ./level { Level }
 import ./point { Point, center_of, pitch }
@@ -20,45 +20,47 @@ fn point_to(tab: BrowserTab, level: Level, place: Point) {
   tab.point_at(css("#branch"), pixel.x, pixel.y)
 }
 
-// Asks for a hint, and does as it says with the pointer. `game` keeps up with the page's. Returns
-// the most leaves that one of its hauls moved.
-pub fn follow_hint(tab: BrowserTab, level: Level, edit game: Game) -> Int {
-  tab.click("Hint")
-  var most_moved = 0
-  for step in steps_of(Advice { text: hint(tab) }) {
-    var before = copy game
-    obey(edit game, step)
-    if step.starts_with("stretch") and game.chain is some(held) {
-      point_to(tab, level, center_of(game.branch.cell_of(held.from)))
-      tab.pointer_down()
-      point_to(tab, level, center_of(game.branch.cell_of(held.to)))
-      tab.pointer_up()
-    }
+// Makes the one step with the pointer. Returns the most leaves that one of its hauls moved.
+fn act_out(tab: BrowserTab, level: Level, before: Game, after: Game) -> Int {
+  if before.chain is none and after.chain is some(held) {
+    point_to(tab, level, center_of(after.branch.cell_of(held.from)))
+    tab.pointer_down()
+    point_to(tab, level, center_of(after.branch.cell_of(held.to)))
+    tab.pointer_up()
+  }
 
-    while before.hauls < game.hauls {
-      leaves = copy before.branch.leaves
-      before.play(:haul)
-      most_moved = max(most_moved, before.branch.leaves.count(leaf => not leaves.has(leaf)))
-      tab.click("Haul")
-    }
+  var game = copy before, most_moved = 0
+  while game.hauls < after.hauls {
+    leaves = copy game.branch.leaves
+    game.play(:haul)
+    most_moved = max(most_moved, game.branch.leaves.count(leaf => not leaves.has(leaf)))
+    tab.click("Haul")
+  }
 
-    for seam in game.branch.seams[before.branch.seams.size..] {
-      ends = [seam.a, seam.b].map(end => center_of(game.branch.cell_of(end)))
-      point_to(tab, level, ends[0].toward(ends[1], 0.5))
-      tab.pointer_down()
-      tab.pointer_up()
-    }
+  for seam in after.branch.seams[before.branch.seams.size..] {
+    ends = [seam.a, seam.b].map(end => center_of(after.branch.cell_of(end)))
+    point_to(tab, level, ends[0].toward(ends[1], 0.5))
+    tab.pointer_down()
+    tab.pointer_up()
   }
 
   most_moved
 }
 
-// Follows the hints from a wild branch's start to its nest.
-pub fn follow_hints(tab: BrowserTab, name: WildName) -> Int {
+// Follows the hints from a wild branch's start to its nest, or only as far as the first seam.
+// Returns the most leaves that one haul moved.
+pub fn follow_hints(tab: BrowserTab, name: WildName, stops_at_seam: Bool = false) -> Int {
   level = wild.grow(name)
   var game = level.start(), most_moved = 0
   while game.nest() is none {
-    most_moved = max(most_moved, follow_hint(tab, level, edit game))
+    tab.click("Hint")
+    for step in steps_of(Advice { text: hint(tab) }) {
+      before = copy game
+      obey(edit game, step)
+      most_moved = max(most_moved, act_out(tab, level, before, game))
+    }
+
+    if stops_at_seam { break }
   }
 
   most_moved
@@ -123,6 +125,14 @@ test "the largest level's hint arrives within two seconds" {
   tab.set_frame_rate(60)
   tab.click("Hint")
   expect becomes_true(2s, () => notice(tab).starts_with("Hint: stretch a chain"))
+}
+
+test "so does a large wild branch's" {
+  set_time_limit(120s)
+  tab = open_wild("large-{each(1, 999_999)}")
+  tab.set_frame_rate(60)
+  tab.click("Hint")
+  expect becomes_true(2s, () => notice(tab).starts_with("Hint"))
 }
 
 // Whether the white tip of an arrow from one cell is at the edge of the other.

@@ -29,8 +29,7 @@ pub fn Search.new(game: Game) -> Search {
 
 // Looks at one more position. Returns none if the search has to go on.
 pub fn Search.step(edit self) -> Outcome? {
-  line = @waiting.pop(is_shorter) else return :hopeless
-  if not @seen.add(position(line.game)) { return none }
+  line = @next_unseen() else return :hopeless
   if line.game.nest() is not none { return :solved(line.moves) }
   if line.game.silk_left() == 0 { return none }
 
@@ -41,6 +40,13 @@ pub fn Search.step(edit self) -> Outcome? {
   }
 
   none
+}
+
+fn Search.next_unseen(edit self) -> Line? {
+  loop {
+    line = try @waiting.pop(is_shorter)
+    if @seen.add(position(line.game)) { return line }
+  }
 }
 
 pub fn solve(game: Game) -> Outcome {

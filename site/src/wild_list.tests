@@ -3,7 +3,7 @@ import test_tabs { BrowserTab, becomes_true, css, role, wait }
 import ./helpers {
   choose_level, figures, heading, notice, open_game, open_level, open_wild, press_all,
 }
-import ./hints { follow_hint, follow_hints }
+import ./hints { follow_hints }
 import ./saved { is_at_start, position }
 import ./wild
 
@@ -45,9 +45,7 @@ test "a typed name opens the same branch as its link does in another browser, on
   first.click("Copy link")
   expect first.copied()?.ends_with("/#medium-4821") == true
   start = start_of(first)
-  level = wild.grow(WildName { scale: :medium, number: 4821 })
-  var game = level.start()
-  _ = follow_hint(first, level, edit game)
+  _ = follow_hints(first, WildName { scale: :medium, number: 4821 }, stops_at_seam: true)
   expect start_of(first) != start
   first.close()
 
@@ -141,9 +139,8 @@ test "the hints lead to each link's nest at par, and the list has their stars ap
 test "a game outlasts its place in the list, and damage to the list" {
   set_time_limit(300s)
   tab = open_wild("small-7")
-  level = wild.grow(WildName { scale: :small, number: 7 })
-  var game = level.start()
-  _ = follow_hint(tab, level, edit game)
+  name = WildName { scale: :small, number: 7 }
+  _ = follow_hints(tab, name, stops_at_seam: true)
   left = position(tab)
   visit(tab, "medium-7")
   expect is_at_start(tab)
@@ -157,7 +154,7 @@ test "a game outlasts its place in the list, and damage to the list" {
   expect heading(tab) == "Small 7" and position(tab) == left
   for _ in 0..5 { tab.press("z") }
   expect is_at_start(tab) and listed(tab) == ["Small 7"]
-  expect tab.texts(css(".wild .tile small")) == ["Par {level.par}"]
+  expect tab.texts(css(".wild .tile small")) == ["Par {wild.grow(name).par}"]
 }
 
 test "a branch that's left before it has grown isn't listed, and Next lists another first" {

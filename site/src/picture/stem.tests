@@ -45,9 +45,9 @@ test "the same goes for wild branches" {
   expect tangled_among(first_hundred(Scale.all[each(0..3)])) == Set<Text>()
 }
 
-fn tangled_among(some_levels: [Level]) -> Set<Text> {
+fn tangled_among(group: [Level]) -> Set<Text> {
   var tangled = Set<Text>()
-  for level in some_levels {
+  for level in group {
     Scenery { bough, blades, stems, .. } = Scenery(level)
     expect stems.size == level.leaves.size
     for i, stem in stems {
