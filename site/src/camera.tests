@@ -1,5 +1,8 @@
 import ./levels
 import ./model { every_position }
+import ./survey
+import ./wild { first_hundred }
+import ./wild_name { Scale }
 
 test "every leaf is in view wherever it can be hauled, on a phone and on a desktop" {
   set_time_limit(120s)
@@ -8,6 +11,20 @@ test "every leaf is in view wherever it can be hauled, on a phone and on a deskt
     every_position(level)
       .flat_map(position => position.game.branch.leaves.flat_map(leaf => leaf.cells()))
   )
+  check_in_view(level, cells)
+}
+
+// survey.tests checks that a survey finds the same cells as the model.
+test "the same goes for wild branches" {
+  set_time_limit(300s)
+  for level in first_hundred(Scale.all[each(0..3)]) {
+    found =
+      survey.of(level.leaves, level.colony, 100_000) else panic("there are too many positions")
+    check_in_view(level, Set.of(found.cells))
+  }
+}
+
+fn check_in_view(level: Level, cells: Set<Cell>) {
   for (width, height) in [
     (320.0, 300.0), (390.0, 500.0), (208.0, 320.0), (492.0, 256.0), (1560.0, 1000.0),
   ] {

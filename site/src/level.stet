@@ -13,6 +13,7 @@ pub data Level {
   leaves: List<Leaf>,
   // The farthest cells that hauls can take a leaf to, in each way that they can take one beyond
   // where any grew. The picture leaves room for them, and camera.tests fails if one is missing.
+  // A wild branch just lists every cell that a leaf can cover.
   outskirts: List<Cell> = [],
 }
 

@@ -77,12 +77,10 @@ fn Scenery.draw_outer_leaves(self, pen: Pen, blade: Blade, edit rng: random.Rng)
 
 // The grid fades out only at the bough, and its lines don't shrink with the picture.
 fn Scenery.draw_grid(self, pen: Pen, zoom: F64) {
-  reach = @frame.half + Point { x: pitch * 1.9, y: pitch * 1.9 }
   for q in -12..=12 {
     for r in -8..=8 {
       center = center_of(Cell { q, r })
-      offset = center - @frame.middle
-      strength = min((0.96 - (offset.x / reach.x).hypot(offset.y / reach.y)) / 0.08, 1.0)
+      strength = grid_strength(@frame, center)
       if strength <= 0.0 { continue }
       pen.begin_path()
       add_line(pen, hexagon(center, 1.0))
@@ -90,4 +88,10 @@ fn Scenery.draw_grid(self, pen: Pen, zoom: F64) {
       stroke_path(pen, "rgb(190 240 210 / {0.17 * strength})", 1.5 / zoom)
     }
   }
+}
+
+fn grid_strength(frame: Frame, place: Point) -> F64 {
+  reach = frame.half + Point { x: pitch * 1.9, y: pitch * 1.9 }
+  offset = place - frame.middle
+  min((0.96 - (offset.x / reach.x).hypot(offset.y / reach.y)) / 0.08, 1.0)
 }

@@ -1,27 +1,28 @@
 import codec
 import test_tabs { BrowserTab, css, wait }
 import ../camera { Camera }
-import ../helpers { open_level }
+import ../helpers { open_level, open_wild }
 import ../hex { Direction }
 import ../leaf { Age }
 import ../levels
 import ../model { every_position }
 import ../point { heading }
+import ../wild { first_hundred }
+import ../wild_name { Scale, WildName }
 import ./foliage { colors_of }
 
 with test_tabs
 
 data Phone { tab: BrowserTab, camera: Camera }
 
-fn open_on_phone(number: Size) -> Phone {
-  tab = open_level(number)
+fn on_phone(tab: BrowserTab, level: Level) -> Phone {
   tab.resize(390, 800)
   wait(200ms)
   box = tab.bounding_box(css("#branch"))
 
   // A hidden tab draws no more frames, which makes its pixels much quicker to read.
   tab.hide()
-  Phone { tab, camera: Camera(frame_of(levels.all[number]), Point { x: box.width, y: box.height }) }
+  Phone { tab, camera: Camera(frame_of(level), Point { x: box.width, y: box.height }) }
 }
 
 fn brightness(r: Int, g: Int, b: Int) -> Int { (30 * r + 59 * g + 11 * b) / 100 }
@@ -38,7 +39,7 @@ fn edge_of(cell: Cell, way: Direction) -> Point { center_of(cell) + heading(way)
 const plain = 25
 
 test "the cells of the first gap can be counted on a phone" {
-  phone = open_on_phone(0)
+  phone = on_phone(open_level(0), levels.all[0])
   for q in 0..=2 {
     cell = Cell { q, r: -1 }
     expect phone.brightness_at(edge_of(cell, :east)) - phone.brightness_at(center_of(cell)) >= plain
@@ -53,11 +54,21 @@ fn leaf_brightness(age: Age) -> Int {
 test "on a phone, the grid is plain wherever a leaf can go, and quieter than any leaf" {
   set_time_limit(300s)
   number: Size = each(0..levels.all.size)
+  check_grid(open_level(number), levels.all[number])
+}
+
+test "the same goes for wild branches" {
+  set_time_limit(300s)
+  name = WildName { scale: Scale.all[each(0..3)], number: each(1, 270_109) }
+  check_grid(open_wild(name.ending()), wild.grow(name))
+}
+
+fn check_grid(tab: BrowserTab, level: Level) {
   cells = Set.of(
-    every_position(levels.all[number])
+    every_position(level)
       .flat_map(position => position.game.branch.leaves.flat_map(leaf => leaf.cells()))
   )
-  phone = open_on_phone(number)
+  phone = on_phone(tab, level)
   for cell in cells {
     ground = phone.brightness_at(center_of(cell))
     for way in [Direction.east, :southeast, :southwest] {
@@ -66,5 +77,14 @@ test "on a phone, the grid is plain wherever a leaf can go, and quieter than any
       expect line - ground >= plain
       expect Age.all.all(age => line < leaf_brightness(age))
     }
+  }
+}
+
+test "the grid is at full strength wherever a wild branch's leaves can go" {
+  set_time_limit(300s)
+  for level in first_hundred(Scale.all[each(0..3)]) {
+    frame = frame_of(level)
+    expect level.outskirts.all(cell => cell.q.abs() <= 12 and cell.r.abs() <= 8)
+    expect level.outskirts.all(cell => grid_strength(frame, center_of(cell)) == 1.0)
   }
 }
