@@ -8,7 +8,8 @@ data Brick { cell: Cell, turn: Int }
 
 fn way(turn: Int) -> Direction { Direction.all[turn.floor_mod(6)] }
 
-// As among the 15, no more pairs of leaves than this touch at the start.
+// The most edges along which leaves touch at the start. Any that lie side by side look crowded, and
+// their stitch mark hides a badge.
 const most_contacts = 1
 
 const ages: List<Age> = [:young, :young, :young, :grown, :grown, :grown, :old]
@@ -19,7 +20,7 @@ pub fn leaves(count: Size, edit rng: Rng) -> List<Leaf>? {
   var found = List<Leaf>(), contacts = 0
   for piece in cut(wall, count, edit rng) {
     leaf = try place(piece, found, most_contacts - contacts, edit rng)
-    contacts += found.count(other => are_touching(leaf, other))
+    contacts += edges_shared(leaf, found)
     found.push(leaf)
   }
 
@@ -76,13 +77,15 @@ fn place(piece: [Brick], others: [Leaf], contacts_left: Int, edit rng: Rng) -> L
     leaf = leaf_from(piece, edit rng)
     if leaf.spine.any(cell => cell.r.abs() > 4 or dot(cell, cell) > 48) { continue }
     if others.any(other => leaf.spine.any(cell => other.covers(cell))) { continue }
-    if others.count(other => are_touching(leaf, other)) <= contacts_left { return leaf }
+    if edges_shared(leaf, others) <= contacts_left { return leaf }
   }
 
   none
 }
 
-fn are_touching(a: Leaf, b: Leaf) -> Bool { a.spine.any(x => b.spine.any(y => x.touches(y))) }
+fn edges_shared(leaf: Leaf, others: [Leaf]) -> Int {
+  others.sum(other => other.spine.sum(cell => leaf.spine.count(own => own.touches(cell))))
+}
 
 // A leaf of three or four cells, that its stem could bend back into this piece of wall.
 fn leaf_from(piece: [Brick], edit rng: Rng) -> Leaf {
