@@ -1,3 +1,5 @@
+import codec
+import sha256
 import ./levels
 import ./model { every_stop }
 import ./survey { check_against_model }
@@ -92,4 +94,28 @@ test "leaves that are shifted, turned and mirrored have the same outline" {
 test "no two of a size's first hundred have the same leaves" {
   set_time_limit(300s)
   expect Set.of(first_hundred(Scale.all[each(0..3)]).map(outline)).size == 100
+}
+
+// All that a name decides.
+fn description(level: Level) -> Text {
+  leaves = level.leaves.map(leaf => {
+    "{leaf.age.name} {leaf.spine.map(cell => "{cell.q},{cell.r}").join(" ")}"
+  })
+
+  Colony { ants, silk, room } = level.colony
+  "{ants} ants, {silk} silk, room {room}, par {level.par}: {leaves.join("; ")}"
+}
+
+// Players have links to these, and scores and games on them. If this fails, mend the code.
+test "a name gives the branch that it always has" {
+  set_time_limit(300s)
+  expect description(grow(WildName { scale: :medium, number: 4821 }))
+    == "6 ants, 4 silk, room 16, par 5: young 0,4 -1,4 -2,4 -3,4; grown -5,2 -4,2 -4,3; "
+      + "grown -2,-3 -3,-2 -4,-1 -4,0; young 1,-4 2,-4 3,-4 3,-3; young 3,0 3,1 2,2 1,3"
+
+  digests = Scale.all.map(scale => {
+    codec.hex(sha256.sha256(first_hundred(scale).map(description).join("\n"))[..8])
+  })
+
+  expect digests == ["d556b071a0626134", "b0168f1361fa5a90", "bd3715806a48c802"]
 }
