@@ -1,6 +1,11 @@
 import test_tabs { BrowserTab, css, role, wait }
-import ./helpers { choose_level, figures, heading, notice, open_game, open_wild, press_all }
+import ./helpers {
+  choose_level, figures, heading, notice, open_game, open_wild, pixel_in, press_all,
+}
+import ./point { center_of }
 import ./saved { is_at_start, position }
+import ./wild
+import ./wild_name { Scale, WildName }
 
 with test_tabs
 
@@ -118,4 +123,30 @@ test "Copy link copies the whole address, with no moves, and only a wild branch 
   expect tab.is_visible("Link copied.")
   choose_level(tab, 0)
   expect not tab.is_visible("Copy link")
+}
+
+test "going back to a branch that has grown draws its own leaves" {
+  set_time_limit(120s)
+  tab = open_wild("large-1")
+  for (ending, scale) in [("small-1", Scale.small), ("large-1", :large), ("small-1", :small)] {
+    tab.visit("/#{ending}")
+    wait(300ms)
+    level = wild.grow(WildName { scale, number: 1 })
+    for leaf in level.leaves {
+      pixel = pixel_in(tab, level, center_of(leaf.spine[1]))
+      expect tab.color_at(css("#branch"), pixel.x, pixel.y).a == 255
+    }
+  }
+}
+
+test "a window of any size has a wild branch and its Copy link" {
+  set_time_limit(120s)
+  tab = open_wild("medium-888888")
+  for (width, height) in [(320, 330), (320, 600), (559, 543), (844, 390), (1920, 1100)] {
+    tab.resize(width, height)
+    (stage, button) = (tab.bounding_box(css("#branch")), tab.bounding_box("Copy link"))
+    expect stage.width >= 200.0 and stage.height >= 200.0
+    expect not tab.overflows_horizontally(css("html")) and not button.overlaps(stage)
+    expect tab.bounding_boxes(css(".menu button")).all(other => not other.overlaps(button))
+  }
 }

@@ -5,7 +5,6 @@ import ./camera { Camera }
 import ./choices
 import ./game { next_pull }
 import ./hints
-import ./pick { Pick }
 import ./picture/crew { Crew }
 import ./picture/motion { Motion }
 import ./picture/pen { Pen }
@@ -57,9 +56,9 @@ fn size_of(canvas: HTMLCanvasElement) -> Point {
 }
 
 fn paint_scenery(canvas: HTMLCanvasElement) {
-  var painted: (Pick, Point, F64)? = none
+  var painted: (Text, Point, F64)? = none
   loop {
-    wanted = (session.picked, size_of(canvas), window.device_pixel_ratio)
+    wanted = (Text(session.level.name), size_of(canvas), window.device_pixel_ratio)
     if painted != wanted and fresh_pen(canvas) is some(pen) {
       @scenery.draw(pen, @scenery_seed, Camera(@scenery.frame, size_of(canvas)).zoom)
     }
@@ -71,16 +70,16 @@ fn paint_scenery(canvas: HTMLCanvasElement) {
 
 // Starts afresh for each level, since the picture keeps a spring for each leaf.
 fn animate(canvas: HTMLCanvasElement) {
-  loop { await animate_level(canvas, session.picked) }
+  loop { await animate_level(canvas, copy session.level.name) }
 }
 
-fn animate_level(canvas: HTMLCanvasElement, picked: Pick) {
+fn animate_level(canvas: HTMLCanvasElement, name: Text) {
   var motion = Motion(session.game.branch), refusal_count = session.refusal_count
   var crew = Crew(session.game, @scenery.blades, motion)
   var last_frame: F64? = none
   loop {
     now = await Window.next_frame()
-    if session.picked != picked { return }
+    if session.level.name != name { return }
 
     // A hidden tab gets no frames, so a long gap counts as a short one.
     seconds = min(now - (last_frame else now), 100.0) / 1000.0
