@@ -1,7 +1,8 @@
 # Ants Pull the Leaves Together
 
 A puzzle on a 2D canvas. Weaver ants haul springy leaves together and stitch them with silk. On each
-of 15 branches, close off a chamber that's large enough for the queen, in as few hauls as you can.
+of 15 branches, close off a chamber that's large enough for the queen, in as few hauls as you can. Then there
+are wild branches without end: one for each day, and any of them can be sent to a friend as a link.
 
 - **Stretch** a chain by dragging from one leaf to another, or by tapping each. Dashed outlines show
   where it would take the leaves.
@@ -68,10 +69,14 @@ A wild branch is named by a size and a number from 1 to 999999, as in "Medium 48
   opened. Dropping off the list, or damage to the list, costs no score or game.
 - While a branch is growing, the page says so and takes no moves. The last choice is the one that opens.
 - While a wild branch is open, the address ends as in `#medium-4821`, and choosing one of the 15 clears
-  that. A choice adds no step to the browser's Back.
+  that. A choice adds no step to the browser's Back. Copy link copies the address, and says whether it could.
 - A link opens its branch, whatever its capitals and leading zeros, and counts as a choice. Any other
   ending leaves the player on their usual branch, which in an open tab is the one that it's on. The page
   says "That link isn't a branch." until the next choice or change to the game.
+
+Only names are saved, and a branch is grown again when it's needed. In Chromium on a desktop, a Large took
+50 ms, and the slowest of 1,500 took 270. No phone has been timed. **Any change to what scatter.stet draws
+or wild.stet accepts changes every player's branches,** so a test pins the first hundred of each size.
 
 ### What's kept
 
@@ -134,6 +139,11 @@ For any leaves and any moves:
 - The text that's written for an unfinished game reads back as exactly that game, with the same steps to
   undo. Any text that's read at all gives an unfinished game that the rules reach from that branch's
   start. No text is written for a finished nest.
+- A wild branch has its size's leaves, a par in its size's range, and a queen who needs at least its size's
+  cells. It can be finished in exactly its par. That's checked each time that one is grown, by playing the
+  solver's moves through the rules, and leaves that fail are thrown away.
+- No two wild branches are saved under the same name. A random one has the size that was asked for, and
+  isn't the one that it's told is open. The list has at most ten, and none twice.
 
 And about the page's own code, if it runs as Stet's experimental model of a page says:
 
@@ -146,8 +156,12 @@ And about the page's own code, if it runs as Stet's experimental model of a page
 - Each move and each refusal plays its sound. That asks the speaker for each of its notes, or for none
   while the sound is off.
 - Going to a branch makes no sound, records no score, and replaces no kept game.
+- No game changes while a branch is growing, and a change is written only under its own level's name.
+- Copy link reports success only if the browser said that it copied.
 
-The proofs don't rule out a panic, or a search for a chamber or a hint that never ends.
+The compiler also checks that growing reads no clock, storage or state, but only the name.
+
+The proofs don't rule out a panic, or a search for a chamber, a hint or a wild branch that never ends.
 The rules' proofs stop at `Game.play`, `Game.nest` and a kept game's text. That the page gives them the
 move that the player meant, shows the game that they leave, and stores and fetches the right branch's
 text, is only tested.
@@ -163,7 +177,15 @@ text, is only tested.
 - Hints. A player who has only their words follows them from each of those positions, and has to reach
   a nest in the fewest hauls. Each hint's arrow is checked on the way. From each dead end, the presses
   of Undo that it gives are compared with the model's.
-- That every leaf is on the canvas in each of those positions. If a new level fails this, give it
+- That no wild branch can be finished below par. The survey and the solver have to agree on that each time
+  that one is grown, but neither is proved. The plain model checks it on 30 chosen names and on generated
+  ones, along with the empty start, the stitched haul and the other nest. It also checks the survey, and
+  the hints on one branch of each size.
+- For numbers 1 to 100 of each size: that no two have the same leaves, that each is what it always was, and
+  that its stems are clear, its leaves in view and its grid at full strength.
+- Links, typed numbers, Today, growing, the list's order and tiles, and wild games and scores in the page.
+  The sentence for a link that couldn't be copied was only checked by hand.
+- That every leaf is on the canvas in each position of the 15. If a new level fails this, give it
   `outskirts`.
 - The page: gestures and their interruptions, keys, figures, notices, Undo, saving and loading scores,
   and the layout at 49 sizes of window. Each level can be finished at par with the pointer.
@@ -193,7 +215,8 @@ scenery looks.
 | app, panel, stage, level_list, wild_list, help | The views |
 | point, camera, picture/ | The drawing |
 
-The page uses Stet's look, icons, dialog, shortcuts, storage and extra/undo. It leaves out toasts, since
-a notice here describes the position and has to stay until that changes, and extra/zoomable, since a
-level always fits the canvas and a drag is already how a chain is stretched. Games are kept with `Storage`
-itself, since a slot has one fixed key, and `storage.records` loads only after the page has opened.
+The page uses Stet's look, icons, dialog, shortcuts, storage, router, worker and extra/undo, and toasts for
+Copy link. Other notices aren't toasts, since they have to stay until the position changes. It leaves out
+tabs, since Branches shows the wild ones and the 15 together, and extra/zoomable, since a level always fits
+the canvas and a drag is already how a chain is stretched. Games are kept with `Storage` itself, since a
+slot has one fixed key, and `storage.records` loads only after the page has opened.
