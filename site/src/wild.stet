@@ -43,9 +43,7 @@ fn is_solved_at_par(level: Level) -> Bool {
 
   :solved(moves) = solver.solve(level.start()) else return false
   attempt = Attempt.replay(level.start(), moves) else return false
-  if attempt.game().nest() is none or attempt.game().hauls != level.par { return false }
-  prove is_nest_at_par(attempt, level)
-  true
+  attempt.game().nest() is not none and attempt.game().hauls == level.par
 }
 
 spec fn is_nest_at_par(attempt: Attempt, level: Level) -> Bool {
