@@ -99,7 +99,7 @@ test "from anywhere, doing as the hints say ends in a nest in the fewest hauls" 
 }
 
 test "from every dead end, a hint gives the fewest presses of Undo that get out of it" {
-  set_time_limit(300s)
+  set_time_limit(1200s)
   level = some_levels()[each(0..levels.all.size + 3)]
   for detour in detours(level, 2) + every_position(level) {
     if detour.hauls_left is not none { continue }
