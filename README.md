@@ -7,8 +7,9 @@ are wild branches without end: one for each day, and any of them can be sent to 
 - **Stretch** a chain by dragging from one leaf to another, or by tapping each. Dashed outlines show
   where it would take the leaves.
 - **Haul** one notch by tapping the chain, and **stitch** by tapping the white mark between two leaves.
-- There are buttons for Haul, Stitch, Let go, Undo, Restart and Hint. The whole game can be played from
-  the keyboard, and How to play lists the keys.
+- **Haul all**, or the key A, hauls as far as the outlines in one press.
+- There are buttons for Haul, Haul all, Stitch, Let go, Undo, Restart and Hint. The whole game can be played
+  from the keyboard, and How to play lists the keys.
 
 Your best scores, the branch that you're on and each branch's half-built nest are kept in the browser.
 
@@ -43,6 +44,22 @@ SPEC.md is loose, and these are the choices that fill it in.
 - The grid is plain wherever a leaf can go, and quieter than the leaves. No stems cross at a branch's
   start.
 - Where no nest can be made, a hint gives the fewest presses of Undo that reach a position where one can.
+
+### Haul all
+
+These must always hold:
+
+- Haul all leaves the leaves, the ants and the count of hauls just as pressing Haul until it's refused would.
+- One Undo takes back one Haul all, no more and no less.
+
+In detail:
+
+- It's enabled just when Haul is. Each notch counts as one haul, and it doesn't stitch or let go.
+- Stopping short after one notch or more isn't a refusal. If it can't haul even one, it's refused in Haul's
+  words, and leaves no step to undo.
+- A press that hauls sounds once, as its last notch would.
+- It's still one step to undo after a reload. A hint counts hauls in notches, and Undo in presses.
+- On a phone that's 320 pixels wide, Haul, Haul all, Stitch and Let go fit with no word cut off.
 
 ### Wild branches
 
