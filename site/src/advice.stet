@@ -40,7 +40,7 @@ fn way_on(game: Game, moves: [Move]) -> Advice {
     match move {
       :release => steps.push("let go")
       :stretch(_, _) => lane = ahead.chain
-      :haul => continue
+      :haul | :haul_all => continue
       :stitch(seam) => {
         if lane is some(held) { steps.push("stretch a chain {words.chain_name(held)}") }
         if ahead.hauls > game.hauls { steps.push("haul {times(ahead.hauls - game.hauls)}") }

@@ -81,6 +81,7 @@ fn act_out(tab: BrowserTab, level: Size, move: Move, before: Game, after: Game) 
     :stretch(from, _) =>
       drag(tab, level, branch.cell_of(from), branch.cell_of(after.chain?.to else from))
     :haul => tab.click("Haul")
+    :haul_all => panic("the solver hauls a notch at a time")
     :release => tab.click("Let go")
     :stitch(seam) => {
       click_at(

@@ -202,9 +202,6 @@ fn is_under_chain(game: Game, seam: Seam) -> Bool {
 pub fn forecast(take game: Game) -> Branch {
   claim terminates
 
-  loop {
-    decreases game.chain?.gap else 0
-
-    game.play(:haul) catch _ { return game.branch }
-  }
+  game.play(:haul_all) catch _ { return game.branch }
+  game.branch
 }

@@ -10,7 +10,8 @@ import ./hex { Cell, Direction, opposite }
 // What the colony has, and how many cells its queen needs. A seam takes one silk.
 pub data Colony { ants: Size, silk: Size, room: Size }
 
-pub type Move = stretch(from: Spot, direction: Direction) | haul | stitch(Seam) | release
+// `haul_all` is one move however many notches it takes, and so one step to undo.
+pub type Move = stretch(from: Spot, direction: Direction) | haul | haul_all | stitch(Seam) | release
 
 pub type Refusal =
   | chain_in_use
@@ -103,10 +104,15 @@ pub fn Game.play(edit self, move: Move) {
   claim if succeeds { has_played(old self, self, move) }
   claim if fails reason { is_true_of(reason, old self) }
 
-  // A move that's refused changes nothing, and only a haul adds to the score.
+  // A move that's refused changes nothing, and only hauling adds to the score: one for each notch.
   claim if fails { identical(self, old self) }
   claim if succeeds {
-    @hauls == old @hauls + if move is :haul { 1 } else { 0 }
+    @hauls
+      == old @hauls + match move {
+        :haul => 1
+        :haul_all => ((old @chain)?.gap else 0) - (@chain?.gap else 0)
+        else => 0
+      }
   }
 
   claim @colony == old @colony
@@ -120,6 +126,7 @@ pub fn Game.play(edit self, move: Move) {
   match move {
     :stretch(from, direction) => @stretch(from, direction)
     :haul => @haul()
+    :haul_all => @haul_all()
     :stitch(seam) => @stitch(seam)
     :release => @release()
   }
@@ -134,7 +141,7 @@ pub spec fn is_allowed(game: Game, move: Move) -> Bool {
         and lane.direction == direction
         and lane.ants <= game.colony.ants
     }
-    :haul => {
+    :haul | :haul_all => {
       held = game.chain else return false
       pull = softer_end(game.branch, held)
       held.gap > 0 and can_move(game.branch, pull.leaf, pull.direction)
@@ -161,6 +168,15 @@ spec fn has_played(before: Game, after: Game, move: Move) -> Bool {
       has_moved(before.branch, after.branch, pull.leaf, pull.direction)
         and held.gap > 0
         and after.chain == Chain { ..held, gap: held.gap - 1 }
+    }
+    // It neither stitches nor lets go, and it stops only where Haul would be refused.
+    :haul_all => {
+      held = before.chain else return false
+      now = after.chain else return false
+      now == Chain { ..held, gap: now.gap }
+        and now.gap < held.gap
+        and after.branch.seams == before.branch.seams
+        and not is_allowed(after, :haul)
     }
     :stitch(seam) => has_stitched(before.branch, after.branch, seam) and after.chain is none
     :release => has_sprung_back(before.branch, after.branch) and after.chain is none
@@ -201,6 +217,16 @@ fn Game.haul(edit self) {
   proof chain.hauling_keeps_it_open(old @branch, @branch, held, pull.leaf, pull.direction)
   @chain = Chain { ..held, gap: held.gap - 1 }
   @hauls += 1
+}
+
+// Only the first notch can be refused. A later one that can't be made is just where the ants stop.
+fn Game.haul_all(edit self) {
+  @haul()
+  loop {
+    decreases @chain?.gap else 0
+
+    @haul() catch _ { return }
+  }
 }
 
 // The ants leave their chain to carry the larva, so stitching also lets go.

@@ -50,6 +50,20 @@ test "a haul that would overbend a stem is refused" {
   expect columns(game) == [1, 3] and game.hauls == 2
 }
 
+test "Haul all goes on until the edges meet or a stem is at its limit, and counts each notch" {
+  (age, expected, hauls) = each((Age.young, [2, 3], 4), (Age.old, [1, 4], 2))
+  var game = row_of([(age, 0), (age, 5)])
+  expect game.play(:haul_all) fails Refusal.no_chain
+  game.play(:stretch(base(0), :east))
+  game.play(:haul_all)
+  expect columns(game) == expected and game.hauls == hauls and game.idle_ants() == 0
+  if age == :young {
+    expect game.play(:haul_all) fails Refusal.gap_closed
+  } else {
+    expect game.play(:haul_all) fails Refusal.snagged(:overbent(0))
+  }
+}
+
 test "a chain takes two ants for each notch" {
   var game = row_of([(:young, 0), (:young, 3), (:young, 7)], ants: 5)
   expect game.play(:stretch(base(1), :east)) fails Refusal.too_few_ants(6)

@@ -5,6 +5,7 @@ import ./model { random_move }
 const stretch = `{"stretch":[{"leaf":0,"part":0},"east"]}`
 const stitch = `{"stitch":{"a":{"leaf":0,"part":0},"b":{"leaf":1,"part":3}}}`
 const haul = `"haul"`
+const haul_all = `"haul_all"`
 
 fn first_seam_after(moves: [Str]) -> Attempt? {
   from_text(levels.all[0], `{"level":"First Seam","moves":[` + moves.join(",") + "]}")
@@ -12,6 +13,12 @@ fn first_seam_after(moves: [Str]) -> Attempt? {
 
 test "a game is read from its moves" {
   expect first_seam_after([stretch, haul, `"release"`, stretch, haul])?.game().hauls == 2
+}
+
+test "a Haul all is kept as one step, and one that would be refused drops the game" {
+  attempt = first_seam_after([stretch, haul, haul_all]) else panic("it was dropped")
+  expect [0, 1, 2].map(undos => attempt.earlier(undos).hauls) == [3, 1, 0]
+  expect first_seam_after([stretch, haul_all, haul_all]) is none
 }
 
 test "one move that's damaged or refused drops the whole game" {

@@ -3,11 +3,12 @@
 import ./branch { Seam, Spot }
 import ./chamber
 import ./choices
-import ./game { Game, Move }
+import ./game { Game, Move, Refusal }
 import ./hex { Direction }
 import ./level { Level }
 import ./levels
 import ./solver
+import ./wild { some_levels }
 
 type Place = (Int, Int)
 
@@ -70,6 +71,11 @@ fn Model.after(self, move: Move) -> Model? {
   match move {
     :stretch(from, direction) => @stretched(from, (direction.q, direction.r))
     :haul => @hauled(try @link)
+    :haul_all => {
+      var model = try @after(:haul)
+      while model.after(:haul) is some(next) { model = next }
+      model
+    }
     :stitch(seam) => @stitched(seam)
     :release => @link.map(_ => Model { ..self, pieces: @before_chain, link: none })
   }
@@ -150,7 +156,8 @@ fn fill(edit is_open: List<Bool>, width: Int, start: Int) -> Int {
 
 fn Model.has_nest(self) -> Bool { @link is none and @largest_room() >= @room }
 
-// Every move that names places on the leaves, whether or not it's allowed.
+// Every move that names places on the leaves, whether or not it's allowed. Haul all is left out,
+// since it goes only where single hauls do, at the same cost.
 fn Model.all_moves(self) -> List<Move> {
   var spots = List<Spot>(), moves: List<Move> = [:haul, :release]
   for leaf, piece in @pieces {
@@ -216,6 +223,7 @@ pub fn random_move(game: Game) -> Move {
       picked = chains[Random.below(chains.size)]
       :stretch(picked.from, picked.direction)
     }
+    7 => :haul_all
     else => :haul
   }
 }
@@ -413,5 +421,21 @@ fn Model.stop(self, hauls: Int) -> Stop {
     sides: List.filled_by(@pieces.size, i => @side(i).sorted()[0]),
     chamber: @largest_room(),
     hauls,
+  }
+}
+
+// Makes the move, or says why it's refused.
+fn refusal_of(edit game: Game, move: Move) -> Refusal? {
+  game.play(move) catch reason { return reason }
+  none
+}
+
+test "from every position, Haul all does what pressing Haul until it's refused does" {
+  set_time_limit(300s)
+  for position in every_position(some_levels()[each(0..levels.all.size + 3)]) {
+    var at_once = copy position.game, by_notches = copy position.game
+    expect refusal_of(edit at_once, :haul_all) == refusal_of(edit by_notches, :haul)
+    while is_accepted(edit by_notches, :haul) {}
+    expect at_once == by_notches
   }
 }

@@ -16,7 +16,7 @@ pub fn play_move(move: Move, game: Game) {
   match move {
     :stretch(_, _) => run([520.0, 620.0, 740.0], 0.035, 0.06)
     // The note rises as the gap closes.
-    :haul => run([330.0 * 0.84.powi(game.chain?.gap else 0)], 0.0, 0.3)
+    :haul | :haul_all => run([330.0 * 0.84.powi(game.chain?.gap else 0)], 0.0, 0.3)
     :release => run([300.0, 220.0, 165.0], 0.05, 0.2)
     :stitch(_) if game.nest() is not none => run([392.0, 494.0, 587.0, 784.0, 988.0], 0.12, 1.2)
     :stitch(_) => run([880.0, 1175.0, 880.0, 1175.0, 1319.0], 0.09, 0.12)
