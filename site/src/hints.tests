@@ -1,7 +1,9 @@
 import test_tabs { BrowserTab, becomes_true, css, wait }
 import ./advice { obey, steps_of }
 import ./game { Game }
-import ./helpers { color_at, notice, open_game, open_level, open_wild, pixel_in, press_all }
+import ./helpers {
+  color_at, figures, notice, open_game, open_level, open_wild, pixel_in, press_all,
+}
 import ./hex { Cell }
 import ./level { Level }
 import ./point { Point, center_of, pitch }
@@ -108,6 +110,12 @@ test "a chain that's replaced is one press of Undo, and one that's let go is two
   expect hint(tab).ends_with("Undo twice, or restart.")
   tab.press("l")
   expect hint(tab).ends_with("Undo 3 times, or restart.")
+}
+
+test "a hint counts a Haul all as one press of Undo" {
+  tab = open_level(1)
+  press_all(tab, "s t right right a")
+  expect figures(tab)[3] == "2" and hint(tab).ends_with("Undo 3 times, or restart.")
 }
 
 test "a search doesn't follow the player to another level" {

@@ -8,6 +8,7 @@ pub table Shortcut | keys: Str | label: Str {
   next_chain       | "right"   | "Stretch the next chain"
   previous_chain   | "left"    | "Stretch the chain before"
   haul             | "h"       | "Haul"
+  haul_all         | "a"       | "Haul all"
   stitch           | "s"       | "Stitch"
   next_seam        | "down"    | "Choose another seam"
   release          | "l"       | "Let go"
@@ -28,6 +29,7 @@ pub fn press(event: KeyEvent) {
     :next_chain => session.cycle_chain(1)
     :previous_chain => session.cycle_chain(-1)
     :haul => session.play(:haul)
+    :haul_all => session.play(:haul_all)
     :stitch => session.stitch()
     :next_seam => session.cycle_seam()
     :release => session.play(:release)

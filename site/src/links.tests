@@ -78,7 +78,7 @@ test "a growing branch takes no moves, for itself or for the one before it" {
   press_all(tab, "right h")
   left = position(tab)
   tab.visit("/#large-40")
-  press_all(tab, "h right s l z r t")
+  press_all(tab, "h a right s l z r t")
   expect notice(tab) == "Large 40 is growing…" and figures(tab) == ["–", "–", "–", "–"]
   expect ["Haul", "Stitch", "Let go", "Undo", "Restart", "Hint"].all(it => tab.is_disabled(it))
   expect heading(tab) == "Large 40" and is_at_start(tab) and notice(tab).starts_with("Drag")
@@ -99,6 +99,19 @@ test "the last choice is the one that opens" {
   tab.visit("/#small-2")
   wait(1s)
   expect heading(tab) == "Small 2" and not tab.name_of(css("#branch")).contains("E:")
+}
+
+test "Haul all works on a wild branch as Haul does" {
+  set_time_limit(120s)
+  tab = open_wild("small-7")
+  press_all(tab, "right right")
+  before = position(tab)
+  press_all(tab, "h h h h")
+  hauled = (figures(tab), tab.name_of(css("#branch")))
+  press_all(tab, "r right right a")
+  expect (figures(tab), tab.name_of(css("#branch"))) == hauled and figures(tab)[3] == "3"
+  tab.press("z")
+  expect position(tab) == before
 }
 
 test "a wild game is kept, and it's no other branch's" {

@@ -1,4 +1,4 @@
-import test_tabs { css }
+import test_tabs { BrowserTab, css }
 import ./helpers { drag, figures, notice, open_game, open_level, press_all }
 import ./hex { Cell }
 
@@ -71,7 +71,7 @@ test "a move that can't be made says why, and costs nothing" {
 
 test "a finished nest takes no more moves" {
   tab = open_game()
-  press_all(tab, "right h h h s s right h l")
+  press_all(tab, "right h h h s s right h a l")
   expect notice(tab) == "The queen moves in! You closed 2 cells in 3 hauls."
 }
 
@@ -175,4 +175,72 @@ test "an arrow key doesn't blame the leaves when there are too few ants for any 
   tab = open_level(14)
   press_all(tab, "right right right h h s right h s right h s right")
   expect notice(tab) == "The ants can't reach across any gap."
+}
+
+// Presses the keys, and gives the figure for hauls after each.
+fn hauls_after(tab: BrowserTab, keys: Str) -> List<Text> {
+  keys.split(' ').list().map(key => {
+    tab.press(key)
+    figures(tab)[3]
+  })
+}
+
+test "Haul all goes on until the edges meet, and leaves the stitching to the player" {
+  tab = open_game()
+  press_all(tab, "right a")
+  expect figures(tab) == ["0", "1", "2", "3"]
+  expect tab.name_of(css("#branch"))
+    == "The branch. A: stiffness 3, 1 notch left. B: stiffness 3, 1 notch left."
+  expect notice(tab) == "The edges meet. Stitch them, or they'll spring back."
+  tab.press("s")
+  expect notice(tab) == "The queen moves in! You closed 2 cells in 3 hauls."
+  expect tab.count(css(".result .earned")) == 3
+}
+
+test "one Undo takes back a Haul all, and not the notch or the chain before it" {
+  tab = open_game()
+  expect hauls_after(tab, "right h a z z") == ["0", "1", "3", "1", "0"]
+  expect tab.is_enabled("Let go")
+  tab.press("z")
+  expect tab.is_disabled("Let go") and tab.is_disabled("Undo")
+}
+
+test "a Haul all with no chain or no gap is refused, and is no step to undo" {
+  tab = open_game()
+  tab.press("a")
+  expect notice(tab) == "Stretch a chain between two leaves first."
+  expect hauls_after(tab, "right a a") == ["0", "3", "3"]
+  expect notice(tab) == "The edges already meet."
+  expect hauls_after(tab, "z") == ["0"] and tab.is_enabled("Let go")
+}
+
+test "a Haul all that stops short isn't refused, but the next one is" {
+  tab = open_level(11)
+  press_all(tab, "right right right right right right a")
+  expect figures(tab)[3] == "2" and tab.count(css(".notice.refused")) == 0
+  expect tab.name_of(css("#branch")).contains("D: stiffness 4, 0 notches left.")
+  expect notice(tab)
+    == "The chain runs from D west to E. "
+      + "D would give way next, but that would overbend the stem of D."
+  expect hauls_after(tab, "a") == ["2"] and tab.count(css(".notice.refused")) == 1
+  expect notice(tab) == "The ants won't haul, since that would overbend the stem of D."
+}
+
+test "a Haul all that can't make its first notch changes nothing" {
+  tab = open_level(1)
+  press_all(tab, "right right right right a")
+  expect notice(tab) == "The ants won't haul, since leaf C is in the way."
+  expect figures(tab)[3] == "0"
+  tab.press("z")
+  expect tab.is_disabled("Let go") and tab.is_disabled("Undo")
+}
+
+test "Undo goes back through a nest of Haul alls a press at a time" {
+  tab = open_level(3)
+  press_all(tab, "right right right right a s right a s")
+  expect notice(tab) == "The queen moves in! You closed 5 cells in 5 hauls."
+  for hauls_and_silk in [("5", "1"), ("3", "1"), ("3", "1"), ("3", "2"), ("0", "2")] {
+    tab.press("z")
+    expect (figures(tab)[3], figures(tab)[1]) == hauls_and_silk
+  }
 }

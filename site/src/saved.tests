@@ -70,6 +70,19 @@ test "Undo goes on after a reload, and is kept too" {
   expect is_at_start(tab) and figures(tab) == ["4", "2", "0", "0"]
 }
 
+test "a Haul all is still one step to undo after a reload, or a Restart that's undone" {
+  set_time_limit(120s)
+  tab = open_game()
+  press_all(tab, "right h")
+  before = position(tab)
+  tab.press("a")
+  left = position(tab)
+  tab.reload()
+  expect position(tab) == left and figures(tab)[3] == "3"
+  press_all(tab, "r z z")
+  expect position(tab) == before
+}
+
 test "a Restart is kept, and so is a nest whose last seam is undone" {
   set_time_limit(120s)
   tab = open_game()

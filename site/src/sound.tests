@@ -26,6 +26,21 @@ test "a seam that doesn't finish the nest sounds, and so do the page's own refus
   expect notes_of(open_level(2), "s right h right h s") == [2, 3, 1, 2, 1, 5]
 }
 
+test "Haul all sounds once, with the note of its last notch, or else as a refusal" {
+  tab = open_game()
+  expect notes_of(tab, "a right h h h") == [2, 3, 1, 1, 1]
+  last_notch = Speaker.pluck.calls.last()?.args
+  expect notes_of(tab, "z z z a") == [0, 0, 0, 1] and Speaker.pluck.calls.last()?.args == last_notch
+  expect notes_of(tab, "a") == [2]
+}
+
+test "a Haul all that stops short has its last notch's note, and no refusal's" {
+  tab = open_level(11)
+  expect notes_of(tab, "right right right right right right h h")[6..] == [1, 1]
+  last_notch = Speaker.pluck.calls.last()?.args
+  expect notes_of(tab, "z z a") == [0, 0, 1] and Speaker.pluck.calls.last()?.args == last_notch
+}
+
 test "with the sound off, nothing starts a note" {
   tab = open_game()
   tab.click("Sound")
