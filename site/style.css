@@ -134,8 +134,20 @@ body { background: var(--panel) }
 }
 
 .controls button { justify-content: center; padding-inline: 0.4rem; white-space: nowrap }
-.moves { display: grid; grid-template-columns: 1fr 1.45fr 1fr; gap: 0.4rem }
-.moves button { min-height: 3.1rem; font-size: 1rem; font-weight: 600 }
+
+/* The columns don't follow the words, so that no button moves when Stitch names a seam. In a font
+   that's too wide for them, the words wrap. */
+.moves { display: grid; grid-template-columns: 1fr 1.3fr 2fr 1.4fr; gap: 0.3rem }
+
+.moves button {
+  min-height: 3.1rem;
+  padding: 0 0.15rem;
+  font-size: 0.9rem;
+  font-weight: 600;
+  line-height: 1.15;
+  white-space: normal;
+}
+
 .moves button:not(.primary) { border-color: var(--edge); background: var(--raised) }
 
 .tools {
@@ -146,7 +158,7 @@ body { background: var(--panel) }
 }
 
 .result {
-  grid-column: span 2;
+  grid-column: span 3;
   display: grid;
   place-items: center;
   border-radius: var(--radius);

@@ -18,6 +18,33 @@ test "the help gives each kind of leaf, and closes with Escape" {
   expect not tab.is_visible(role(:dialog))
 }
 
+test "the help tells of Haul all and its key" {
+  tab = open_game()
+  tab.click("How to play")
+  expect tab.has_text(css(".help ol"), "The Haul all button, or the key A, hauls as far as")
+  expect tab.is_visible(css(".help dt", text: "Haul all"))
+}
+
+test "the four moves fit a narrow phone and the panel, and Next never takes Stitch's place" {
+  set_time_limit(120s)
+  width = each(320, 900)
+  tab = open_game()
+  tab.resize(width, 640)
+  boxes = tab.bounding_boxes(css(".moves button"))
+  press_all(tab, "right a")
+  labels: List<Text> = ["Haul", "Haul all", "Stitch A to B", "Let go"]
+  expect tab.texts(css(".moves button")) == labels
+  expect tab.bounding_boxes(css(".moves button")) == boxes
+  for i, box in boxes {
+    expect not tab.overflows_horizontally(labels[i])
+    expect box.width >= 44.0 and box.x >= 0.0 and box.x + box.width <= F64(width)
+    expect box.y == boxes[0].y and boxes[..i].all(other => not other.overlaps(box))
+  }
+
+  tab.press("s")
+  expect not tab.bounding_box("Next").overlaps(boxes[2]) and not tab.overflows_horizontally("Next")
+}
+
 test "the page fits a phone, and its picture stays put as the notice changes" {
   tab = open_game()
   tab.resize(360, 680)
@@ -52,7 +79,7 @@ test "a window of any size has the branch, the buttons and the list of keys" {
     expect stage.width >= 200.0 and stage.height >= 200.0
     expect not tab.overflows_horizontally(css("html"))
     buttons = tab.bounding_boxes(css(".controls button, .menu button"))
-    expect buttons.size == 9
+    expect buttons.size == 10
     expect buttons.all(button => button.width > 0.0 and not button.overlaps(stage))
 
     tab.click("How to play")

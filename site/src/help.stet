@@ -27,7 +27,8 @@ pub view Help(on.close) {
       <li>
         <b>"Haul. "</b>
         "Tap the chain. The side with the lower number moves one notch, and in a tie, the side that you started from. "
-        "A stem's number goes up by one for each notch that it's bent, and its dots are the notches that it has left."
+        "A stem's number goes up by one for each notch that it's bent, and its dots are the notches that it has left. "
+        "The Haul all button, or the key A, hauls as far as the chain will go. Each notch counts as a haul, and one Undo takes them all back."
       </li>
       <li>
         <b>"Stitch. "</b>

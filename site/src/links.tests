@@ -80,7 +80,9 @@ test "a growing branch takes no moves, for itself or for the one before it" {
   tab.visit("/#large-40")
   press_all(tab, "h a right s l z r t")
   expect notice(tab) == "Large 40 is growing…" and figures(tab) == ["–", "–", "–", "–"]
-  expect ["Haul", "Stitch", "Let go", "Undo", "Restart", "Hint"].all(it => tab.is_disabled(it))
+  expect ["Haul", "Haul all", "Stitch", "Let go", "Undo", "Restart", "Hint"].all(
+    it => tab.is_disabled(it)
+  )
   expect heading(tab) == "Large 40" and is_at_start(tab) and notice(tab).starts_with("Drag")
   choose_level(tab, 0)
   expect position(tab) == left

@@ -88,14 +88,12 @@ pub view Controls(on.list_levels) {
 
 view Moves() {
   live gap = if session.is_growing { none } else { session.game.chain?.gap }
+  live has_gap = (@gap else 0) > 0
 
-  <button
-    class.primary={(@gap else 0) > 0}
-    disabled={(@gap else 0) == 0}
-    on.click={session.play(:haul)}
-  >
+  <button class.primary={@has_gap} disabled={not @has_gap} on.click={session.play(:haul)}>
     "Haul"
   </button>
+  <button disabled={not @has_gap} on.click={session.play(:haul_all)}>"Haul all"</button>
   <button
     class.primary={@gap == 0}
     disabled={session.next_seam is none}
@@ -106,7 +104,7 @@ view Moves() {
   <button disabled={@gap is none} on.click={session.play(:release)}>"Let go"</button>
 }
 
-// The stars take the place of Haul and Stitch, so that a double click can't skip past the nest.
+// The stars replace the hauls and Stitch, so that a double click can't skip past the nest.
 view Result(on.list_levels) {
   <div class="result"><Stars count={session.level.stars(session.game.hauls)}/></div>
   if session.picked == :listed(levels.all.size - 1) {

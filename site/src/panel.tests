@@ -1,5 +1,5 @@
 import test_tabs { BrowserTab, css }
-import ./helpers { drag, figures, notice, open_game, open_level, press_all }
+import ./helpers { choose_level, drag, figures, notice, open_game, open_level, press_all }
 import ./hex { Cell }
 
 with test_tabs
@@ -205,12 +205,29 @@ test "one Undo takes back a Haul all, and not the notch or the chain before it" 
   expect tab.is_disabled("Let go") and tab.is_disabled("Undo")
 }
 
+test "Haul all is enabled just when Haul is" {
+  tab = open_game()
+  expect tab.is_disabled("Haul all")
+  tab.press("right")
+  tab.click("Haul all")
+  expect figures(tab)[3] == "3" and tab.is_disabled("Haul all")
+  tab.press("z")
+  expect figures(tab)[3] == "0" and tab.is_enabled("Haul all")
+
+  // A haul that's snagged can still be pressed, to be told why.
+  choose_level(tab, 1)
+  press_all(tab, "right right right right")
+  expect tab.is_enabled("Haul") and tab.is_enabled("Haul all")
+  tab.click("Haul all")
+  expect notice(tab) == "The ants won't haul, since leaf C is in the way."
+}
+
 test "a Haul all with no chain or no gap is refused, and is no step to undo" {
   tab = open_game()
   tab.press("a")
   expect notice(tab) == "Stretch a chain between two leaves first."
   expect hauls_after(tab, "right a a") == ["0", "3", "3"]
-  expect notice(tab) == "The edges already meet."
+  expect notice(tab) == "The edges already meet." and tab.is_disabled("Haul all")
   expect hauls_after(tab, "z") == ["0"] and tab.is_enabled("Let go")
 }
 

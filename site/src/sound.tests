@@ -1,5 +1,6 @@
-import test_tabs { BrowserTab }
-import ./helpers { choose_level, notice, open_game, open_level }
+import test_tabs { BrowserTab, css, open_blank_tab }
+import ./helpers { choose_level, notice, open_game, open_level, press_all }
+import ./hints { hint }
 
 type Silence {}
 
@@ -39,6 +40,25 @@ test "a Haul all that stops short has its last notch's note, and no refusal's" {
   expect notes_of(tab, "right right right right right right h h")[6..] == [1, 1]
   last_notch = Speaker.pluck.calls.last()?.args
   expect notes_of(tab, "z z a") == [0, 0, 1] and Speaker.pluck.calls.last()?.args == last_notch
+}
+
+test "on a narrow phone, a tap on Haul all sounds one note, and the hint keeps up" {
+  set_time_limit(120s)
+  tab = open_blank_tab()
+  tab.add_touch_screen()
+  tab.resize(320, 640)
+  tab.set_frame_rate(10)
+  tab.visit("/")
+  press_all(tab, "right t")
+  expect hint(tab) == "Hint: haul 3 times, then stitch A to B."
+  before = Speaker.pluck.calls.size
+  tab.tap("Haul all")
+  expect hint(tab) == "Hint: stitch A to B." and Speaker.pluck.calls.size == before + 1
+  for label in ["Haul", "Haul all", "Stitch A to B", "Let go"] {
+    expect tab.is_visible(label) and not tab.overflows_horizontally(label)
+  }
+
+  expect not tab.overflows_horizontally(css("html"))
 }
 
 test "with the sound off, nothing starts a note" {
