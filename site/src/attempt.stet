@@ -101,3 +101,17 @@ pub fn Attempt.undo(edit self) {
   _ = @games.pop()
   _ = @moves.pop()
 }
+
+// One Undo takes back one Haul all, no more and no less: the game and its steps are as they were.
+pub proof fn undo_takes_back_haul_all(attempt: Attempt) {
+  require attempt.game().nest() is none
+  claim if made_and_undone(attempt, :haul_all) is some(undone) { undone == attempt }
+}
+
+// This is none if the move is refused.
+spec fn made_and_undone(attempt: Attempt, move: Move) -> Attempt? {
+  var next = attempt
+  next.play(move) catch _ { return none }
+  next.undo()
+  next
+}

@@ -132,6 +132,17 @@ pub fn Game.play(edit self, move: Move) {
   }
 }
 
+// Haul all is refused just when Haul would be, and for the same reason.
+pub proof fn haul_all_is_refused_as_haul_is(game: Game) {
+  claim refusal_to(game, :haul_all) == refusal_to(game, :haul)
+}
+
+spec fn refusal_to(game: Game, move: Move) -> Refusal? {
+  var next = game
+  next.play(move) catch reason { return reason }
+  none
+}
+
 // Just when a move is accepted.
 pub spec fn is_allowed(game: Game, move: Move) -> Bool {
   match move {
@@ -169,18 +180,35 @@ spec fn has_played(before: Game, after: Game, move: Move) -> Bool {
         and held.gap > 0
         and after.chain == Chain { ..held, gap: held.gap - 1 }
     }
-    // It neither stitches nor lets go, and it stops only where Haul would be refused.
-    :haul_all => {
-      held = before.chain else return false
-      now = after.chain else return false
-      now == Chain { ..held, gap: now.gap }
-        and now.gap < held.gap
-        and after.branch.seams == before.branch.seams
-        and not is_allowed(after, :haul)
-    }
+    :haul_all => after == hauled_until_refused(before)
+      and has_only_hauled(before, after)
+      and not is_allowed(after, :haul)
     :stitch(seam) => has_stitched(before.branch, after.branch, seam) and after.chain is none
     :release => has_sprung_back(before.branch, after.branch) and after.chain is none
   }
+}
+
+// The game that pressing Haul again and again would leave.
+spec fn hauled_until_refused(game: Game) -> Game {
+  decreases game.chain?.gap else 0
+
+  next = hauled_once(game) else return game
+  hauled_until_refused(next)
+}
+
+fn hauled_once(take game: Game) -> Game? {
+  game.haul() catch _ { return none }
+  game
+}
+
+// The same chain is held, shorter by a notch for each haul that's counted, and nothing is stitched.
+spec fn has_only_hauled(before: Game, after: Game) -> Bool {
+  held = before.chain else return false
+  now = after.chain else return false
+  now == Chain { ..held, gap: now.gap }
+    and now.gap < held.gap
+    and after.hauls == before.hauls + held.gap - now.gap
+    and after.branch.seams == before.branch.seams
 }
 
 spec fn softer_end(branch: Branch, held: Chain) -> Pull {
@@ -223,6 +251,8 @@ fn Game.haul(edit self) {
 fn Game.haul_all(edit self) {
   @haul()
   loop {
+    invariant hauled_until_refused(self) == hauled_until_refused(old self)
+    invariant has_only_hauled(old self, self)
     decreases @chain?.gap else 0
 
     @haul() catch _ { return }
