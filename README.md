@@ -137,11 +137,14 @@ For any leaves and any moves:
 - A haul moves the less stiff side by exactly one notch, and nothing else. It's refused just when
   there's no chain or no gap, when it would overbend a stem, or when that side would run into another
   leaf or the place that one has to spring back to.
+- Haul all leaves the whole game just as hauling until it's refused would. It keeps the same chain, stitches
+  nothing, and counts one haul for each notch. It's refused just when a haul is, and for the same reason.
+- One Undo after a Haul all gives back the game as it was before, with the same steps to undo.
 - A stitch is accepted just when there's silk and the two edges touch and are on different sides. It
   joins those two sides alone and holds them where they are, and every other leaf springs back.
 - Letting go springs every leaf back. Whenever there's no chain, every unstitched leaf is where it grew.
 - The colony never uses more ants or more silk than it has.
-- A refused move changes nothing, and only a haul adds to the count. Every move comes to an end.
+- A refused move changes nothing, and only hauling adds to the count. Every move comes to an end.
 - What a refusal says about the position is so. For instance, a leaf that's said to be in the way or
   overbent really would be. That leaves out the reasons that are about the places that the player
   picked, and the exact number of ants that a gap is said to take.
@@ -179,9 +182,9 @@ And about the page's own code, if it runs as Stet's experimental model of a page
 The compiler also checks that growing reads no clock, storage or state, but only the name.
 
 The proofs don't rule out a panic, or a search for a chamber, a hint or a wild branch that never ends.
-The rules' proofs stop at `Game.play`, `Game.nest` and a kept game's text. That the page gives them the
-move that the player meant, shows the game that they leave, and stores and fetches the right branch's
-text, is only tested.
+The rules' proofs stop at `Game.play`, `Game.nest`, `Attempt.undo` and a kept game's text. That the page
+gives them the move that the player meant, shows the game that they leave, and stores and fetches the right
+branch's text, is only tested.
 
 ## What's only tested
 
@@ -206,6 +209,8 @@ text, is only tested.
   `outskirts`.
 - The page: gestures and their interruptions, keys, figures, notices, Undo, saving and loading scores,
   and the layout at 49 sizes of window. Each level can be finished at par with the pointer.
+- Haul all in the page: its button and key, when it's enabled, its notices, its one note, Undo through a
+  reload, and that the four buttons fit in 320 pixels.
 - Kept games in the page: reloads, Branches, Next, the "In progress" mark, two tabs, refused saves, and
   that a damaged game or score costs no other.
 - How many notes each kind of move and a refusal have, and that a reload plays none.
