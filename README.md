@@ -132,7 +132,7 @@ For any leaves and any moves:
 - No stem is ever bent past its reach of 3, 2 or 1 notches, and no two leaves overlap.
 - A stretch is accepted just when there's no chain yet, a straight row of 1 to 12 open cells leads to
   another side, and there are two ants for each. It moves nothing, and however far the chain is hauled,
-  it never passes through a leaf.
+  it never passes through a leaf. On the page, a new chain can also replace one that hasn't been hauled.
 - A side's stiffness is the sum of 1, 2 or 4 for each stem, plus the notches that each is bent.
 - A haul moves the less stiff side by exactly one notch, and nothing else. It's refused just when
   there's no chain or no gap, when it would overbend a stem, or when that side would run into another
@@ -146,35 +146,39 @@ For any leaves and any moves:
 - The colony never uses more ants or more silk than it has.
 - A refused move changes nothing, and only hauling adds to the count. Every move comes to an end.
 - What a refusal says about the position is so. For instance, a leaf that's said to be in the way or
-  overbent really would be. That leaves out the reasons that are about the places that the player
-  picked, and the exact number of ants that a gap is said to take.
+  overbent really would be. That leaves out the exact number of ants that a gap is said to take, and three
+  reasons: that there's no straight gap, that two leaves are stitched together, and that a seam's edges
+  don't touch.
 - A nest is one connected space of open cells, with at least as many as the queen needs, and no open
   path leads out of it. If there's such a space and the ants have let go, the largest one is found.
-- Every chain on offer crosses such a row of open cells, and has ants enough. Of those between two sides
-  in one direction, exactly one is offered, and it's a shortest.
+- The arrow keys pick from a list of chains that each cross a straight, open gap and have ants enough. Where
+  such chains run from one side to another in one direction, the list has just one of them, a shortest.
 - Every seam on offer would be accepted. Every pair of leaves that can be stitched is offered, except
   that after a haul, one of the two has to be a leaf that the chain has moved.
-- Stars go by hauls over par, as above, and a saved score below par is never given out. Recording a
-  score keeps the better of the new one and an old one that could have been earned.
-- The text that's written for an unfinished game reads back as exactly that game, with the same steps to
-  undo. Any text that's read at all gives an unfinished game that the rules reach from that branch's
-  start. No text is written for a finished nest.
-- A wild branch has its size's leaves, a par in its size's range, and a queen who needs at least its size's
-  cells. It can be finished in exactly its par. That's checked each time that one is grown, by playing the
-  solver's moves through the rules, and leaves that fail are thrown away.
-- No two wild branches are saved under the same name. A random one has the size that was asked for, and
-  isn't the one that it's told is open. The list has at most ten, and none twice.
+- Stars go by hauls over par, as above, and a saved score below par counts as none. Recording a
+  score keeps the better of the old and the new.
+- An unfinished game's saved text reads back as exactly that game, with the same steps to undo. Any other
+  text is dropped, or gives an unfinished game that the rules reach from that branch's start. A finished
+  nest has no saved text.
+- A wild branch's leaves, par and queen are within the limits that the code sets for its size. That those
+  limits are the ones in the table above is only tested.
+- A wild branch can be finished in exactly its par. That's checked each time that one is grown, by playing
+  the solver's moves through the rules, and leaves that fail are thrown away. That it can't be finished in
+  fewer hauls is only tested, and so are the pars of the 15.
+- No two wild branches are saved under the same name. The list of those opened last has at most ten, and
+  none twice.
+- A random wild branch has the size that was asked for, and is never the one that it was asked to avoid.
 
 And about the page's own code, if it runs as Stet's experimental model of a page says:
 
 - Only a game with a finished nest is scored, and its score is its own count of hauls.
-- The page's own refusals are true in the same way. It says that no edges touch only if none do, and
-  the arrow keys never blame the leaves for a lack of ants.
-- The words on a badge are its leaf's letter and its side's stiffness, which is the number that a haul
-  goes by. The chamber that the picture is given has a tag with its cells and the queen's until she
-  moves in, and the chain that a drag picks has one with its ants.
-- Each move and each refusal plays its sound. That asks the speaker for each of its notes, or for none
-  while the sound is off.
+- The refusals that the page shows are true, with the same exceptions. It says that no edges touch only if
+  none do, and the arrow keys never say that there's no gap when there are just too few ants.
+- A badge's words are its leaf's letter and its side's stiffness, which is the number that a haul goes by.
+  A chamber's tag gives its cells and the number that the queen needs, and a drag's tag gives its chain's
+  ants. That badges and tags appear at all is only tested.
+- Each move and each refusal calls for a sound, and no note is played while the sound is off. That each
+  sound has any notes is only tested.
 - Going to a branch makes no sound, records no score, and replaces no kept game.
 - No game changes while a branch is growing, and a change is written only under its own level's name.
 - Copy link reports success only if the browser said that it copied.
@@ -182,9 +186,10 @@ And about the page's own code, if it runs as Stet's experimental model of a page
 The compiler also checks that growing reads no clock, storage or state, but only the name.
 
 The proofs don't rule out a panic, or a search for a chamber, a hint or a wild branch that never ends.
-The rules' proofs stop at `Game.play`, `Game.nest`, `Attempt.undo` and a kept game's text. That the page
-gives them the move that the player meant, shows the game that they leave, and stores and fetches the right
-branch's text, is only tested.
+
+How the page uses the proved rules is mostly only tested: that it opens the branch that was chosen, makes the
+move or the Undo that the player meant, and shows the result. So is saving: that each nest is scored under its
+own branch, and that the right game is stored and fetched.
 
 ## What's only tested
 
