@@ -43,3 +43,71 @@ Each of these was seen, and none is counted as a bug. README.md allows the first
   half a second. For 24 names, the browser gives the same par and supplies as `stet eval`. The plain model agrees
   with the par and the other rules of a good puzzle on 900 names across the range, and on every Today of 2027.
 - **Not tried:** another browser, a real phone, or listening to the sound.
+
+## 2027-01-09, a second look, at d1adf3f
+
+### Bugs
+
+All three were seen in the built page in Chromium, with nothing saved. None loses a score or a game.
+
+**1. A double tap or double click on a tile in Branches can make a move in the game that it opens.** It happens
+when that game's chain or stitch mark comes to lie under the pointer. One Undo takes the move back.
+
+- **Input, by touch at 390 by 800:** open Three Walls, and press →, A. Open First Seam. Open Branches, and tap the
+  Three Walls tile twice at (236, 361), about 0.15 s apart.
+- **Input, by mouse at 1280 by 720:** open Odd One Out, and press → ten times. Open First Seam. Open Branches, and
+  double-click the Odd One Out tile at (965, 455).
+- **Right answer:** Three Walls has its chain and Silk 1, and Odd One Out has Hauls 0. README.md says "You get a
+  game back exactly as you left it", and that opening one makes no sound. A single tap does so, and so does a
+  double one that lands over Restart, Stitch or Let go.
+- **What it did:** Three Walls was stitched, with a seam's five notes, and said "The silk is gone, and the nest is
+  still open. Undo, or restart." It was the same after a reload. Odd One Out opened with Hauls 1.
+
+**2. With a doubled slash in the address, Copy link copies the wrong branch, and says "Link copied."** It takes
+an odd address, and a host that serves the page there, as the review's own server did.
+
+- **Input:** open the site at `//#small-5`. In Branches, open Medium 4821 by its number. Press Copy link, and paste.
+- **Right answer:** the address and the link end in `#medium-4821`. README.md says "While a wild branch is open, the
+  address ends as in `#medium-4821`".
+- **What it did:** both still ended in `#small-5`, and after such a choice a reload goes back to Small 5. From `//`
+  alone, the link named no branch. A backslash in the query, as in `/?a=b\c`, does the same on any host.
+  `/index.html` and `/?fbclid=…` are fine.
+
+**3. After the browser's graphics are reset, the grid, the bough and the backdrop are gone.** It's only in the
+picture, but a gap's cells can't be counted.
+
+- **Input:** open First Seam with the canvas accelerated, and send the DevTools command `Browser.crashGpuProcess`,
+  which stands in for a reset of the graphics driver. Chromium ran with `--enable-gpu --use-gl=angle
+  --use-angle=swiftshader --ignore-gpu-blocklist --enable-unsafe-swiftshader --enable-gpu-rasterization`.
+- **Right answer:** the whole picture comes back once the browser has restored the canvases, as the leaves and ants
+  do. README.md says "The grid is plain wherever a leaf can go".
+- **What it did:** the leaves hung on a blank ground, through 15 seconds, a haul, an Undo and a Restart. Resizing the
+  window brought the rest back.
+
+### For the owner to decide
+
+Each of these was seen, and none is counted as a bug.
+
+- **Tapping each leaf to turn a chain round can haul it instead.** On First Seam, press →, and tap B's tip, just
+  short of the middle of the cell that the chain holds. Hauls is 1. A drag turns it round for nothing.
+- **The letter keys go by the letter, and not by the key.** The L key as a Russian layout sends it doesn't let go.
+- **Large text pushes the moves off a phone.** At 360 by 740 on Large 123456, a 20-pixel default font leaves only
+  the top of their row in view. At 24 pixels, the page is also wider than the window.
+
+### What was tried
+
+- **Touch and the mouse, against a new model of the rules:** random, slightly inexact drags and taps, with Undo and
+  reloads, and then the hints to a nest by pointer. That was on the 15 and on 60 wild branches, in four windows at
+  three pixel ratios. The figures and each leaf's stiffness and notches agreed at all 1,613 steps, and so did each
+  saved score.
+- **Saves from older builds:** scores and the sound setting from 419def5, and half-built nests too from fe2083a
+  and bf95966, all open in this one. A tab that comes back from the browser's Back cache keeps another tab's score.
+- **Sound, measured at the output:** each kind of move and a refusal gives a signal that doesn't clip, and there's
+  none while it's off.
+- **Also without a fault:** Today in Thai, Persian, Saudi, Japanese and Nepali locales. Copy link over plain HTTP.
+  A double click on Next, a right click during a drag, arrow keys in the dialogs, and forced colors. Memory grows
+  by only about 25 KB for each Large that's opened.
+- **Stems:** none touch in 6,000 more Large and 18,000 more Medium names, between 300001 and 901500. That doesn't
+  clear the first review's two, since the code hasn't changed.
+- **Not tried:** another browser, a real phone or a screen reader. README.md's "What's proved" wasn't gone through
+  again.
