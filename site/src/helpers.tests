@@ -16,6 +16,15 @@ pub fn open_game(address: Str = "/", browser: Str = "tab", zone: Str = "UTC") ->
   tab
 }
 
+pub fn open_phone(width: Int, height: Int, address: Str = "/") -> BrowserTab {
+  tab = open_blank_tab()
+  tab.add_touch_screen()
+  tab.resize(width, height)
+  tab.set_frame_rate(10)
+  tab.visit(address)
+  tab
+}
+
 // The heading, once its branch has grown.
 pub fn heading(tab: BrowserTab) -> Text {
   expect becomes_true(2s, () => tab.count(css("#branch")) == 1)

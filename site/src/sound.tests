@@ -2,9 +2,9 @@ import test_tabs { BrowserTab, css, open_blank_tab }
 import ./helpers { choose_level, notice, open_game, open_level, press_all }
 import ./hints { hint }
 
-type Silence {}
+pub data Silence {}
 
-Silence is Speaker {
+pub Silence is Speaker {
   fn pluck(self, _frequency: F64, _delay: F64, _ring: F64) {}
 }
 
