@@ -1,9 +1,10 @@
 import test_tabs { BrowserTab, css, wait }
 import ./helpers {
-  choose_level, figures, heading, notice, open_game, open_phone, pixel_of, press_all,
+  choose_level, figures, heading, notice, open_game, open_level, open_phone, pixel_of, press_all,
 }
 import ./hex { Cell }
 import ./point { Point, center_of }
+import ./saved { position }
 import ./sound { Silence, Speaker }
 
 with test_tabs, Speaker = Silence {}
@@ -80,4 +81,103 @@ test "a double click on a tile doesn't haul, but one on a chain hauls twice" {
   tab.point_at(css("#branch"), middle.x, middle.y)
   tab.double_click(css("#branch"))
   expect figures(tab)[3] == "2"
+}
+
+fn middle_of(tab: BrowserTab, target: Str) -> Point {
+  box = tab.bounding_box(target)
+  Point { x: box.x + box.width / 2.0, y: box.y + box.height / 2.0 }
+}
+
+// A tap anywhere on the picture gives it the focus, even where it makes no move.
+fn all_effects(tab: BrowserTab) -> (Text, Int, Bool) {
+  (tab.screen(), Speaker.pluck.calls.size, tab.is_focused(css("#branch")))
+}
+
+// Each dialog, with a place at which a tap closes it. The page's own buttons are behind a backdrop.
+const ways_out: List<(Text, Text)> = [
+  ("Branches", css(".listed li:nth-child(3) button")),
+  ("Branches", css(".wild .draws button", text: "Large")),
+  ("Branches", "Open"),
+  ("Branches", "Close"),
+  ("Branches", "Haul"),
+  ("How to play", "Close"),
+  ("How to play", "Haul all"),
+  ("How to play", "Undo"),
+  ("How to play", "Branches"),
+]
+
+test "however a tap closes a dialog, a second one does nothing to what was behind it" {
+  set_time_limit(300s)
+  tool = each(Tool.finger, :mouse)
+  tab = open_game()
+  tab.resize(1280, 720)
+  for (dialog, way_out) in ways_out {
+    choose_level(tab, 0)
+    press_all(tab, "r right")
+    behind = if tab.is_visible(way_out) { some(middle_of(tab, way_out)) } else { none }
+    wait(600ms)
+    tab.click(dialog)
+    if way_out == "Open" { tab.type("Number", "7") }
+    place = behind else middle_of(tab, way_out)
+    wait(600ms)
+    hit(tab, tool, place)
+    wait(300ms)
+    expect tab.count(css("dialog")) == 0
+    before = all_effects(tab)
+    hit(tab, tool, place + Point { x: 6.0, y: 6.0 })
+    expect all_effects(tab) == before
+
+    // There was something for it to do.
+    wait(300ms)
+    hit(tab, tool, place)
+    expect all_effects(tab) != before
+    tab.press("escape")
+  }
+}
+
+test "a second tap on Next doesn't let go of the next branch's chain" {
+  set_time_limit(120s)
+  tab = open_level(1)
+  press_all(tab, "right a")
+  left = position(tab)
+  choose_level(tab, 0)
+  press_all(tab, "right a s")
+  hit_twice(tab, each(Tool.finger, :mouse), middle_of(tab, "Next"))
+  expect position(tab) == left
+}
+
+// First Seam, with a chain to haul, and How to play over it. Also gives where Haul is.
+fn open_help_over_chain() -> (BrowserTab, Point) {
+  tab = open_game()
+  tab.press("right")
+  haul = middle_of(tab, "Haul")
+  tab.click("How to play")
+  (tab, haul)
+}
+
+test "a second tap counts if it's over half a second later, or somewhere else" {
+  set_time_limit(120s)
+  (pause, aside, hauls) = each((480ms, 0.0, "0"), (520ms, 0.0, "1"), (100ms, 50.0, "3"))
+  (tab, haul) = open_help_over_chain()
+  hit(tab, :mouse, haul)
+  wait(pause)
+  hit(tab, :mouse, haul + Point { x: aside })
+  expect figures(tab)[3] == hauls
+}
+
+test "keys work straight after a double tap, and so does a tap after a key closes a dialog" {
+  set_time_limit(120s)
+  (tab, haul) = open_help_over_chain()
+  hit_twice(tab, :finger, haul)
+  tab.press("h")
+  tab.press_in("Haul", "enter")
+  expect figures(tab)[3] == "2"
+
+  wait(600ms)
+  hit(tab, :mouse, haul)
+  tab.press_in("How to play", "enter")
+  tab.press("escape")
+  tab.press("z")
+  hit(tab, :mouse, haul)
+  expect figures(tab)[3] == "3"
 }
