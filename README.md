@@ -45,6 +45,14 @@ SPEC.md is loose, and these are the choices that fill it in.
   start.
 - Where no nest can be made, a hint gives the fewest presses of Undo that reach a position where one can.
 
+### Taps
+
+This must always hold: choosing a branch never makes a move in it.
+
+- After a tap or click that closes a dialog or presses Next, another in the same place within half a second
+  does nothing. The same place is within 24 pixels, and a drag that starts there and then is dropped too.
+- Keys, and taps that come later or elsewhere, aren't affected. Two quick taps on a chain haul twice.
+
 ### Haul all
 
 These must always hold:
@@ -214,6 +222,7 @@ own branch, and that the right game is stored and fetched.
   `outskirts`.
 - The page: gestures and their interruptions, keys, figures, notices, Undo, saving and loading scores,
   and the layout at 49 sizes of window. Each level can be finished at par with the pointer.
+- That a second tap does nothing after Next, or after a tile, a button or the backdrop closes a dialog.
 - Haul all in the page: its button and key, when it's enabled, its notices, its one note, Undo through a
   reload, and that the four buttons fit in 320 pixels.
 - Kept games in the page: reloads, Branches, Next, the "In progress" mark, two tabs, refused saves, and
@@ -238,7 +247,7 @@ scenery looks.
 | attempt, kept | A game with its moves, for Undo, and the text that it's kept as |
 | wild_name, wild, scatter, survey | A wild branch's name, and how it grows: leaves are scattered, and all that can be done with them is mapped |
 | choices, solver, advice, aim, words | The moves on offer, hints, what a drag means, and the sentences |
-| session, pick, grove, links, pointer, keys, hints, saved, sound | The page's state |
+| session, pick, grove, links, pointer, double_tap, keys, hints, saved, sound | The page's state |
 | app, panel, stage, level_list, wild_list, help | The views |
 | point, camera, picture/ | The drawing |
 

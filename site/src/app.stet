@@ -1,6 +1,7 @@
 // A puzzle in which weaver ants haul leaves together to make a nest for their queen.
 import icons { Icon }
 import widgets/toasts
+import ./double_tap
 import ./help { Help, Legend }
 import ./keys
 import ./level_list { LevelList }
@@ -26,7 +27,13 @@ view Page() {
   var shows_levels = false
   var shows_help = false
 
-  <main class="game dark" on.keydown={keys.press(event)}>
+  fn close_dialog() {
+    double_tap.drop_second_half()
+    @shows_levels = false
+    @shows_help = false
+  }
+
+  <main class="game dark" on.mount={double_tap.listen()} on.pointerdown={double_tap.go_down(event)} on.pointerup={double_tap.go_up(event)} on.keydown={keys.press(event)}>
     <panel.Heading/>
     <panel.Supplies/>
     <Stage/>
@@ -49,8 +56,8 @@ view Page() {
         <Icon name={if saved.is_muted { icons.volume_x } else { icons.volume_2 }}/>
       </button>
     </nav>
-    if @shows_levels { <LevelList on.close={@shows_levels = false}/> }
-    if @shows_help { <Help on.close={@shows_help = false}/> }
+    if @shows_levels { <LevelList on.close={close_dialog()}/> }
+    if @shows_help { <Help on.close={close_dialog()}/> }
     <toasts.ToastList/>
   </main>
 }

@@ -1,5 +1,6 @@
 // The figures and buttons beside the stage.
 import icons { Icon }
+import ./double_tap
 import ./hints
 import ./level_list { Stars }
 import ./levels
@@ -106,11 +107,16 @@ view Moves() {
 
 // The stars replace the hauls and Stitch, so that a double click can't skip past the nest.
 view Result(on.list_levels) {
+  fn open_next() {
+    double_tap.drop_second_half()
+    session.choose(session.picked.next())
+  }
+
   <div class="result"><Stars count={session.level.stars(session.game.hauls)}/></div>
   if session.picked == :listed(levels.all.size - 1) {
     <button class="primary" autofocus on.click={on.list_levels()}>"Scores"</button>
   } else {
-    <button class="primary" autofocus on.click={session.choose(session.picked.next())}>
+    <button class="primary" autofocus on.click={open_next()}>
       "Next"<Icon name={icons.arrow_right}/>
     </button>
   }

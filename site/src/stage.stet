@@ -3,6 +3,7 @@
 import browser
 import ./camera { Camera }
 import ./choices
+import ./double_tap
 import ./game { next_pull }
 import ./hints
 import ./picture/crew { Crew }
@@ -128,7 +129,11 @@ view Canvases() {
     tabindex="0"
     class.over-control={pointer.is_over_control}
     on.mount={await animate(element)}
-    on.pointerdown={if event.button == 0 { pointer.go_down(event.id, place_of(event)) }}
+    on.pointerdown={
+      if event.button == 0 and not double_tap.is_second_half(event) {
+        pointer.go_down(event.id, place_of(event))
+      }
+    }
     on.pointermove={pointer.move(event.id, place_of(event))}
     on.pointerup={pointer.go_up(event.id, place_of(event))}
     on.pointercancel={pointer.interrupt(event.id)}
