@@ -120,7 +120,7 @@ fn act_out(tab: BrowserTab, level: Size, move: Move, before: Game, after: Game) 
   }
 }
 
-fn play_through(number: Size) -> BrowserTab {
+pub fn play_through(number: Size) -> BrowserTab {
   tab = open_level(number)
   var game = levels.all[number].start()
   :solved(moves) = solver.solve(game) else panic("the level can't be solved")

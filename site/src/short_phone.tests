@@ -1,9 +1,16 @@
 import test_tabs { BoundingBox, BrowserTab, css, wait }
+import ./app { play_through }
+import ./attempt { Attempt }
 import ./helpers { heading, notice, open_phone, pixel_in, press_all }
-import ./hints { hint }
+import ./hints { follow_hints, hint }
+import ./kept
+import ./levels
+import ./model { every_position }
 import ./point { center_of }
+import ./saved
 import ./wild
-import ./wild_name { WildName }
+import ./wild_name { Scale, WildName }
+import ./words
 
 with test_tabs
 
@@ -67,4 +74,50 @@ test "a short phone has a finished nest in view, and its picture hasn't moved" {
   expect tab.count(css(".result .earned")) == 3 and tab.is_visible("Next")
   expect tab.bounding_box(css("#branch")) == picture
   check_in_view(tab, width, height)
+}
+
+// The ticket's windows, and those on each side of the height at which the layout changes.
+fn check_each_window(tab: BrowserTab) -> List<BoundingBox> {
+  [(375, 553), (320, 568), (320, 671), (320, 672)].map(((width, height)) => {
+    tab.resize(width, height)
+    check_in_view(tab, width, height)
+    tab.bounding_box(css("#branch"))
+  })
+}
+
+test "so does every branch, and the longest notice that it can give doesn't move its picture" {
+  set_time_limit(300s)
+
+  // These have the widest names of their sizes.
+  group = levels.all + Scale.all.map(scale => wild.grow(WildName { scale, number: 888_888 }))
+  level = group[each(0..group.size)]
+  tab = open_phone(320, 568)
+  tab.store(:local, "level", "\"{level.name}\"")
+  tab.reload()
+  expect heading(tab).ends_with(level.name)
+  pictures = check_each_window(tab)
+
+  wordiest = every_position(level).max_by(position => words.situation(position.game).size)
+    else panic("a level has at least its start")
+  attempt = Attempt.replay(level.start(), wordiest.moves) else panic("the model's move was refused")
+  tab.store(:local, saved.key_of(level), kept.to_text(level, attempt))
+  tab.reload()
+  _ = heading(tab)
+  expect notice(tab) == words.situation(wordiest.game)
+  expect check_each_window(tab) == pictures
+}
+
+test "so do the last of the 15 and a wild branch, after their nests" {
+  set_time_limit(120s)
+  last = play_through(levels.all.size - 1)
+  expect last.is_visible("Scores")
+  _ = check_each_window(last)
+  last.close()
+
+  tab = open_phone(320, 568, address: "/#medium-888888")
+  _ = heading(tab)
+  pictures = check_each_window(tab)
+  tab.resize(320, 568)
+  _ = follow_hints(tab, WildName { scale: :medium, number: 888_888 })
+  expect tab.is_visible("Next") and check_each_window(tab) == pictures
 }
