@@ -33,7 +33,13 @@ view Page() {
     @shows_help = false
   }
 
-  <main class="game dark" on.mount={double_tap.listen()} on.pointerdown={double_tap.go_down(event)} on.pointerup={double_tap.go_up(event)} on.keydown={keys.press(event)}>
+  <main
+    class="game dark"
+    on.mount={double_tap.listen()}
+    on.pointerdown={double_tap.go_down(event)}
+    on.pointerup={double_tap.go_up(event)}
+    on.keydown={keys.press(event)}
+  >
     <panel.Heading/>
     <panel.Supplies/>
     <Stage/>
