@@ -346,3 +346,26 @@ dialog.help { width: 42rem; max-width: calc(100vw - 1.5rem) }
   .toasts { --toasts-inset: auto 0.8rem 11rem auto }
   .controls { gap: 0.2rem; padding: 0 0.8rem 0.4rem }
 }
+
+/* A short phone does without the game's title, and the rest closes up, so that it's all in view. The
+   notice still has room for four lines. */
+@media (width < 35rem) and (height < 42rem) {
+  .game { grid-template-rows: auto auto 1fr 4.4rem auto }
+  .stage { min-height: 200px }
+  .heading { padding-top: 0.2rem }
+  .heading h1 { display: none }
+  .heading h2 { margin: 0; font-size: 1.1rem }
+  .heading h2 small { font-size: 0.65rem }
+  .heading > h2, .wild-title { min-height: 2.75rem; align-content: center }
+  .heading p { margin: 0; font-size: 0.8rem; line-height: 1.3 }
+  .wild-title { align-items: center; column-gap: 0.4rem }
+  .wild-title button { padding-inline: 0.4rem; font-size: 0.8rem }
+  .menu { padding: 0.2rem 0.2rem 0 0 }
+  .supplies { margin-block: 0.3rem 0.4rem }
+  .supplies div { padding-block: 0.2rem; line-height: 1.2 }
+  .supplies b { font-size: 1.1rem }
+  .notice p { font-size: 0.85rem; line-height: 1.25 }
+  .toasts { --toasts-inset: auto 0.8rem 10rem auto }
+  .controls { gap: 0.1rem; padding-bottom: 0.2rem }
+  .moves button { min-height: 2.75rem }
+}
