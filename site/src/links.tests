@@ -5,6 +5,7 @@ import ./helpers {
 import ./point { center_of }
 import ./saved { is_at_start, position }
 import ./wild
+import ./wild_list { type_name }
 import ./wild_name { Scale, WildName }
 
 with test_tabs
@@ -164,4 +165,23 @@ test "a window of any size has a wild branch and its Copy link" {
     expect not tab.overflows_horizontally(css("html")) and not button.overlaps(stage)
     expect tab.bounding_boxes(css(".menu button")).all(other => not other.overlaps(button))
   }
+}
+
+// A test's address can't begin with two slashes, but the browser makes that of `/.//`.
+test "a doubled slash or a backslash in the address doesn't keep the old branch in the link" {
+  set_time_limit(120s)
+  tab = open_game(address: each("/.//#small-5", `/?a=b\c#small-5`))
+  expect heading(tab) == "Small 5"
+  type_name(tab, "Medium", "4821")
+  expect heading(tab) == "Medium 4821"
+  tab.click("Copy link")
+  expect tab.is_visible("Link copied.") and tab.copied()?.ends_with("#medium-4821") == true
+  expect tab.address().ends_with("#medium-4821")
+  tab.reload()
+  expect heading(tab) == "Medium 4821"
+
+  choose_level(tab, 0)
+  expect not tab.address().has('#')
+  tab.reload()
+  expect heading(tab).ends_with("First Seam")
 }

@@ -15,7 +15,7 @@ fn press_wild(tab: BrowserTab, button: Str) -> Text {
   heading(tab)
 }
 
-fn type_name(tab: BrowserTab, size: Str, number: Str) {
+pub fn type_name(tab: BrowserTab, size: Str, number: Str) {
   tab.click("Branches")
   tab.type("Size", size)
   tab.type("Number", number)
