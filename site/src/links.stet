@@ -37,6 +37,11 @@ pub action copy_link() {
   // A test's clipboard never refuses, so this stands in for a test of that.
   claim before toasts.show(_, kind, _) { (kind == :success) == (Clipboard.write returned true) }
 
+  // Whatever the address says, the link names the branch that's open.
+  claim before Clipboard.write(link) {
+    if old session.picked is :wild(name) { link.ends_with("#" + name.ending()) }
+  }
+
   if await Clipboard.write(window.origin + router.url) {
     toasts.show("Link copied.", kind: :success)
   } else {

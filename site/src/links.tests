@@ -185,3 +185,31 @@ test "a doubled slash or a backslash in the address doesn't keep the old branch 
   tab.reload()
   expect heading(tab).ends_with("First Seam")
 }
+
+test "from any address, the address and the link follow the branch, and the link opens it" {
+  set_time_limit(300s)
+  tab = open_game(
+    address: each(
+      "/index.html?",
+      "/.//",
+      "/.///index.html",
+      `/.\\#huge-3`,
+      `/?a=\\b&c=//d`,
+      `/.//?é=%5C%zz"{ }\#a\b`,
+    )
+  )
+  for (size, ending) in [("Small", "#small-5"), ("Medium", "#medium-5")] {
+    type_name(tab, size, "5")
+    expect heading(tab) == "{size} 5" and tab.address().ends_with(ending)
+  }
+
+  tab.click("Copy link")
+  expect tab.is_visible("Link copied.")
+  (_, some(rest)) = (tab.copied() else "").cut_text("://") else panic("that's no address")
+  link = "/{rest.cut('/').1 else ""}"
+  expect link == tab.address()
+  choose_level(tab, 0)
+  expect not tab.address().has('#')
+  tab.close()
+  expect heading(open_game(address: link, browser: "friend")) == "Medium 5"
+}
