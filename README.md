@@ -79,6 +79,7 @@ A wild branch is named by a size and a number from 1 to 999999, as in "Medium 48
 - Every wild branch can be finished in exactly its par, and never in fewer hauls.
 - A name always gives the same branch, on any device and any day, whatever is saved or was opened before.
 - Playing one branch never changes another's score or game.
+- A link that's said to be copied opens the branch that you're on.
 
 | Size | Leaves | Par | The queen needs at least |
 |-|-|-|-|
@@ -98,6 +99,7 @@ A wild branch is named by a size and a number from 1 to 999999, as in "Medium 48
 - While a branch is growing, the page says so and takes no moves. The last choice is the one that opens.
 - While a wild branch is open, the address ends as in `#medium-4821`, and choosing one of the 15 clears
   that. A choice adds no step to the browser's Back. Copy link copies the address, and says whether it could.
+  Both tidy the rest of it: several slashes at the start become one, and a backslash becomes `%5C`.
 - A link opens its branch, whatever its capitals and leading zeros, and counts as a choice. Any other
   ending leaves the player on their usual branch, which in an open tab is the one that it's on. The page
   says "That link isn't a branch." until the next choice or change to the game.
@@ -192,7 +194,8 @@ And about the page's own code, if it runs as Stet's experimental model of a page
   sound has any notes is only tested.
 - Going to a branch makes no sound, records no score, and replaces no kept game.
 - No game changes while a branch is growing, and a change is written only under its own level's name.
-- Copy link reports success only if the browser said that it copied.
+- Copy link reports success only if the browser said that it copied, and what it copies ends in `#` and the
+  open wild branch's name. That the link then opens that branch is only tested.
 
 The compiler also checks that growing reads no clock, storage or state, but only the name.
 

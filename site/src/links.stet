@@ -26,9 +26,15 @@ task follow_and_show {
 }
 
 fn show(ending: Str) {
+  address = if ending.is_empty() { page_address() } else { "{page_address()}#{ending}" }
+  router.replace(Href.on_this_site(address) else panic("the page's address is still untidy"))
+}
+
+// The path and the query. The router takes neither a second slash at the start nor a backslash,
+// since they could lead to another site. A browser leaves a backslash only in the query.
+fn page_address() -> Text {
   (page, _) = router.url.cut('#')
-  address = if ending.is_empty() { page } else { "{page}#{ending}" }
-  if Href.on_this_site(address) is some(to) { router.replace(to) }
+  "/" + page.trim_start_chars(ascii_set("/")).replace(`\`, "%5C")
 }
 
 pub action copy_link() {
@@ -42,7 +48,8 @@ pub action copy_link() {
     if old session.picked is :wild(name) { link.ends_with("#" + name.ending()) }
   }
 
-  if await Clipboard.write(window.origin + router.url) {
+  open = session.picked.wild_name() else return
+  if await Clipboard.write(window.origin + page_address() + ("#" + open.ending())) {
     toasts.show("Link copied.", kind: :success)
   } else {
     toasts.show("The link couldn't be copied. Copy it from the address bar.", kind: :error)
