@@ -66,10 +66,12 @@ class Tab:
                 self.call("Input.dispatchKeyEvent", type=step, key=key)
 
     def picture(self):
-        """The whole window, three frames from now. Frames, unlike seconds, suit a slow machine."""
+        """The stage's pixels and the page's words, three frames from now on any machine."""
         for _ in range(3):
             self.wait_for_frame()
-        return self.call("Page.captureScreenshot")["data"]
+        box = json.loads(self.run("JSON.stringify(branch.getBoundingClientRect())"))
+        pixels = self.call("Page.captureScreenshot", clip={**box, "scale": 1})["data"]
+        return pixels, self.run("document.body.innerText")
 
     def reset_graphics(self):
         self.run("""window.unrestored = new Set(document.querySelectorAll("canvas"))
@@ -105,9 +107,33 @@ def check_a_held_chain():
         assert tab.picture() == before, "First Seam isn't as it was before the reset"
 
 
+def check_later_canvases():
+    """A wild branch gets new canvases, and they can be lost more than once."""
+    with open_game() as tab:
+        tab.run("location.hash = 'small-5'")
+        tab.wait_until("document.querySelector('#branch')?.ariaLabel.includes('D:')")
+        before = tab.picture()
+        for count in [1, 2]:
+            tab.reset_graphics()
+            assert tab.picture() == before, f"Small 5 isn't as it was, after reset {count}"
+
+
+def check_each_canvas_alone():
+    """A browser that's short of memory may take any one canvas, and not the others."""
+    with open_game() as tab:
+        before = tab.picture()
+        for number in range(tab.run("document.querySelectorAll('canvas').length")):
+            tab.run(f"""window.wiped = document.querySelectorAll("canvas")[{number}]
+              wiped.getContext("2d").reset()
+              wiped.dispatchEvent(new Event("contextrestored"))""")
+            assert tab.picture() == before, f"canvas {number} wasn't painted again"
+
+
 if not CHROMIUM:
     with open(os.environ["SKIP_FILE"], "w") as reason:
         reason.write("there's no Chromium")
     sys.exit()
 
 check_a_held_chain()
+check_later_canvases()
+check_each_canvas_alone()
