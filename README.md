@@ -17,7 +17,7 @@ It's written in Stet, whose pages are experimental. It has been tried only in Ch
 
     stet run --watch                    # serves it at http://127.0.0.1:8080
     stet prove --thorough
-    stet test --thorough --scripts      # the page's tests need Chromium
+    stet test --thorough --scripts      # the page's tests need Chromium, and its script Python
 
 ## The rules
 
@@ -43,6 +43,7 @@ SPEC.md is loose, and these are the choices that fill it in.
 - Each move and each refusal sounds, unless the sound is off.
 - The grid is plain wherever a leaf can go, and quieter than the leaves. No stems cross at a branch's
   start.
+- If the browser's graphics are reset, the whole picture comes back by itself, and the game is unchanged.
 - On a phone as short as 375 by 553 or 320 by 568, the name, the lesson, the figures, the picture, the notice
   and every button are in view without a scroll. The game's title makes way. The picture is at least 200
   pixels tall, and stays put when the notice changes.
@@ -229,6 +230,7 @@ own branch, and that the right game is stored and fetched.
 - The page: gestures and their interruptions, keys, figures, notices, Undo, saving and loading scores,
   and the layout at 49 sizes of window. Each level can be finished at par with the pointer.
 - That a short phone has everything in view, on the 15 and on three wild branches, with each one's longest notice.
+- That the picture is the same to the pixel after a reset of the graphics. test/graphics_reset.py forces one.
 - That a second tap does nothing after Next, or after a tile, a button or the backdrop closes a dialog.
 - Haul all in the page: its button and key, when it's enabled, its notices, its one note, Undo through a
   reload, and that the four buttons fit in 320 pixels.

@@ -1,5 +1,5 @@
-// The two canvases. The one behind is painted once for each level and size, and the one in front
-// on every frame.
+// The two canvases. The one behind is painted once for each level and size, or again if it's wiped,
+// and the one in front on every frame.
 import browser
 import ./camera { Camera }
 import ./choices
@@ -56,10 +56,14 @@ fn size_of(canvas: HTMLCanvasElement) -> Point {
   Point { x: F64(canvas.client_width), y: F64(canvas.client_height) }
 }
 
+// How often the browser has lost the canvas behind, and given it back empty.
+var wipe_count = 0
+
 fn paint_scenery(canvas: HTMLCanvasElement) {
-  var painted: (Text, Point, F64)? = none
+  canvas.on_contextrestored(_ => @wipe_count += 1)
+  var painted: (Text, Point, F64, Int)? = none
   loop {
-    wanted = (Text(session.level.name), size_of(canvas), window.device_pixel_ratio)
+    wanted = (Text(session.level.name), size_of(canvas), window.device_pixel_ratio, @wipe_count)
     if painted != wanted and fresh_pen(canvas) is some(pen) {
       @scenery.draw(pen, @scenery_seed, Camera(@scenery.frame, size_of(canvas)).zoom)
     }
