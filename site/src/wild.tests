@@ -113,6 +113,13 @@ test "a name gives the branch that it always has" {
     == "6 ants, 4 silk, room 16, par 5: young 0,4 -1,4 -2,4 -3,4; grown -5,2 -4,2 -4,3; "
       + "grown -2,-3 -3,-2 -4,-1 -4,0; young 1,-4 2,-4 3,-4 3,-3; young 3,0 3,1 2,2 1,3"
 
+  expect description(grow(WildName { scale: :large, number: 2866 }))
+    == "6 ants, 5 silk, room 16, par 6: old 3,-4 2,-4 1,-4 0,-3; young 5,-2 4,-2 4,-3 3,-3; "
+      + "grown 4,0 3,1 2,2; grown -2,3 -1,3 0,3 0,4; grown -5,1 -5,2 -5,3; young -2,-3 -3,-2 -4,-1"
+  expect description(grow(WildName { scale: :large, number: 11_438 }))
+    == "6 ants, 5 silk, room 16, par 6: young 3,-4 2,-4 1,-4; old 5,-2 5,-3 4,-3 3,-3; "
+      + "old 4,0 3,1 2,2; grown -1,4 -2,4 -3,4; grown -5,4 -4,3 -4,2 -4,1; young -1,-3 -2,-2 -3,-1"
+
   digests = Scale.all.map(scale => {
     codec.hex(sha256.sha256(first_hundred(scale).map(description).join("\n"))[..8])
   })

@@ -1,7 +1,7 @@
 import ../level { Level }
 import ../levels
 import ../wild { first_hundred }
-import ../wild_name { Scale }
+import ../wild_name { Scale, WildName }
 import ./scenery { Scenery }
 
 fn is_left_of(point: Point, from: Point, to: Point) -> Bool {
@@ -43,6 +43,17 @@ test "at each level's start, each stem runs from the bough to its leaf, and touc
 test "the same goes for wild branches" {
   set_time_limit(300s)
   expect tangled_among(first_hundred(Scale.all[each(0..3)])) == Set<Text>()
+}
+
+// On each, B's nearest wood is also C's, and it has none of its own on either side.
+test "the same goes where a stem is hemmed in at the end of the bough" {
+  level = wild.grow(WildName { scale: :large, number: each(2866, 11_438, 23_210) })
+  expect tangled_among([level]) == Set<Text>()
+}
+
+test "no stem runs across half of the picture on Large 2866 or Large 11438" {
+  scenery = Scenery(wild.grow(WildName { scale: :large, number: each(2866, 11_438) }))
+  expect scenery.stems.all(stem => stem.root.distance(stem.base) < scenery.frame.half.x)
 }
 
 fn tangled_among(group: [Level]) -> Set<Text> {
