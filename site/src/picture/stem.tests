@@ -1,3 +1,6 @@
+import random
+import ../camera { Frame }
+import ../hex { Cell, Direction }
 import ../level { Level }
 import ../levels
 import ../wild { first_hundred }
@@ -45,6 +48,11 @@ test "the same goes for wild branches" {
   expect tangled_among(first_hundred(Scale.all[each(0..3)])) == Set<Text>()
 }
 
+test "the same goes for any other name" (name: WildName) {
+  set_time_limit(300s)
+  expect tangled_among([wild.grow(name)]) == Set<Text>()
+}
+
 // On each, B's nearest wood is also C's, and it has none of its own on either side.
 test "the same goes where a stem is hemmed in at the end of the bough" {
   level = wild.grow(WildName { scale: :large, number: each(2866, 11_438, 23_210) })
@@ -70,4 +78,29 @@ fn tangled_among(group: [Level]) -> Set<Text> {
   }
 
   tangled
+}
+
+// Up to eight short leaves round one place, which point any way. No branch is so crowded.
+fn thicket(edit rng: random.Rng) -> List<Blade> {
+  middle = Cell { q: rng.between(-3, 3), r: rng.between(-2, 2) }
+  var spines = List<List<Cell>>()
+  for _ in 0..8 {
+    base = middle.plus(Cell { q: rng.between(-2, 2), r: rng.between(-2, 2) })
+    spine: List<Cell> = [base, base.step(Direction.all[rng.below(6)])]
+    if not spines.any(other => other.any(cell => spine.has(cell))) { spines.push(spine) }
+  }
+
+  spines.map(spine => Blade(spine))
+}
+
+test "however leaves are crowded, no two of their stems cross" {
+  set_time_limit(300s)
+  bough = Bough(Frame { middle: Point {}, half: Point { x: 7.0 * pitch, y: 4.5 * pitch } })
+  var rng = random.new(1), crossings = 0
+  for _ in 0..10_000 {
+    paths = grow(bough, thicket(edit rng)).map(stem => stem.path())
+    for i, path in paths { crossings += paths[..i].count(other => cross(path, other)) }
+  }
+
+  expect crossings == 0
 }
