@@ -15,36 +15,59 @@ fn Stem.new(bough: Bough, blade: Blade, sweep: F64) -> Stem {
   Stem { root, base, lead: way * min(pitch * 0.9, root.distance(base) * 0.4) }
 }
 
-// A stem for each blade. Those that crowd each other are straightened until they're clear, since
-// two that each take the shortest way to the bough can't cross.
+// A stem for each blade, and no two cross. Those that crowd each other are straightened until
+// they're clear or straight, and two that each take the shortest way to the bough can't cross.
 pub fn grow(bough: Bough, blades: [Blade]) -> List<Stem> {
   var stems = blades.map(blade => Stem(bough, blade, 1.0))
-  for sweep in [0.8, 0.6, 0.4, 0.2, 0.0] {
-    paths = stems.map(stem => stem.path())
-    for i, path in paths {
-      others = paths[..i] + paths[i + 1..]
-      if others.any(other => are_close(path, other)) { stems[i] = Stem(bough, blades[i], sweep) }
-    }
+
+  // One that's made straight may come to crowd another, so each gets a round in which to follow.
+  for sweep in [0.8, 0.6, 0.4, 0.2] + List.filled(blades.size, 0.0) {
+    crowded = crowded_among(stems)
+    if crowded.is_empty() { return stems }
+    for i in crowded { stems[i] = Stem(bough, blades[i], sweep) }
   }
 
-  // They can still want the same piece of wood, and then one of them moves along it.
-  for i in 0..stems.size {
-    others = (stems[..i] + stems[i + 1..]).map(stem => stem.path())
-    if is_clear(stems[i], others) { continue }
-    moved = bough.roots_near(stems[i].base).map(root => Stem { ..stems[i], root })
-    if moved.first_where(stem => is_clear(stem, others)) is some(stem) { stems[i] = stem }
+  // They can still want the same piece of wood, and then one of them moves along it. One that's
+  // hemmed in lets its neighbors try, before it goes across the picture.
+  for longest in [pitch * 7.0, F64.max_value()] {
+    for i in crowded_among(stems) {
+      others = (stems[..i] + stems[i + 1..]).map(stem => stem.dots())
+      if is_clear(stems[i], others) { continue }
+      moved = bough.roots_near(stems[i].base)
+        .filter(root => root.distance(stems[i].base) < longest)
+        .map(root => Stem { ..stems[i], root })
+      if moved.first_where(stem => is_clear(stem, others)) is some(stem) { stems[i] = stem }
+    }
   }
 
   stems
 }
 
-fn is_clear(stem: Stem, others: [List<Point>]) -> Bool {
-  path = stem.path()
-  not others.any(other => are_close(path, other))
+fn crowded_among(stems: [Stem]) -> List<Int> {
+  dots = stems.map(stem => stem.dots())
+  List.filled_by(stems.size, i => i).filter(i => not is_clear(stems[i], dots[..i] + dots[i + 1..]))
 }
 
-fn are_close(first: [Point], second: [Point]) -> Bool {
-  first.any(a => second.any(b => a.distance(b) < pitch * 0.3))
+const clearance = pitch * 0.3
+
+fn is_clear(stem: Stem, others: [List<Point>]) -> Bool {
+  dots = stem.dots()
+  not others.any(other => dots.any(a => other.any(b => a.distance(b) < clearance)))
+}
+
+// Points along its middle line, less than `clearance` apart however long it is. So another stem
+// can't pass between them and seem clear.
+fn Stem.dots(self) -> List<Point> {
+  path = @path()
+  var dots: List<Point> = [path[0]]
+  for i in 1..path.size {
+    steps = 1 + (path[i - 1].distance(path[i]) / clearance).floor().to_int_clamped(0)
+    for step in 1..=steps {
+      dots.push(path[i - 1].toward(path[i], F64(step) / F64(steps)))
+    }
+  }
+
+  dots
 }
 
 // Its middle line, when the leaf is `shift` from where it grew.
