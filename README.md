@@ -138,6 +138,16 @@ There are limits. A browser that's killed may lose its last saves, and one that 
 have it after a reload. Either way, the game comes back as it was last saved. Renaming a level or raising
 its par may drop its score, and renaming it or changing its leaves may drop its game.
 
+### Other limits
+
+- Scores whose text can't be read at all are all passed over, and a game that can't be saved gives no warning.
+- The space bar hauls only while the picture has the focus, and the letter keys go by the letter.
+- A tap where the chain meets a leaf hauls.
+- Enlarged text may need a scroll.
+- The four moves have smaller words than the other buttons, so that they fit a phone.
+- Leaves may bump briefly after a long Haul all.
+- An older version of the page drops a kept game that has a Haul all in it.
+
 ## What's proved
 
 For any leaves and any moves:
@@ -229,7 +239,8 @@ own branch, and that the right game is stored and fetched.
   `outskirts`.
 - The page: gestures and their interruptions, keys, figures, notices, Undo, saving and loading scores,
   and the layout at 49 sizes of window. Each level can be finished at par with the pointer.
-- That a short phone has everything in view, on the 15 and on three wild branches, with each one's longest notice.
+- That a short phone has everything in view, on the 15 and on three wild branches, with the longest notice
+  that any of their positions gives.
 - That the picture is the same to the pixel after a reset of the graphics. test/graphics_reset.py forces one.
 - That a second tap does nothing after Next, or after a tile, a button or the backdrop closes a dialog.
 - Haul all in the page: its button and key, when it's enabled, its notices, its one note, Undo through a
@@ -237,8 +248,13 @@ own branch, and that the right game is stored and fetched.
 - Kept games in the page: reloads, Branches, Next, the "In progress" mark, two tabs, refused saves, and
   that a damaged game or score costs no other.
 - How many notes each kind of move and a refusal have, and that a reload plays none.
-- That no two stems touch at a branch's start, and that on a phone the grid is plain between any two
-  cells that a leaf can reach, and dimmer than the lit side of any leaf.
+- That no two stems cross or touch at a branch's start. The way that they're laid out rules out a crossing
+  for any leaves, but that's argued in stem.stet and not proved, and it doesn't rule out a touch. The tests
+  check both on the 15, on numbers 1 to 100 of each size, on Large 2866, 11438 and 23210, and on generated
+  names. They also look for a crossing in 10,000 crowded heaps of leaves. Numbers 1 to 575000 of each size
+  were checked once, outside the tests, and no stems cross or touch on any. Higher ones weren't all checked.
+- That on a phone the grid is plain between any two cells that a leaf can reach, and dimmer than the lit
+  side of any leaf.
 - That things are drawn in the right places. Pixels are read back for leaves, ants, seams, outlines, the
   chamber, stitch marks, tags, a drag's lanes, a hint's arrow, and a badge's digits, color and dots.
 
