@@ -144,7 +144,7 @@ its par may drop its score, and renaming it or changing its leaves may drop its 
 - The space bar hauls only while the picture has the focus, and the letter keys go by the letter.
 - A tap where the chain meets a leaf hauls.
 - Enlarged text may need a scroll.
-- The four moves have smaller words than the other buttons, so that they fit a phone.
+- The words on the four moves' buttons are small, so that they fit a phone.
 - Leaves may bump briefly after a long Haul all.
 - An older version of the page drops a kept game that has a Haul all in it.
 
