@@ -3,137 +3,63 @@
 
 It's a script because a page test has no step that makes the browser lose a 2D canvas.
 """
-import contextlib, functools, http.server, json, os, select, shutil, subprocess, sys, tempfile
-import threading
-
-CHROMIUM = os.environ.get("CHROME_PATH") or os.environ.get("CHROME") or shutil.which("chromium")
+import json
+from chromium import open_game, skip_without_chromium
 
 # Only an accelerated canvas is lost, so these ask for a GPU that's drawn in software. With reduced
 # motion, nothing in the picture moves by itself.
-FLAGS = """--headless --no-sandbox --remote-debugging-pipe --window-size=900,700 --enable-gpu
-  --use-gl=angle --use-angle=swiftshader --ignore-gpu-blocklist --enable-unsafe-swiftshader
-  --enable-gpu-rasterization --force-prefers-reduced-motion""".split()
+FLAGS = """--enable-gpu --use-gl=angle --use-angle=swiftshader --ignore-gpu-blocklist
+  --enable-unsafe-swiftshader --enable-gpu-rasterization --force-prefers-reduced-motion""".split()
 
 
-class Files(http.server.SimpleHTTPRequestHandler):
-    def log_message(self, *_):
-        pass
+def picture(tab):
+    """The stage's pixels and the page's words, three frames from now on any machine."""
+    for _ in range(3):
+        tab.wait_for_frame()
+    box = json.loads(tab.run("JSON.stringify(branch.getBoundingClientRect())"))
+    pixels = tab.call("Page.captureScreenshot", clip={**box, "scale": 1})["data"]
+    return pixels, tab.run("document.body.innerText")
 
 
-class Tab:
-    """Chromium's one tab, driven by the DevTools protocol."""
-
-    def __init__(self, chromium):
-        self.chromium, self.last_id, self.unread, self.session = chromium, 0, b"", {}
-        target = self.call("Target.createTarget", url="about:blank")["targetId"]
-        self.session = self.call("Target.attachToTarget", targetId=target, flatten=True)
-
-    def call(self, method, **params):
-        self.last_id += 1
-        session = {} if method.startswith("Browser.") else self.session
-        message = {"id": self.last_id, "method": method, "params": params, **session}
-        self.chromium.stdin.write(json.dumps(message).encode() + b"\0")
-        while True:
-            while b"\0" not in self.unread:
-                assert select.select([self.chromium.stdout], [], [], 120)[0], f"no reply to {params}"
-                piece = self.chromium.stdout.read(1 << 20)
-                assert piece, "Chromium has gone"
-                self.unread += piece
-            text, self.unread = self.unread.split(b"\0", 1)
-            reply = json.loads(text)
-            if reply.get("id") == self.last_id:
-                assert "error" not in reply, reply
-                return reply["result"]
-
-    def run(self, script):
-        reply = self.call("Runtime.evaluate", expression=script, awaitPromise=True)
-        assert "exceptionDetails" not in reply, reply
-        return reply["result"].get("value")
-
-    def wait_for_frame(self):
-        self.run("new Promise(requestAnimationFrame)")
-
-    def wait_until(self, condition):
-        for _ in range(3600):
-            if self.run(condition):
-                return
-            self.wait_for_frame()
-        raise AssertionError(f"this never came true: {condition}")
-
-    def press(self, *keys):
-        for key in keys:
-            for step in ["keyDown", "keyUp"]:
-                self.call("Input.dispatchKeyEvent", type=step, key=key)
-
-    def picture(self):
-        """The stage's pixels and the page's words, three frames from now on any machine."""
-        for _ in range(3):
-            self.wait_for_frame()
-        box = json.loads(self.run("JSON.stringify(branch.getBoundingClientRect())"))
-        pixels = self.call("Page.captureScreenshot", clip={**box, "scale": 1})["data"]
-        return pixels, self.run("document.body.innerText")
-
-    def reset_graphics(self):
-        self.run("""window.unrestored = new Set(document.querySelectorAll("canvas"))
-          addEventListener("contextrestored", event => unrestored.delete(event.target), true)""")
-        self.call("Browser.crashGpuProcess")
-        self.wait_until("unrestored.size == 0")
-
-
-@contextlib.contextmanager
-def open_game():
-    site = functools.partial(Files, directory=os.environ["SITE"])
-    server = http.server.ThreadingHTTPServer(("127.0.0.1", 0), site)
-    threading.Thread(target=server.serve_forever, daemon=True).start()
-    with tempfile.TemporaryDirectory(ignore_cleanup_errors=True) as profile:
-        # Chromium reads commands from descriptor 3 and replies on 4. It ends when they're closed.
-        command = ["sh", "-c", 'exec "$@" 3<&0 4>&1 </dev/null >/dev/null 2>&1', "sh", CHROMIUM]
-        with subprocess.Popen(
-            command + FLAGS + [f"--user-data-dir={profile}"],
-            stdin=subprocess.PIPE, stdout=subprocess.PIPE, bufsize=0,
-        ) as chromium:
-            tab = Tab(chromium)
-            tab.call("Page.navigate", url=f"http://127.0.0.1:{server.server_port}/")
-            tab.wait_until("document.querySelector('#branch') != null")
-            yield tab
+def reset_graphics(tab):
+    tab.run("""window.unrestored = new Set(document.querySelectorAll("canvas"))
+      addEventListener("contextrestored", event => unrestored.delete(event.target), true)""")
+    tab.call("Browser.crashGpuProcess")
+    tab.wait_until("unrestored.size == 0")
 
 
 def check_a_held_chain():
-    with open_game() as tab:
+    with open_game(FLAGS) as tab:
         tab.press("ArrowRight", "h")
         tab.wait_until("document.querySelectorAll('.supplies b')[3].textContent == '1'")
-        before = tab.picture()
-        tab.reset_graphics()
-        assert tab.picture() == before, "First Seam isn't as it was before the reset"
+        before = picture(tab)
+        reset_graphics(tab)
+        assert picture(tab) == before, "First Seam isn't as it was before the reset"
 
 
 def check_later_canvases():
     """A wild branch gets new canvases, and they can be lost more than once."""
-    with open_game() as tab:
+    with open_game(FLAGS) as tab:
         tab.run("location.hash = 'small-5'")
         tab.wait_until("document.querySelector('#branch')?.ariaLabel.includes('D:')")
-        before = tab.picture()
+        before = picture(tab)
         for count in [1, 2]:
-            tab.reset_graphics()
-            assert tab.picture() == before, f"Small 5 isn't as it was, after reset {count}"
+            reset_graphics(tab)
+            assert picture(tab) == before, f"Small 5 isn't as it was, after reset {count}"
 
 
 def check_each_canvas_alone():
     """A browser that's short of memory may take any one canvas, and not the others."""
-    with open_game() as tab:
-        before = tab.picture()
+    with open_game(FLAGS) as tab:
+        before = picture(tab)
         for number in range(tab.run("document.querySelectorAll('canvas').length")):
             tab.run(f"""window.wiped = document.querySelectorAll("canvas")[{number}]
               wiped.getContext("2d").reset()
               wiped.dispatchEvent(new Event("contextrestored"))""")
-            assert tab.picture() == before, f"canvas {number} wasn't painted again"
+            assert picture(tab) == before, f"canvas {number} wasn't painted again"
 
 
-if not CHROMIUM:
-    with open(os.environ["SKIP_FILE"], "w") as reason:
-        reason.write("there's no Chromium")
-    sys.exit()
-
+skip_without_chromium()
 check_a_held_chain()
 check_later_canvases()
 check_each_canvas_alone()

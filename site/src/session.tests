@@ -1,0 +1,69 @@
+import test_tabs { BrowserTab, css }
+import ./helpers { choose_level, figures, heading, notice, open_game, press_all }
+
+with test_tabs
+
+test "a growing branch shows nothing of the nest before it, and that nest keeps its stars" {
+  set_time_limit(120s)
+  tab = open_game()
+  press_all(tab, "right a s")
+  expect tab.count(css("canvas")) == 2 and tab.count(css(".stars")) == 1 and tab.is_visible("Next")
+  tab.visit("/#large-40")
+  expect notice(tab) == "Large 40 is growing…"
+  expect tab.count(css("canvas, .stars")) == 0 and not tab.is_visible("Next")
+  for button in ["Haul", "Haul all", "Stitch", "Let go", "Undo", "Restart", "Hint"] {
+    expect tab.is_visible(button) and tab.is_disabled(button)
+  }
+
+  expect heading(tab) == "Large 40" and figures(tab)[3] == "0"
+  tab.click("Branches")
+  expect tab.is_visible("3 of 45 stars")
+  expect tab.texts(css(".wild .tile :is(b, small)")) == ["Large 40", "Par 6"]
+}
+
+fn is_refusal(tab: BrowserTab) -> Bool { tab.count(css(".notice.refused")) == 1 }
+
+test "a refusal doesn't follow the player to a growing branch" {
+  set_time_limit(120s)
+  tab = open_game()
+  tab.press("l")
+  expect notice(tab) == "Stretch a chain between two leaves first." and is_refusal(tab)
+  tab.visit("/#large-40")
+  expect notice(tab) == "Large 40 is growing…" and not is_refusal(tab)
+  expect heading(tab) == "Large 40"
+  expect notice(tab) == "Drag from one leaf to another to stretch a chain of ants."
+}
+
+test "Undo goes back through each game that a Restart set aside" {
+  tab = open_game()
+  press_all(tab, "right h r right h h r")
+  for hauls in ["2", "1", "0", "0", "1", "0", "0"] {
+    tab.press("z")
+    expect figures(tab)[3] == hauls
+  }
+
+  expect tab.is_disabled("Undo")
+}
+
+test "a Restart can be undone after choosing the open branch, but not after a look at another" {
+  set_time_limit(120s)
+  tab = open_game()
+  press_all(tab, "right h r")
+  choose_level(tab, 0)
+  tab.press("z")
+  expect figures(tab)[3] == "1"
+
+  tab.press("r")
+  choose_level(tab, 1)
+  choose_level(tab, 0)
+  expect figures(tab)[3] == "0" and tab.is_disabled("Undo")
+}
+
+test "choosing the open branch leaves its finished nest as it is" {
+  tab = open_game()
+  press_all(tab, "right a s")
+  choose_level(tab, 0)
+  expect notice(tab) == "The queen moves in! You closed 2 cells in 3 hauls."
+  expect ["Next", "Undo", "Restart"].all(button => tab.is_enabled(button))
+  expect tab.is_disabled("Hint")
+}
