@@ -8,24 +8,39 @@ import ./wild_name
 // The ending as the page left it. Any other is a link that the player has opened.
 var own_ending = ""
 
-task follow_and_show {
-  restart on router.fragment(), session.picked, session.has_bad_link
+// The turn in which the player last opened a link that isn't a branch.
+var bad_link_turn: Int? = none
+
+// The page says so until the next choice or change to the game.
+pub live has_bad_link = @bad_link_turn == session.turn
+
+task follow_link {
+  restart on router.fragment()
 
   ending = router.fragment()
-  if ending != @own_ending and not ending.is_empty() {
-    match wild_name.from_ending(ending) {
-      some(name) => session.choose(:wild(name))
-      none => session.refuse_link()
-    }
+  if ending == @own_ending { return }
+  if wild_name.from_ending(ending) is some(name) {
+    session.choose(:wild(name))
+  } else if not ending.is_empty() {
+    @bad_link_turn = session.turn
   }
 
-  // On one of the 15, a bad link stays for as long as its notice, so that it can be corrected.
-  @own_ending = session.picked.wild_name()?.ending()
-    else if session.has_bad_link { ending } else { "" }
-  if @own_ending != ending { show(@own_ending) }
+  show_ending()
 }
 
-fn show(ending: Str) {
+task follow_player {
+  restart on session.turn
+
+  // A link that the page was opened at has to be followed before it's replaced.
+  if router.fragment() == @own_ending { show_ending() }
+}
+
+// On one of the 15, a bad link stays for as long as its notice, so that it can be corrected.
+fn show_ending() {
+  ending = session.picked.wild_name()?.ending()
+    else if @has_bad_link { router.fragment() } else { "" }
+  @own_ending = ending
+  if ending == router.fragment() { return }
   address = if ending.is_empty() { page_address() } else { "{page_address()}#{ending}" }
   router.replace(Href.on_this_site(address) else panic("the page's address is still untidy"))
 }

@@ -23,8 +23,8 @@ pub var attempt = saved.attempt_at(@level)
 tested claim @is_growing or @level.name == @picked.title()
 tested claim @attempt.start() == @level.start()
 
-// Whether a link that isn't a branch has been opened since the latest choice or change.
-pub var has_bad_link = false
+// It goes up by one with each choice of a branch, and with each change to a game.
+pub var turn = 0
 
 // The attempts that Restart has set aside since the level was opened.
 var restarted = undo.History<Attempt>.new()
@@ -52,7 +52,7 @@ pub fn choose(next: Pick) {
   claim never uses saved.keep_attempt
 
   saved.keep_pick(next)
-  @has_bad_link = false
+  @turn += 1
   if next == @picked {
     if next is :wild(name) and not @is_growing { saved.keep_recent(name) }
     return
@@ -89,8 +89,6 @@ fn open_level(next: Level) {
   show(saved.attempt_at(next))
 }
 
-pub fn refuse_link() { @has_bad_link = true }
-
 // Every change that the player makes to the game comes through here.
 fn change(next: Attempt) {
   proved require not @is_growing
@@ -98,7 +96,7 @@ fn change(next: Attempt) {
   claim before saved.keep_attempt(kept_at, _) { kept_at == old @level }
 
   saved.keep_attempt(@level, next)
-  @has_bad_link = false
+  @turn += 1
   show(next)
 }
 

@@ -6,6 +6,7 @@ import ./choices
 import ./double_tap
 import ./game { next_pull }
 import ./hints
+import ./links
 import ./picture/crew { Crew }
 import ./picture/motion { Motion }
 import ./picture/pen { Pen }
@@ -118,7 +119,7 @@ fn place_of(event: PointerEvent) -> Point {
 pub view Stage() {
   <div class="stage">
     if session.is_growing { <span class="spinner" aria-hidden="true"></span> } else { <Canvases/> }
-    if session.has_bad_link {
+    if links.has_bad_link {
       <p class="bad-link" role="alert">"That link isn't a branch."</p>
     }
   </div>
