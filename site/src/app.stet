@@ -14,7 +14,7 @@ import ./stage { Stage }
 with Speaker = WebAudio {}
 
 // No change to the game goes round the function that keeps it.
-claim never uses session.show except [session.change, session.open_level]
+claim never uses session.show except [session.change, session.open_branch]
 
 // Nothing but playing keeps a game or records a score, so a branch that finishes growing can't.
 claim never uses saved.keep_attempt except [session.change]

@@ -19,28 +19,26 @@ pub live current: Advice? = match @answer {
 
 // A newcomer is shown the very first drag without asking.
 pub live pointed_chain: Chain? = if session.picked == :listed(0) and not session.has_begun {
-  choices.chains(session.game).first()
+  choices.chains(try session.game).first()
 } else {
   @current?.chain
 }
 
 pub fn ask() {
-  if not session.takes_moves { return }
+  if session.unfinished_game is none { return }
   session.forget_refusal()
   @is_wanted = true
 }
 
 task forget_question {
-  restart on session.picked, session.game.branch.seams
+  restart on session.picked, session.game?.branch.seams
 
   @is_wanted = false
 }
 
 task find_answer {
-  run while @is_wanted
-  restart on session.attempt
+  run while @is_wanted and session.attempt is some(attempt)
 
-  attempt = session.attempt
   var scouts = Scouts(attempt)
   loop {
     for _ in 0..steps_per_frame {

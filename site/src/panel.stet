@@ -5,7 +5,7 @@ import ./hints
 import ./level_list { Stars }
 import ./levels
 import ./links
-import ./session
+import ./session { Playing }
 import ./wild
 import ./words
 
@@ -14,8 +14,8 @@ pub view Heading() {
     <h1>"Ants Pull the Leaves Together"</h1>
     match session.picked {
       :listed(number) => {
-        <h2><small>"Branch {number + 1} of {levels.all.size}"</small>{session.level.name}</h2>
-        <p>{session.level.lesson}</p>
+        <h2><small>"Branch {number + 1} of {levels.all.size}"</small>{levels.all[number].name}</h2>
+        <p>{levels.all[number].lesson}</p>
       }
       :wild(name) => {
         <div class="wild-title">
@@ -29,34 +29,36 @@ pub view Heading() {
 }
 
 pub view Supplies() {
-  live colony = session.game.colony
-  live room = session.largest_chamber?.cells.size else 0
-
   <dl class="supplies">
-    <Figure name="Ants" amount={session.game.idle_ants()} note="of {@colony.ants} free"/>
-    <Figure name="Silk" amount={session.game.silk_left()} note="of {@colony.silk} left"/>
-    <Figure name="Chamber" amount={@room} note="needs {@colony.room}"/>
-    <Figure name="Hauls" amount={session.game.hauls} note="par {session.level.par}"/>
+    match session.open {
+      :growing(_) => for name in ["Ants", "Silk", "Chamber", "Hauls"] {
+        <Figure name={name} amount="–" note="…"/>
+      }
+      :playing(playing) => {
+        game = playing.game()
+        room = session.largest_chamber?.cells.size else 0
+        <Figure name="Ants" amount="{game.idle_ants()}" note="of {game.colony.ants} free"/>
+        <Figure name="Silk" amount="{game.silk_left()}" note="of {game.colony.silk} left"/>
+        <Figure name="Chamber" amount="{room}" note="needs {game.colony.room}"/>
+        <Figure name="Hauls" amount="{game.hauls}" note="par {playing.level.par}"/>
+      }
+    }
   </dl>
 }
 
-view Figure(name: Str, amount: Int, note: Str) {
+view Figure(name: Str, amount: Str, note: Str) {
   <div>
     <dt>{name}</dt>
-    if session.is_growing {
-      <dd><b>"–"</b>" "<small>"…"</small></dd>
-    } else {
-      <dd><b>"{amount}"</b>" "<small>{note}</small></dd>
-    }
+    <dd><b>{amount}</b>" "<small>{note}</small></dd>
   </div>
 }
 
 pub view Notice() {
-  live text = match (session.refusal, hints.current) {
-    _ if session.is_growing => "{session.picked.title()} is growing…"
-    (some(reason), _) => words.refusal(session.game, reason)
-    (none, some(hint)) => hint.text
-    (none, none) => words.situation(session.game)
+  live text = match (session.game, session.refusal, hints.current) {
+    (none, _, _) => "{session.picked.title()} is growing…"
+    (some(game), some(reason), _) => words.refusal(game, reason)
+    (some(_), none, some(hint)) => hint.text
+    (some(game), none, none) => words.situation(game)
   }
 
   <div class="notice" class.refused={session.refusal is not none}>
@@ -67,8 +69,8 @@ pub view Notice() {
 pub view Controls(on.list_levels) {
   <div class="controls">
     <div class="moves">
-      if session.is_won and not session.is_growing {
-        <Result on.list_levels={on.list_levels()}/>
+      if session.is_won and session.playing is some(playing) {
+        <Result playing={playing} on.list_levels={on.list_levels()}/>
       } else {
         <Moves/>
       }
@@ -80,7 +82,7 @@ pub view Controls(on.list_levels) {
       <button class="ghost" disabled={not session.has_begun} on.click={session.restart()}>
         <Icon name={icons.rotate_ccw}/>"Restart"
       </button>
-      <button class="ghost" disabled={not session.takes_moves} on.click={hints.ask()}>
+      <button class="ghost" disabled={session.unfinished_game is none} on.click={hints.ask()}>
         <Icon name={icons.lightbulb}/>"Hint"
       </button>
     </div>
@@ -88,7 +90,7 @@ pub view Controls(on.list_levels) {
 }
 
 view Moves() {
-  live gap = if session.is_growing { none } else { session.game.chain?.gap }
+  live gap = session.game?.chain?.gap
   live has_gap = (@gap else 0) > 0
 
   <button class.primary={@has_gap} disabled={not @has_gap} on.click={session.play(:haul)}>
@@ -106,13 +108,13 @@ view Moves() {
 }
 
 // The stars replace the hauls and Stitch, so that a double click can't skip past the nest.
-view Result(on.list_levels) {
+view Result(playing: Playing, on.list_levels) {
   fn open_next() {
     double_tap.drop_second_half()
     session.choose(session.picked.next())
   }
 
-  <div class="result"><Stars count={session.level.stars(session.game.hauls)}/></div>
+  <div class="result"><Stars count={playing.level.stars(playing.game().hauls)}/></div>
   if session.picked == :listed(levels.all.size - 1) {
     <button class="primary" autofocus on.click={on.list_levels()}>"Scores"</button>
   } else {

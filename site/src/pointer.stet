@@ -2,6 +2,7 @@
 // A tap on the chain hauls it, and a tap on a stitch mark stitches.
 import ./aim { Aim }
 import ./choices
+import ./game { Game }
 import ./point { Point, pitch }
 import ./session
 
@@ -15,13 +16,14 @@ var place: Point? = none
 pub live aiming: Aim? = current_aim()
 
 pub live is_over_control = @place is some(at)
-  and not session.is_won
-  and (aim.leaf_at(session.game.branch, at) is not none or aim.is_on_chain(session.game, at))
+  and session.unfinished_game is some(game)
+  and (aim.leaf_at(game.branch, at) is not none or aim.is_on_chain(game, at))
 
 fn current_aim() -> Aim? {
-  if session.is_won or choices.has_hauled(session.game) { return none }
+  game = try session.unfinished_game
+  if choices.has_hauled(game) { return none }
   start = if @press is some(held) and held.is_drag { held.start } else { try @first_tap }
-  aim.between(session.game, start, @place else start)
+  aim.between(game, start, @place else start)
 }
 
 // A gesture means nothing once the leaves have changed under it, as they do at an Undo.
@@ -63,37 +65,42 @@ pub fn go_up(id: Int, at: Point) {
   held = @press else return
   earlier_tap = @first_tap
   cancel()
-  if session.is_won { return }
-  if held.is_drag { finish_drag(held.start, at) } else { tap(at, earlier_tap) }
+  game = session.unfinished_game else return
+  if held.is_drag { finish_drag(game, held.start, at) } else { tap(game, at, earlier_tap) }
 }
 
 // Pulling at the chain itself is a haul too.
-fn finish_drag(start: Point, end: Point) {
-  if aim.leaf_at(session.game.branch, start) is none and aim.is_on_chain(session.game, start) {
+fn finish_drag(game: Game, start: Point, end: Point) {
+  proved require session.game == game
+
+  if aim.leaf_at(game.branch, start) is none and aim.is_on_chain(game, start) {
     session.play(:haul)
   } else {
-    join(start, end)
+    join(game, start, end)
   }
 }
 
-fn tap(at: Point, earlier_tap: Point?) {
-  branch = session.game.branch
+fn tap(game: Game, at: Point, earlier_tap: Point?) {
+  proved require session.game == game
+
   if earlier_tap is some(start) {
-    join(start, at)
-  } else if aim.seam_at(branch, session.seams, at) is some(seam) {
+    join(game, start, at)
+  } else if aim.seam_at(game.branch, session.seams, at) is some(seam) {
     session.play(:stitch(seam))
-  } else if aim.is_on_chain(session.game, at) {
+  } else if aim.is_on_chain(game, at) {
     session.play(:haul)
-  } else if aim.leaf_at(branch, at) is not none {
-    if choices.has_hauled(session.game) { session.refuse(:chain_in_use) } else { @first_tap = at }
+  } else if aim.leaf_at(game.branch, at) is not none {
+    if choices.has_hauled(game) { session.refuse(:chain_in_use) } else { @first_tap = at }
   }
 }
 
 // Stretches a chain, if the two places are on different leaves.
-fn join(start: Point, end: Point) {
-  aimed = aim.between(session.game, start, end) else return
+fn join(game: Game, start: Point, end: Point) {
+  proved require session.game == game
+
+  aimed = aim.between(game, start, end) else return
   target = aimed.target else return
-  if choices.has_hauled(session.game) { return session.refuse(:chain_in_use) }
-  if session.game.branch.are_one_side(aimed.leaf, target) { return session.refuse(:one_side) }
+  if choices.has_hauled(game) { return session.refuse(:chain_in_use) }
+  if game.branch.are_one_side(aimed.leaf, target) { return session.refuse(:one_side) }
   session.stretch(aimed.chain else return session.refuse(:nothing_to_grip))
 }

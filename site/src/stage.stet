@@ -1,12 +1,13 @@
 // The two canvases. The one behind is painted once for each level and size, or again if it's wiped,
 // and the one in front on every frame.
 import browser
-import ./camera { Camera }
+import ./camera { Camera, Frame }
 import ./choices
 import ./double_tap
-import ./game { next_pull }
+import ./game { Game, next_pull }
 import ./hints
 import ./links
+import ./pick { Pick }
 import ./picture/crew { Crew }
 import ./picture/motion { Motion }
 import ./picture/pen { Pen }
@@ -14,28 +15,28 @@ import ./picture/scene { Guides, Scene }
 import ./picture/scenery { Scenery }
 import ./point { Point }
 import ./pointer
-import ./session
+import ./session { Playing }
 import ./words
 
-live scenery = Scenery(session.level)
+live scenery: Scenery? = session.level.map(level => Scenery(level))
 
 live scenery_seed: Int = match session.picked {
   :listed(number) => number
   :wild(name) => name.number
 }
 
-live guides = Guides {
+live current_guides: Guides? = session.playing.map(playing => Guides {
   seams: session.seams,
   next_seam: session.next_seam,
-  forecast: choices.forecast(session.with_chain(pointer.aiming?.chain)),
+  forecast: choices.forecast(playing.with_chain(pointer.aiming?.chain)),
   aim: pointer.aiming,
   hint: hints.pointed_chain,
   chamber: session.largest_chamber,
   is_won: session.is_won,
-}
+})
 
 // Sizes a canvas for the screen, clears it, and returns a pen that draws in the picture's units.
-fn fresh_pen(canvas: HTMLCanvasElement) -> Pen? {
+fn fresh_pen(canvas: HTMLCanvasElement, frame: Frame) -> Pen? {
   size = size_of(canvas)
   ratio = window.device_pixel_ratio
   (width, height) = ((size.x * ratio).to_int_clamped(1), (size.y * ratio).to_int_clamped(1))
@@ -45,7 +46,7 @@ fn fresh_pen(canvas: HTMLCanvasElement) -> Pen? {
   pen = try canvas.get_context("2d")
   pen.reset_transform()
   pen.clear_rect(0, 0, width, height)
-  camera = Camera(@scenery.frame, size)
+  camera = Camera(frame, size)
   zoom = camera.zoom * ratio
   pen.set_transform(zoom, 0, 0, zoom, camera.origin.x * ratio, camera.origin.y * ratio)
   pen.line_cap = :round
@@ -62,11 +63,13 @@ var wipe_count = 0
 
 fn paint_scenery(canvas: HTMLCanvasElement) {
   canvas.on_contextrestored(_ => @wipe_count += 1)
-  var painted: (Text, Point, F64, Int)? = none
+  var painted: (Pick, Point, F64, Int)? = none
   loop {
-    wanted = (Text(session.level.name), size_of(canvas), window.device_pixel_ratio, @wipe_count)
-    if painted != wanted and fresh_pen(canvas) is some(pen) {
-      @scenery.draw(pen, @scenery_seed, Camera(@scenery.frame, size_of(canvas)).zoom)
+    wanted = (session.picked, size_of(canvas), window.device_pixel_ratio, @wipe_count)
+    if painted != wanted
+        and @scenery is some(scenery)
+        and fresh_pen(canvas, scenery.frame) is some(pen) {
+      scenery.draw(pen, @scenery_seed, Camera(scenery.frame, size_of(canvas)).zoom)
     }
 
     painted = wanted
@@ -74,73 +77,85 @@ fn paint_scenery(canvas: HTMLCanvasElement) {
   }
 }
 
-// Starts afresh for each level, since the picture keeps a spring for each leaf.
+// Starts afresh for each branch, since the picture keeps a spring for each leaf.
 fn animate(canvas: HTMLCanvasElement) {
-  loop { await animate_level(canvas, copy session.level.name) }
+  loop {
+    if session.playing is some(playing) and @scenery is some(scenery) {
+      await animate_branch(canvas, playing, scenery)
+    } else {
+      _ = await Window.next_frame()
+    }
+  }
 }
 
-fn animate_level(canvas: HTMLCanvasElement, name: Text) {
-  var motion = Motion(session.game.branch), refusal_count = session.refusal_count
-  var crew = Crew(session.game, @scenery.blades, motion)
+// Returns when another branch is chosen.
+fn animate_branch(canvas: HTMLCanvasElement, opened: Playing, scenery: Scenery) {
+  var motion = Motion(opened.game().branch), refusal_count = session.refusal_count
+  var crew = Crew(opened.game(), scenery.blades, motion)
   var last_frame: F64? = none
   loop {
     now = await Window.next_frame()
-    if session.level.name != name { return }
+    if session.picked != opened.picked { return }
+    (some(game), some(guides)) = (session.game, @current_guides) else return
 
     // A hidden tab gets no frames, so a long gap counts as a short one.
     seconds = min(now - (last_frame else now), 100.0) / 1000.0
     last_frame = now
-    if refusal_count != session.refusal_count { show_snag(edit motion) }
+    if refusal_count != session.refusal_count { show_snag(edit motion, game) }
     refusal_count = session.refusal_count
-    motion.advance(session.game.branch, seconds)
-    crew.advance(session.game, @scenery.blades, motion, seconds)
+    motion.advance(game.branch, seconds)
+    crew.advance(game, scenery.blades, motion, seconds)
     if Window.matches_media("(prefers-reduced-motion: reduce)") {
-      motion = Motion(session.game.branch)
-      crew = Crew(session.game, @scenery.blades, motion)
+      motion = Motion(game.branch)
+      crew = Crew(game, scenery.blades, motion)
     }
 
-    pen = fresh_pen(canvas) else continue
-    zoom = Camera(@scenery.frame, size_of(canvas)).zoom
-    Scene { scenery: @scenery, game: session.game, guides: @guides, motion, crew, zoom }.draw(pen)
+    pen = fresh_pen(canvas, scenery.frame) else continue
+    zoom = Camera(scenery.frame, size_of(canvas)).zoom
+    Scene { scenery, game, guides, motion, crew, zoom }.draw(pen)
   }
 }
 
-fn show_snag(edit motion: Motion) {
-  if session.refusal is some(:snagged(_)) and session.game.chain is some(held) {
-    motion.tug(session.game.branch, next_pull(session.game.branch, held))
+fn show_snag(edit motion: Motion, game: Game) {
+  if session.refusal is some(:snagged(_)) and game.chain is some(held) {
+    motion.tug(game.branch, next_pull(game.branch, held))
   }
 }
 
-fn place_of(event: PointerEvent) -> Point {
-  camera = Camera(@scenery.frame, Point { x: event.width, y: event.height })
+fn place_of(event: PointerEvent, frame: Frame) -> Point {
+  camera = Camera(frame, Point { x: event.width, y: event.height })
   camera.to_picture(Point { x: event.x, y: event.y })
 }
 
 pub view Stage() {
   <div class="stage">
-    if session.is_growing { <span class="spinner" aria-hidden="true"></span> } else { <Canvases/> }
+    if session.game is some(game) and @scenery is some(scenery) {
+      <Canvases game={game} frame={scenery.frame}/>
+    } else {
+      <span class="spinner" aria-hidden="true"></span>
+    }
     if links.has_bad_link {
       <p class="bad-link" role="alert">"That link isn't a branch."</p>
     }
   </div>
 }
 
-view Canvases() {
+view Canvases(game: Game, frame: Frame) {
   <canvas aria-hidden="true" on.mount={await paint_scenery(element)}></canvas>
   <canvas
     id="branch"
     role="img"
-    aria-label="The branch. {words.leaves(session.game.branch)}"
+    aria-label="The branch. {words.leaves(game.branch)}"
     tabindex="0"
     class.over-control={pointer.is_over_control}
     on.mount={await animate(element)}
     on.pointerdown={
       if event.button == 0 and not double_tap.is_second_half(event) {
-        pointer.go_down(event.id, place_of(event))
+        pointer.go_down(event.id, place_of(event, frame))
       }
     }
-    on.pointermove={pointer.move(event.id, place_of(event))}
-    on.pointerup={pointer.go_up(event.id, place_of(event))}
+    on.pointermove={pointer.move(event.id, place_of(event, frame))}
+    on.pointerup={pointer.go_up(event.id, place_of(event, frame))}
     on.pointercancel={pointer.interrupt(event.id)}
     on.keydown.space.prevent={session.play(:haul)}
   ></canvas>
