@@ -1,7 +1,7 @@
 import ./branch { Spot }
 import ./levels
 import ./model { detours, every_position }
-import ./wild { some_levels }
+import ./samples { some_levels }
 
 fn advice_on(attempt: Attempt) -> Advice {
   var scouts = Scouts(attempt)

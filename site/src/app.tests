@@ -2,6 +2,7 @@ import test_tabs { BrowserTab, css, role }
 import ./game { Game, Move }
 import ./helpers { click_at, drag, figures, notice, open_game, open_level, press_all }
 import ./keys
+import ./level { Level }
 import ./levels
 import ./point { center_of }
 import ./solver
@@ -102,7 +103,7 @@ test "the sound stays off after a reload" {
   expect tab.attribute("Sound", "aria-pressed") == "false"
 }
 
-fn act_out(tab: BrowserTab, level: Size, move: Move, before: Game, after: Game) {
+fn act_out(tab: BrowserTab, level: Level, move: Move, before: Game, after: Game) {
   branch = before.branch
   match move {
     :stretch(from, _) =>
@@ -120,14 +121,14 @@ fn act_out(tab: BrowserTab, level: Size, move: Move, before: Game, after: Game) 
   }
 }
 
-pub fn play_through(number: Size) -> BrowserTab {
-  tab = open_level(number)
-  var game = levels.all[number].start()
+pub fn play_through(level: Level) -> BrowserTab {
+  tab = open_level(level)
+  var game = level.start()
   :solved(moves) = solver.solve(game) else panic("the level can't be solved")
   for move in moves {
     before = copy game
     game.play(move) catch _ { panic("the solver's move was refused") }
-    act_out(tab, number, move, before, game)
+    act_out(tab, level, move, before, game)
   }
 
   tab
@@ -137,7 +138,7 @@ test "each level can be finished at par by dragging and tapping" {
   set_time_limit(300s)
   number: Size = each(0..levels.all.size)
   level = levels.all[number]
-  tab = play_through(number)
+  tab = play_through(level)
   expect notice(tab).starts_with("The queen moves in!")
   expect figures(tab) == ["{level.colony.ants}", "0", "{level.colony.room}", "{level.par}"]
   expect tab.count(css(".result .earned")) == 3

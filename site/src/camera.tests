@@ -1,7 +1,7 @@
 import ./levels
 import ./model { every_position }
+import ./samples { first_hundred }
 import ./survey
-import ./wild { first_hundred }
 import ./wild_name { Scale }
 
 test "every leaf is in view wherever it can be hauled, on a phone and on a desktop" {

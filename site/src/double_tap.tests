@@ -4,6 +4,7 @@ import ./helpers {
 }
 import ./hex { Cell }
 import ./point { Point, center_of }
+import ./samples { first_seam, odd_one_out, three_walls }
 import ./saved { position }
 import ./sound { Silence, Speaker }
 
@@ -43,9 +44,9 @@ fn hit_twice(tab: BrowserTab, tool: Tool, place: Point) {
 test "a double tap on a tile doesn't stitch the game that it opens, but a later tap does" {
   set_time_limit(120s)
   tab = open_phone(390, 800)
-  choose_level(tab, 1)
+  choose_level(tab, three_walls)
   press_all(tab, "right a")
-  choose_level(tab, 0)
+  choose_level(tab, first_seam)
   tab.click("Branches")
   (notes, place) = (Speaker.pluck.calls.size, Point { x: 236.0, y: 361.0 })
   hit_twice(tab, :finger, place)
@@ -62,9 +63,9 @@ test "a double click on a tile doesn't haul, but one on a chain hauls twice" {
   set_time_limit(120s)
   tab = open_game()
   tab.resize(1280, 720)
-  choose_level(tab, 9)
+  choose_level(tab, odd_one_out)
   for _ in 0..10 { tab.press("right") }
-  choose_level(tab, 0)
+  choose_level(tab, first_seam)
   tab.click("Branches")
   (target, at) = target_at(tab, Point { x: 965.0, y: 455.0 })
   tab.point_at(target, at.x, at.y)
@@ -75,9 +76,9 @@ test "a double click on a tile doesn't haul, but one on a chain hauls twice" {
     tab.reload()
   }
 
-  choose_level(tab, 0)
+  choose_level(tab, first_seam)
   tab.press("right")
-  middle = pixel_of(tab, 0, center_of(Cell { q: 1, r: -1 }))
+  middle = pixel_of(tab, first_seam, center_of(Cell { q: 1, r: -1 }))
   tab.point_at(css("#branch"), middle.x, middle.y)
   tab.double_click(css("#branch"))
   expect figures(tab)[3] == "2"
@@ -112,7 +113,7 @@ test "however a tap closes a dialog, a second one does nothing to what was behin
   tab = open_game()
   tab.resize(1280, 720)
   for (dialog, way_out) in ways_out {
-    choose_level(tab, 0)
+    choose_level(tab, first_seam)
     press_all(tab, "r right")
     behind = if tab.is_visible(way_out) { some(middle_of(tab, way_out)) } else { none }
     wait(600ms)
@@ -137,10 +138,10 @@ test "however a tap closes a dialog, a second one does nothing to what was behin
 
 test "a second tap on Next doesn't let go of the next branch's chain" {
   set_time_limit(120s)
-  tab = open_level(1)
+  tab = open_level(three_walls)
   press_all(tab, "right a")
   left = position(tab)
-  choose_level(tab, 0)
+  choose_level(tab, first_seam)
   press_all(tab, "right a s")
   hit_twice(tab, each(Tool.finger, :mouse), middle_of(tab, "Next"))
   expect position(tab) == left

@@ -39,22 +39,23 @@ pub fn open_wild(ending: Str) -> BrowserTab {
 }
 
 // Where a place in a level's picture is on the canvas.
-pub fn pixel_of(tab: BrowserTab, level: Size, place: Point) -> Point {
-  pixel_in(tab, levels.all[level], place)
-}
-
-pub fn pixel_in(tab: BrowserTab, level: Level, place: Point) -> Point {
+pub fn pixel_of(tab: BrowserTab, level: Level, place: Point) -> Point {
   box = tab.bounding_box(css("#branch"))
   Camera(frame_of(level), Point { x: box.width, y: box.height }).to_canvas(place)
 }
 
-pub fn color_of(tab: BrowserTab, level: Size, cell: Cell) -> TestColor {
+pub fn color_of(tab: BrowserTab, level: Level, cell: Cell) -> TestColor {
   color_at(tab, level, center_of(cell))
 }
 
-pub fn color_at(tab: BrowserTab, level: Size, place: Point) -> TestColor {
+pub fn color_at(tab: BrowserTab, level: Level, place: Point) -> TestColor {
   pixel = pixel_of(tab, level, place)
   tab.color_at(css("#branch"), pixel.x, pixel.y)
+}
+
+// Whether each of the level's leaves is drawn where it grew.
+pub fn has_leaves_of(tab: BrowserTab, level: Level) -> Bool {
+  level.leaves.all(leaf => color_of(tab, level, leaf.spine[1]).a == 255)
 }
 
 pub fn notice(tab: BrowserTab) -> Text { tab.texts(css(".notice [role=status]")).join("") }
@@ -67,32 +68,32 @@ pub fn press_all(tab: BrowserTab, keys: Str) {
   for key in keys.split(' ') { tab.press(key) }
 }
 
-pub fn point_to(tab: BrowserTab, level: Size, cell: Cell) {
-  pixel = pixel_of(tab, level, center_of(cell))
-  tab.point_at(css("#branch"), pixel.x, pixel.y)
-}
-
-pub fn drag(tab: BrowserTab, level: Size, from: Cell, to: Cell) {
-  point_to(tab, level, from)
-  tab.pointer_down()
-  point_to(tab, level, to)
-  tab.pointer_up()
-}
-
-pub fn click_at(tab: BrowserTab, level: Size, place: Point) {
+pub fn point_to(tab: BrowserTab, level: Level, place: Point) {
   pixel = pixel_of(tab, level, place)
   tab.point_at(css("#branch"), pixel.x, pixel.y)
+}
+
+pub fn drag(tab: BrowserTab, level: Level, from: Cell, to: Cell) {
+  point_to(tab, level, center_of(from))
+  tab.pointer_down()
+  point_to(tab, level, center_of(to))
+  tab.pointer_up()
+}
+
+pub fn click_at(tab: BrowserTab, level: Level, place: Point) {
+  point_to(tab, level, place)
   tab.pointer_down()
   tab.pointer_up()
 }
 
-pub fn choose_level(tab: BrowserTab, number: Size) {
+pub fn choose_level(tab: BrowserTab, level: Level) {
+  number = levels.all.find(level) else panic("{level.name} isn't one of the 15")
   tab.click("Branches")
   tab.click(css(".listed li:nth-child({number + 1}) button"))
 }
 
-pub fn open_level(number: Size) -> BrowserTab {
+pub fn open_level(level: Level) -> BrowserTab {
   tab = open_game()
-  choose_level(tab, number)
+  choose_level(tab, level)
   tab
 }

@@ -1,12 +1,13 @@
-import test_tabs { BrowserTab, becomes_true, css, wait }
+import test_tabs { BrowserTab, becomes_true, wait }
 import ./advice { obey, steps_of }
 import ./game { Game }
 import ./helpers {
-  color_at, figures, notice, open_game, open_level, open_wild, pixel_in, press_all,
+  choose_level, color_at, figures, notice, open_game, open_level, open_wild, point_to, press_all,
 }
 import ./hex { Cell }
 import ./level { Level }
-import ./point { Point, center_of, pitch }
+import ./point { center_of, pitch }
+import ./samples { first_seam, royal_chamber, three_walls }
 import ./wild
 import ./wild_name { WildName }
 
@@ -15,11 +16,6 @@ with test_tabs
 pub fn hint(tab: BrowserTab) -> Text {
   expect becomes_true(30s, () => notice(tab).starts_with("Hint"))
   notice(tab)
-}
-
-fn point_to(tab: BrowserTab, level: Level, place: Point) {
-  pixel = pixel_in(tab, level, place)
-  tab.point_at(css("#branch"), pixel.x, pixel.y)
 }
 
 // Makes the one step with the pointer. Returns the most leaves that one of its hauls moved.
@@ -82,7 +78,7 @@ test "a hint keeps up with the player until the seam is stitched" {
 }
 
 test "a hint says when the game is lost" {
-  tab = open_level(1)
+  tab = open_level(three_walls)
   tab.press("s")
   expect notice(tab) == "The silk is gone, and the nest is still open. Undo, or restart."
   tab.click("Hint")
@@ -91,7 +87,7 @@ test "a hint says when the game is lost" {
 
 test "a hint counts the presses of Undo out of a dead end, even after a reload" {
   set_time_limit(120s)
-  tab = open_level(1)
+  tab = open_level(three_walls)
   press_all(tab, "s t")
   expect hint(tab) == "Hint: no nest can be made from here. Undo once, or restart."
   press_all(tab, "right h")
@@ -105,7 +101,7 @@ test "a hint counts the presses of Undo out of a dead end, even after a reload" 
 }
 
 test "a chain that's replaced is one press of Undo, and one that's let go is two" {
-  tab = open_level(1)
+  tab = open_level(three_walls)
   press_all(tab, "s t right right")
   expect hint(tab).ends_with("Undo twice, or restart.")
   tab.press("l")
@@ -113,23 +109,22 @@ test "a chain that's replaced is one press of Undo, and one that's let go is two
 }
 
 test "a hint counts a Haul all as one press of Undo" {
-  tab = open_level(1)
+  tab = open_level(three_walls)
   press_all(tab, "s t right right a")
   expect figures(tab)[3] == "2" and hint(tab).ends_with("Undo 3 times, or restart.")
 }
 
 test "a search doesn't follow the player to another level" {
-  tab = open_level(14)
+  tab = open_level(royal_chamber)
   tab.click("Hint")
   expect notice(tab) == "The scouts are looking…"
-  tab.click("Branches")
-  tab.click(css(".listed li:first-child button"))
+  choose_level(tab, first_seam)
   expect not becomes_true(2s, () => not notice(tab).starts_with("Drag from one leaf"))
 }
 
 test "the largest level's hint arrives within two seconds" {
   set_time_limit(120s)
-  tab = open_level(14)
+  tab = open_level(royal_chamber)
   tab.set_frame_rate(60)
   tab.click("Hint")
   expect becomes_true(2s, () => notice(tab).starts_with("Hint: stretch a chain"))
@@ -144,7 +139,7 @@ test "so does a large wild branch's" {
 }
 
 // Whether the white tip of an arrow from one cell is at the edge of the other.
-fn has_arrow(tab: BrowserTab, level: Size, from: Cell, to: Cell) -> Bool {
+fn has_arrow(tab: BrowserTab, level: Level, from: Cell, to: Cell) -> Bool {
   // This keeps the arrow's ring, which is white too, from sliding over the place.
   tab.set_reduced_motion(true)
   wait(200ms)
@@ -155,26 +150,26 @@ fn has_arrow(tab: BrowserTab, level: Size, from: Cell, to: Cell) -> Bool {
 
 test "a hint's arrow is drawn the way that it says, but not while leaves are hauled away" {
   set_time_limit(120s)
-  tab = open_level(1)
+  tab = open_level(three_walls)
   (a, b) = (Cell { q: 1, r: 1 }, Cell { q: -2, r: 1 })
-  expect not has_arrow(tab, 1, b, a)
+  expect not has_arrow(tab, three_walls, b, a)
   tab.click("Hint")
   expect hint(tab).starts_with("Hint: stretch a chain from B east to A,")
-  expect has_arrow(tab, 1, b, a) and not has_arrow(tab, 1, a, b)
+  expect has_arrow(tab, three_walls, b, a) and not has_arrow(tab, three_walls, a, b)
 
   tab.press("right")
   expect hint(tab).starts_with("Hint: let go, then stretch a chain from A west to B,")
-  expect has_arrow(tab, 1, a, b)
+  expect has_arrow(tab, three_walls, a, b)
   tab.press("h")
-  expect hint(tab).starts_with("Hint: let go, then") and not has_arrow(tab, 1, a, b)
+  expect hint(tab).starts_with("Hint: let go, then") and not has_arrow(tab, three_walls, a, b)
 }
 
 test "a newcomer is shown the first drag, until they've begun" {
   tab = open_game()
   (a, b) = (Cell { q: -1, r: -1 }, Cell { q: 3, r: -1 })
-  expect has_arrow(tab, 0, a, b)
+  expect has_arrow(tab, first_seam, a, b)
   tab.press("right")
-  expect not has_arrow(tab, 0, a, b)
+  expect not has_arrow(tab, first_seam, a, b)
 }
 
 test "a hint takes the place of a refusal, and a finished nest gets none" {
@@ -187,7 +182,7 @@ test "a hint takes the place of a refusal, and a finished nest gets none" {
 
 test "a hint isn't left showing for a position that has gone" {
   set_time_limit(120s)
-  tab = open_level(14)
+  tab = open_level(royal_chamber)
   tab.click("Hint")
   expect hint(tab).starts_with("Hint: stretch a chain")
   tab.press("right")

@@ -1,6 +1,7 @@
 import test_tabs { BrowserTab, css, role }
 import ./helpers { drag, figures, open_game, open_level, press_all }
 import ./hex { Cell }
+import ./samples { royal_chamber, three_walls }
 
 with test_tabs
 
@@ -44,7 +45,7 @@ test "the list leaves a game alone, unless another level is chosen" {
 }
 
 test "any level can be chosen" {
-  expect open_level(14).has_text(css("h2"), "The Royal Chamber")
+  expect open_level(royal_chamber).has_text(css("h2"), "The Royal Chamber")
 }
 
 test "saved data that makes no sense is passed over" {
@@ -98,7 +99,7 @@ test "a game that isn't finished saves no score, and Undo doesn't take a saved o
 
 test "one damaged score costs no other its stars, even after the next nest is saved" {
   set_time_limit(120s)
-  tab = open_level(1)
+  tab = open_level(three_walls)
   tab.store(:local, "scores", `{"best":{"First Seam":3,"Three Walls":"two","Soft and Stiff":5}}`)
   tab.reload()
   tab.click("Branches")
@@ -106,7 +107,7 @@ test "one damaged score costs no other its stars, even after the next nest is sa
   expect [1, 2, 3].map(n => tab.count(css(".listed li:nth-child({n}) .earned"))) == [3, 0, 2]
 
   tab.press("escape")
-  drag(tab, 1, Cell { q: 1, r: 1 }, Cell { q: -2, r: 1 })
+  drag(tab, three_walls, Cell { q: 1, r: 1 }, Cell { q: -2, r: 1 })
   press_all(tab, "h h s")
   tab.reload()
   tab.click("Branches")

@@ -1,8 +1,8 @@
 import test_tabs { BrowserTab, css, role, wait }
 import ./helpers {
-  choose_level, figures, heading, notice, open_game, open_wild, pixel_in, press_all,
+  choose_level, figures, has_leaves_of, heading, notice, open_game, open_wild, press_all,
 }
-import ./point { center_of }
+import ./samples { first_seam, soft_and_stiff, three_walls }
 import ./saved { is_at_start, position }
 import ./wild
 import ./wild_list { type_name }
@@ -21,7 +21,7 @@ test "a link opens in a tab that's already open, whatever its capitals and zeros
   tab.visit("/?from=friend#MEDIUM-04821")
   expect heading(tab) == "Medium 4821" and tab.address() == "/?from=friend#medium-4821"
   expect is_at_start(tab)
-  choose_level(tab, 0)
+  choose_level(tab, first_seam)
   expect tab.address() == "/?from=friend" and notice(tab).starts_with("The chain runs")
 }
 
@@ -43,7 +43,7 @@ test "a bad link's notice outlasts a hint and a refusal, but not a move or a cho
   tab = open_game(address: "/#huge-3")
   press_all(tab, "t h")
   expect has_complaint(tab)
-  if each(false, true) { tab.press("right") } else { choose_level(tab, 0) }
+  if each(false, true) { tab.press("right") } else { choose_level(tab, first_seam) }
   expect not has_complaint(tab) and tab.address() == "/"
 }
 
@@ -61,10 +61,10 @@ test "on a wild branch, a bad or empty ending gives way to the branch's own" {
 test "a link wins over the branch chosen last, which is otherwise the one that opens" {
   set_time_limit(120s)
   (first, second) = (open_wild("large-12"), open_game())
-  choose_level(second, 1)
+  choose_level(second, three_walls)
   first.reload()
   expect heading(first) == "Large 12"
-  choose_level(first, 2)
+  choose_level(first, soft_and_stiff)
   first.reload()
   expect heading(first).ends_with("Soft and Stiff") and first.address() == "/"
 
@@ -85,7 +85,7 @@ test "a growing branch takes no moves, for itself or for the one before it" {
     it => tab.is_disabled(it)
   )
   expect heading(tab) == "Large 40" and is_at_start(tab) and notice(tab).starts_with("Drag")
-  choose_level(tab, 0)
+  choose_level(tab, first_seam)
   expect position(tab) == left
 }
 
@@ -94,7 +94,7 @@ test "the last choice is the one that opens" {
   tab = open_game()
   tab.visit("/#large-40")
   expect notice(tab) == "Large 40 is growing…"
-  choose_level(tab, 0)
+  choose_level(tab, first_seam)
   wait(10s)
   expect heading(tab).ends_with("First Seam") and is_at_start(tab) and tab.address() == "/"
 
@@ -137,7 +137,7 @@ test "Copy link copies the whole address, with no moves, and only a wild branch 
   (scheme, some(rest)) = (tab.copied() else "").cut_text("://") else panic("that's no address")
   expect scheme.starts_with("http") and rest.cut('/').1 == "#small-7"
   expect tab.is_visible("Link copied.")
-  choose_level(tab, 0)
+  choose_level(tab, first_seam)
   expect not tab.is_visible("Copy link")
 }
 
@@ -147,11 +147,7 @@ test "going back to a branch that has grown draws its own leaves" {
   for (ending, scale) in [("small-1", Scale.small), ("large-1", :large), ("small-1", :small)] {
     tab.visit("/#{ending}")
     wait(300ms)
-    level = wild.grow(WildName { scale, number: 1 })
-    for leaf in level.leaves {
-      pixel = pixel_in(tab, level, center_of(leaf.spine[1]))
-      expect tab.color_at(css("#branch"), pixel.x, pixel.y).a == 255
-    }
+    expect has_leaves_of(tab, wild.grow(WildName { scale, number: 1 }))
   }
 }
 
@@ -180,7 +176,7 @@ test "a doubled slash or a backslash in the address doesn't keep the old branch 
   tab.reload()
   expect heading(tab) == "Medium 4821"
 
-  choose_level(tab, 0)
+  choose_level(tab, first_seam)
   expect not tab.address().has('#')
   tab.reload()
   expect heading(tab).ends_with("First Seam")
@@ -208,7 +204,7 @@ test "from any address, the address and the link follow the branch, and the link
   (_, some(rest)) = (tab.copied() else "").cut_text("://") else panic("that's no address")
   link = "/{rest.cut('/').1 else ""}"
   expect link == tab.address()
-  choose_level(tab, 0)
+  choose_level(tab, first_seam)
   expect not tab.address().has('#')
   tab.close()
   expect heading(open_game(address: link, browser: "friend")) == "Medium 5"

@@ -7,8 +7,8 @@ import ./game { Game, Move, Refusal }
 import ./hex { Direction }
 import ./level { Level }
 import ./levels
+import ./samples { some_levels }
 import ./solver
-import ./wild { some_levels }
 
 type Place = (Int, Int)
 

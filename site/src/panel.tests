@@ -1,6 +1,7 @@
 import test_tabs { BrowserTab, css }
 import ./helpers { choose_level, drag, figures, notice, open_game, open_level, press_all }
 import ./hex { Cell }
+import ./samples { all_together, royal_chamber, the_anchor, three_walls, tug_of_war }
 
 with test_tabs
 
@@ -76,9 +77,9 @@ test "a finished nest takes no more moves" {
 }
 
 test "a stiff side can force a stem to its limit, and the next haul is refused" {
-  tab = open_level(5)
+  tab = open_level(the_anchor)
   tab.click("Stitch A to C")
-  drag(tab, 5, Cell { q: 2, r: 2 }, Cell { q: -2, r: 2 })
+  drag(tab, the_anchor, Cell { q: 2, r: 2 }, Cell { q: -2, r: 2 })
   press_all(tab, "h h")
   expect tab.name_of(css("#branch"))
     == "The branch. A: stiffness 4, 2 notches left. "
@@ -90,19 +91,19 @@ test "a stiff side can force a stem to its limit, and the next haul is refused" 
 }
 
 test "a chain that can't be stretched or hauled says why" {
-  tab = open_level(5)
-  drag(tab, 5, Cell { q: -2, r: -1 }, Cell { q: 4, r: -1 })
+  tab = open_level(the_anchor)
+  drag(tab, the_anchor, Cell { q: -2, r: -1 }, Cell { q: 4, r: -1 })
   expect notice(tab) == "That gap takes 10 ants, and you have 6."
   press_all(tab, "right h")
   expect notice(tab) == "The ants won't haul, since leaf C is in the way."
   tab.press("s")
-  drag(tab, 5, Cell { q: 1, r: -2 }, Cell { q: -2, r: 2 })
+  drag(tab, the_anchor, Cell { q: 1, r: -2 }, Cell { q: -2, r: 2 })
   expect notice(tab) == "Those two are stitched together, so they move as one."
 }
 
 test "the down arrow goes through the seams on offer" {
-  tab = open_level(1)
-  drag(tab, 1, Cell { q: 1, r: 1 }, Cell { q: -2, r: 1 })
+  tab = open_level(three_walls)
+  drag(tab, three_walls, Cell { q: 1, r: 1 }, Cell { q: -2, r: 1 })
   press_all(tab, "h h")
   for seam in ["A to B", "A to C", "B to C", "A to B"] {
     expect tab.is_enabled("Stitch {seam}")
@@ -111,8 +112,8 @@ test "the down arrow goes through the seams on offer" {
 }
 
 test "any change to the game goes back to the first seam on offer" {
-  tab = open_level(1)
-  drag(tab, 1, Cell { q: 1, r: 1 }, Cell { q: -2, r: 1 })
+  tab = open_level(three_walls)
+  drag(tab, three_walls, Cell { q: 1, r: 1 }, Cell { q: -2, r: 1 })
   press_all(tab, "h h down")
   expect tab.is_enabled("Stitch A to C")
   press_all(tab, each("z h", "r z", "s z"))
@@ -120,7 +121,7 @@ test "any change to the game goes back to the first seam on offer" {
 }
 
 test "the left arrow begins at the last chain, and goes back through them" {
-  tab = open_level(1)
+  tab = open_level(three_walls)
   for name in ["from C southwest to B", "from C southeast to A"] {
     tab.press("left")
     expect notice(tab).starts_with("The chain runs {name}.")
@@ -134,10 +135,10 @@ test "a restart before any move leaves nothing to undo" {
 }
 
 test "once the silk is gone, nothing more is stitched, and the notice says so" {
-  tab = open_level(1)
+  tab = open_level(three_walls)
   press_all(tab, "s s")
   expect notice(tab) == "There's no silk left."
-  drag(tab, 1, Cell { q: 1, r: 1 }, Cell { q: -2, r: 1 })
+  drag(tab, three_walls, Cell { q: 1, r: 1 }, Cell { q: -2, r: 1 })
   press_all(tab, "h h")
   expect notice(tab) == "The silk is gone, and ants can't hold a wall forever. Undo, or restart."
   expect figures(tab) == ["0", "0", "3", "2"] and tab.is_disabled("Stitch")
@@ -150,8 +151,8 @@ test "Undo reopens a finished nest, with its silk and its chain" {
 }
 
 test "Stitch joins the two leaves that it names" {
-  tab = open_level(1)
-  drag(tab, 1, Cell { q: 1, r: 1 }, Cell { q: -2, r: 1 })
+  tab = open_level(three_walls)
+  drag(tab, three_walls, Cell { q: 1, r: 1 }, Cell { q: -2, r: 1 })
   press_all(tab, "h h down")
   tab.click("Stitch A to C")
 
@@ -163,7 +164,7 @@ test "Stitch joins the two leaves that it names" {
 
 test "a stitch that's refused after a haul doesn't deny that other edges touch" {
   // A and C touch all along, and it's B that's hauled.
-  tab = open_level(5)
+  tab = open_level(the_anchor)
   press_all(tab, "right right h s")
   expect notice(tab)
     == "The ants can stitch only what they've hauled, and it touches no other side."
@@ -172,7 +173,7 @@ test "a stitch that's refused after a haul doesn't deny that other edges touch" 
 }
 
 test "an arrow key doesn't blame the leaves when there are too few ants for any gap" {
-  tab = open_level(14)
+  tab = open_level(royal_chamber)
   press_all(tab, "right right right h h s right h s right h s right")
   expect notice(tab) == "The ants can't reach across any gap."
 }
@@ -215,7 +216,7 @@ test "Haul all is enabled just when Haul is" {
   expect figures(tab)[3] == "0" and tab.is_enabled("Haul all")
 
   // A haul that's snagged can still be pressed, to be told why.
-  choose_level(tab, 1)
+  choose_level(tab, three_walls)
   press_all(tab, "right right right right")
   expect tab.is_enabled("Haul") and tab.is_enabled("Haul all")
   tab.click("Haul all")
@@ -232,7 +233,7 @@ test "a Haul all with no chain or no gap is refused, and is no step to undo" {
 }
 
 test "a Haul all that stops short isn't refused, but the next one is" {
-  tab = open_level(11)
+  tab = open_level(tug_of_war)
   press_all(tab, "right right right right right right a")
   expect figures(tab)[3] == "2" and tab.count(css(".notice.refused")) == 0
   expect tab.name_of(css("#branch")).contains("D: stiffness 4, 0 notches left.")
@@ -244,7 +245,7 @@ test "a Haul all that stops short isn't refused, but the next one is" {
 }
 
 test "a Haul all that can't make its first notch changes nothing" {
-  tab = open_level(1)
+  tab = open_level(three_walls)
   press_all(tab, "right right right right a")
   expect notice(tab) == "The ants won't haul, since leaf C is in the way."
   expect figures(tab)[3] == "0"
@@ -253,7 +254,7 @@ test "a Haul all that can't make its first notch changes nothing" {
 }
 
 test "Undo goes back through a nest of Haul alls a press at a time" {
-  tab = open_level(3)
+  tab = open_level(all_together)
   press_all(tab, "right right right right a s right a s")
   expect notice(tab) == "The queen moves in! You closed 5 cells in 5 hauls."
   for hauls_and_silk in [("5", "1"), ("3", "1"), ("3", "1"), ("3", "2"), ("0", "2")] {

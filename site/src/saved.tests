@@ -1,5 +1,6 @@
 import test_tabs { BrowserTab, css }
 import ./helpers { choose_level, figures, notice, open_game, open_level, press_all }
+import ./samples { first_seam, soft_and_stiff, three_walls }
 
 with test_tabs
 
@@ -46,9 +47,9 @@ test "a look at another branch gives back no haul" {
   tab = open_game()
   as_grown = tab.name_of(css("#branch"))
   press_all(tab, "right h l")
-  choose_level(tab, 1)
+  choose_level(tab, three_walls)
   expect is_at_start(tab) and marked(tab) == ["1. First Seam"]
-  choose_level(tab, 0)
+  choose_level(tab, first_seam)
   expect tab.name_of(css("#branch")) == as_grown and figures(tab) == ["6", "1", "0", "1"]
   press_all(tab, "right h h h s")
   expect notice(tab) == "The queen moves in! You closed 2 cells in 4 hauls."
@@ -57,7 +58,7 @@ test "a look at another branch gives back no haul" {
 
 test "Undo goes on after a reload, and is kept too" {
   set_time_limit(120s)
-  tab = open_level(2)
+  tab = open_level(soft_and_stiff)
   press_all(tab, "right h h s")
   left = position(tab)
   tab.reload()
@@ -117,15 +118,15 @@ test "Undo has the same steps after a reload, whatever was replaced, let go or r
 
 test "Next opens a kept game without its hint or refusal, and the finished branch starts again" {
   set_time_limit(120s)
-  tab = open_level(1)
+  tab = open_level(three_walls)
   press_all(tab, "right h")
   left = position(tab)
   press_all(tab, "t right")
-  choose_level(tab, 0)
+  choose_level(tab, first_seam)
   press_all(tab, "right h h h s")
   tab.click("Next")
   expect position(tab) == left
-  choose_level(tab, 0)
+  choose_level(tab, first_seam)
   expect is_at_start(tab)
 }
 
@@ -134,14 +135,14 @@ test "a damaged game, or another branch's, is dropped and costs nothing else" {
   tab = open_game()
   tab.store(:local, "scores", `{"best":{"First Seam":4}}`)
   press_all(tab, "right h")
-  choose_level(tab, 2)
+  choose_level(tab, soft_and_stiff)
   press_all(tab, "right h h s")
   left = position(tab)
   other = tab.stored(:local, "game/Soft and Stiff") else panic("it wasn't kept")
   tab.store(:local, "game/First Seam", each("nonsense", other[..]))
   tab.reload()
   expect position(tab) == left
-  choose_level(tab, 0)
+  choose_level(tab, first_seam)
   tab.reload()
   expect is_at_start(tab) and tab.stored(:local, "scores") == `{"best":{"First Seam":4}}`
   expect marked(tab) == ["3. Soft and Stiff"]
@@ -151,14 +152,14 @@ test "two tabs on different branches keep each other's games" {
   set_time_limit(120s)
   (first, second) = (open_game(), open_game())
   press_all(first, "right h")
-  choose_level(second, 2)
+  choose_level(second, soft_and_stiff)
   press_all(second, "right h h s")
   first.press("h")
 
   third = open_game()
   expect marked(third) == ["1. First Seam", "3. Soft and Stiff"]
-  for number in [0, 2] {
-    choose_level(third, number)
+  for level in [first_seam, soft_and_stiff] {
+    choose_level(third, level)
     expect figures(third)[3] == "2"
   }
 }
@@ -173,8 +174,8 @@ test "two tabs on one branch each play their own game, and the latest change is 
 
   // Neither a refusal nor leaving is a change.
   first.press("right")
-  choose_level(first, 1)
-  choose_level(first, 0)
+  choose_level(first, three_walls)
+  choose_level(first, first_seam)
   expect position(first) == position(second) and figures(first)[3] == "1"
 }
 
@@ -184,10 +185,10 @@ test "if the browser refuses to save, play goes on, and the tab still keeps its 
   tab.press("right")
   tab.set_storage_full(true)
   press_all(tab, "h h")
-  choose_level(tab, 1)
+  choose_level(tab, three_walls)
   tab.press("right")
   expect marked(tab) == ["1. First Seam", "2. Three Walls"]
-  choose_level(tab, 0)
+  choose_level(tab, first_seam)
   expect figures(tab)[3] == "2"
   press_all(tab, "h s")
   expect notice(tab) == "The queen moves in! You closed 2 cells in 3 hauls."
@@ -206,8 +207,8 @@ test "a change that couldn't be saved gives way to a later one from another tab"
   press_all(first, "right h")
   first.set_storage_full(false)
   press_all(second, "right h h")
-  choose_level(first, 1)
-  choose_level(first, 0)
+  choose_level(first, three_walls)
+  choose_level(first, first_seam)
   expect figures(first)[3] == "2"
 }
 
@@ -220,7 +221,7 @@ test "a chain alone is progress, and one that's let go before any haul isn't" {
 }
 
 test "an open list follows another tab's game" {
-  (first, second) = (open_game(), open_level(1))
+  (first, second) = (open_game(), open_level(three_walls))
   second.click("Branches")
   first.press("right")
   expect second.texts(css(marked_tiles)) == ["1. First Seam"]

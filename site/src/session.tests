@@ -1,5 +1,6 @@
 import test_tabs { BrowserTab, css }
 import ./helpers { choose_level, figures, heading, notice, open_game, press_all }
+import ./samples { first_seam, three_walls }
 
 with test_tabs
 
@@ -49,20 +50,20 @@ test "a Restart can be undone after choosing the open branch, but not after a lo
   set_time_limit(120s)
   tab = open_game()
   press_all(tab, "right h r")
-  choose_level(tab, 0)
+  choose_level(tab, first_seam)
   tab.press("z")
   expect figures(tab)[3] == "1"
 
   tab.press("r")
-  choose_level(tab, 1)
-  choose_level(tab, 0)
+  choose_level(tab, three_walls)
+  choose_level(tab, first_seam)
   expect figures(tab)[3] == "0" and tab.is_disabled("Undo")
 }
 
 test "choosing the open branch leaves its finished nest as it is" {
   tab = open_game()
   press_all(tab, "right a s")
-  choose_level(tab, 0)
+  choose_level(tab, first_seam)
   expect notice(tab) == "The queen moves in! You closed 2 cells in 3 hauls."
   expect ["Next", "Undo", "Restart"].all(button => tab.is_enabled(button))
   expect tab.is_disabled("Hint")

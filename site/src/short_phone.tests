@@ -1,12 +1,11 @@
 import test_tabs { BoundingBox, BrowserTab, css, wait }
 import ./app { play_through }
 import ./attempt { Attempt }
-import ./helpers { heading, notice, open_phone, pixel_in, press_all }
+import ./helpers { has_leaves_of, heading, notice, open_phone, press_all }
 import ./hints { follow_hints, hint }
 import ./kept
 import ./levels
 import ./model { every_position }
-import ./point { center_of }
 import ./saved
 import ./wild
 import ./wild_name { Scale, WildName }
@@ -57,11 +56,7 @@ test "a short phone has all of a wild branch in view, with a hint" {
   expect tab.texts(css(".moves button"))[2].starts_with("Stitch")
   expect tab.texts(css(".supplies dt")) == ["Ants", "Silk", "Chamber", "Hauls"]
   wait(200ms)
-  level = wild.grow(WildName { scale: :medium, number: 270_109 })
-  for leaf in level.leaves {
-    pixel = pixel_in(tab, level, center_of(leaf.spine[1]))
-    expect tab.color_at(css("#branch"), pixel.x, pixel.y).a == 255
-  }
+  expect has_leaves_of(tab, wild.grow(WildName { scale: :medium, number: 270_109 }))
 }
 
 test "a short phone has a finished nest in view, and its picture hasn't moved" {
@@ -109,7 +104,7 @@ test "so does every branch, and the longest notice that it can give doesn't move
 
 test "so do the last of the 15 and a wild branch, after their nests" {
   set_time_limit(120s)
-  last = play_through(levels.all.size - 1)
+  last = play_through(levels.all[levels.all.size - 1])
   expect last.is_visible("Scores")
   _ = check_each_window(last)
   last.close()

@@ -1,6 +1,7 @@
-import test_tabs { BrowserTab, css, open_blank_tab }
-import ./helpers { choose_level, notice, open_game, open_level, press_all }
+import test_tabs { BrowserTab, css }
+import ./helpers { choose_level, notice, open_game, open_level, open_phone, press_all }
 import ./hints { hint }
+import ./samples { first_seam, soft_and_stiff, three_walls, tug_of_war }
 
 pub data Silence {}
 
@@ -24,7 +25,7 @@ test "each move and each refusal starts its notes" {
 }
 
 test "a seam that doesn't finish the nest sounds, and so do the page's own refusals" {
-  expect notes_of(open_level(2), "s right h right h s") == [2, 3, 1, 2, 1, 5]
+  expect notes_of(open_level(soft_and_stiff), "s right h right h s") == [2, 3, 1, 2, 1, 5]
 }
 
 test "Haul all sounds once, with the note of its last notch, or else as a refusal" {
@@ -36,7 +37,7 @@ test "Haul all sounds once, with the note of its last notch, or else as a refusa
 }
 
 test "a Haul all that stops short has its last notch's note, and no refusal's" {
-  tab = open_level(11)
+  tab = open_level(tug_of_war)
   expect notes_of(tab, "right right right right right right h h")[6..] == [1, 1]
   last_notch = Speaker.pluck.calls.last()?.args
   expect notes_of(tab, "z z a") == [0, 0, 1] and Speaker.pluck.calls.last()?.args == last_notch
@@ -44,11 +45,7 @@ test "a Haul all that stops short has its last notch's note, and no refusal's" {
 
 test "on a narrow phone, a tap on Haul all sounds one note, and the hint keeps up" {
   set_time_limit(120s)
-  tab = open_blank_tab()
-  tab.add_touch_screen()
-  tab.resize(320, 640)
-  tab.set_frame_rate(10)
-  tab.visit("/")
+  tab = open_phone(320, 640)
   press_all(tab, "right t")
   expect hint(tab) == "Hint: haul 3 times, then stitch A to B."
   before = Speaker.pluck.calls.size
@@ -72,7 +69,7 @@ test "a kept game opens without a sound" {
   tab = open_game()
   expect notes_of(tab, "right h") == [3, 1]
   tab.reload()
-  choose_level(tab, 1)
-  choose_level(tab, 0)
+  choose_level(tab, three_walls)
+  choose_level(tab, first_seam)
   expect Speaker.pluck.calls.size == 4 and notes_of(tab, "h") == [1]
 }

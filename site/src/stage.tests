@@ -1,16 +1,17 @@
 import test_tabs { BrowserTab, TestColor, wait }
 import ./helpers { color_at, color_of, drag, open_game, open_level, pixel_of, point_to, press_all }
 import ./hex { Cell }
-import ./levels
+import ./level { Level }
 import ./picture/blade { Blade }
 import ./point { center_of }
+import ./samples { first_seam, soft_and_stiff, the_anchor, three_walls, tug_of_war }
 
 with test_tabs
 
 // The columns of the first level's top row in which a leaf is drawn.
 fn top_row(tab: BrowserTab) -> List<Int> {
   wait(1s)
-  [-1, 0, 1, 2, 3, 4].filter(q => is_leaf(color_of(tab, 0, Cell { q, r: -1 })))
+  [-1, 0, 1, 2, 3, 4].filter(q => is_leaf(color_of(tab, first_seam, Cell { q, r: -1 })))
 }
 
 // An ant may be standing on the leaf. The only other solid thing is the white arrow of the first
@@ -31,15 +32,18 @@ test "with reduced motion, a leaf is in its new place on the next frame" {
   tab.set_reduced_motion(true)
   press_all(tab, "right h h")
   wait(110ms)
-  expect color_of(tab, 0, Cell { q: -1, r: -1 }).a == 0
+  expect color_of(tab, first_seam, Cell { q: -1, r: -1 }).a == 0
 }
 
 test "a seam is drawn in white, across the edge that was stitched" {
   tab = open_game()
   press_all(tab, "right h h h s")
   wait(2s)
-  color =
-    color_at(tab, 0, center_of(Cell { q: 1, r: -1 }).toward(center_of(Cell { q: 2, r: -1 }), 0.5))
+  color = color_at(
+    tab,
+    first_seam,
+    center_of(Cell { q: 1, r: -1 }).toward(center_of(Cell { q: 2, r: -1 }), 0.5),
+  )
   expect color.r > 200 and color.g > 200 and color.b > 200
 }
 
@@ -52,10 +56,10 @@ test "ants fill the gap while the chain is stretched, two to a cell" {
   // These are the middles of their gasters. A waist is too thin to find in a small window.
   posts =
     List.filled_by(6, i => center_of(Cell { r: -1 }) + Point { x: 31.6 * F64(i) - 28.3, y: 1.0 })
-  expect posts.all(post => is_orange(color_at(tab, 0, post)))
+  expect posts.all(post => is_orange(color_at(tab, first_seam, post)))
   tab.press("l")
   wait(200ms)
-  expect not posts.any(post => is_orange(color_at(tab, 0, post)))
+  expect not posts.any(post => is_orange(color_at(tab, first_seam, post)))
 }
 
 fn is_orange(color: TestColor) -> Bool {
@@ -67,10 +71,10 @@ test "a chamber is tinted while the ants hold it, and lined once it's the queen'
   inside = center_of(Cell { q: 1, r: 0 }) + Point { x: 18.0, y: -14.0 }
   press_all(tab, "right h h h")
   wait(1s)
-  expect 40 < color_at(tab, 0, inside).a < 140
+  expect 40 < color_at(tab, first_seam, inside).a < 140
   tab.press("s")
   wait(1s)
-  expect color_at(tab, 0, inside).a == 255
+  expect color_at(tab, first_seam, inside).a == 255
 }
 
 test "outlines show where the chain would haul the leaves to" {
@@ -79,12 +83,18 @@ test "outlines show where the chain would haul the leaves to" {
   wait(1s)
 
   // In the middle row, A goes from -2 to 0, and B from 4 to 3.
-  expect [-1, 0, 1, 2, 3].filter(q => color_of(tab, 0, Cell { q, r: 0 }).a > 0) == [0, 3]
+  expect [-1, 0, 1, 2, 3].filter(q => color_of(tab, first_seam, Cell { q, r: 0 }).a > 0) == [0, 3]
 }
 
 // A place on the badge of a leaf, when that has moved some notches east.
-fn badge_color(tab: BrowserTab, leaf: Size, notches: Int, x: F64, level: Size = 0) -> TestColor {
-  middle = Blade(levels.all[level].leaves[leaf].spine).middle() + center_of(Cell { q: notches })
+fn badge_color(
+  tab: BrowserTab,
+  leaf: Size,
+  notches: Int,
+  x: F64,
+  level: Level = first_seam,
+) -> TestColor {
+  middle = Blade(level.leaves[leaf].spine).middle() + center_of(Cell { q: notches })
   color_at(tab, level, middle + Point { x, y: 8.0 })
 }
 
@@ -99,11 +109,11 @@ test "the softer side's badge is lit, and a dot goes out for each notch of bend"
 }
 
 // How bright each point of a small grid is, over the number on a leaf that hasn't moved.
-fn number_on(tab: BrowserTab, level: Size, leaf: Size) -> List<Int> {
+fn number_on(tab: BrowserTab, level: Level, leaf: Size) -> List<Int> {
   tab.resize(1280, 800)
   tab.set_reduced_motion(true)
   wait(200ms)
-  corner = Blade(levels.all[level].leaves[leaf].spine).middle() + Point { x: 1.5, y: -9.0 }
+  corner = Blade(level.leaves[leaf].spine).middle() + Point { x: 1.5, y: -9.0 }
   List.filled_by(
     35,
     i => color_at(tab, level, corner + Point { x: F64(i % 5), y: F64(i / 5) } * 2.0).b,
@@ -116,14 +126,16 @@ test "a badge shows the stiffness of its whole side" {
   set_time_limit(120s)
 
   // Fonts differ, so the digits are learned from a level with one loose leaf of each age.
-  samples = open_level(2)
-  digits = [(2, 0), (1, 1), (4, 2)].map(((digit, leaf)) => (digit, number_on(samples, 2, leaf)))
+  samples = open_level(soft_and_stiff)
+  digits = [(2, 0), (1, 1), (4, 2)].map(
+    ((digit, leaf)) => (digit, number_on(samples, soft_and_stiff, leaf))
+  )
   samples.close()
 
-  tab = open_level(5)
+  tab = open_level(the_anchor)
   tab.click("Stitch A to C")
   shown = [0, 1, 2].map(leaf => {
-    seen = number_on(tab, 5, leaf)
+    seen = number_on(tab, the_anchor, leaf)
     digits.min_by(((_, sample)) => difference(sample, seen)).map(((digit, _)) => digit)
   })
 
@@ -131,7 +143,7 @@ test "a badge shows the stiffness of its whole side" {
 }
 
 // A level in a large window, in which nothing moves by itself.
-fn open_still(level: Size) -> BrowserTab {
+fn open_still(level: Level) -> BrowserTab {
   tab = open_level(level)
   tab.resize(1280, 800)
   tab.set_reduced_motion(true)
@@ -139,84 +151,85 @@ fn open_still(level: Size) -> BrowserTab {
 }
 
 test "every badge of the side that gives way is lit" {
-  tab = open_still(5)
+  tab = open_still(the_anchor)
   tab.click("Stitch A to C")
-  drag(tab, 5, Cell { q: -2, r: 2 }, Cell { q: 2, r: 2 })
+  drag(tab, the_anchor, Cell { q: -2, r: 2 }, Cell { q: 2, r: 2 })
   press_all(tab, "h h")
   wait(200ms)
   lit = [(0, 0), (1, -2), (2, 0)].map(
-    ((leaf, notches)) => is_orange(badge_color(tab, leaf, notches, 12.0, level: 5))
+    ((leaf, notches)) => is_orange(badge_color(tab, leaf, notches, 12.0, level: the_anchor))
   )
   expect lit == [true, false, true]
 }
 
 test "the mark that Stitch is for is whiter than the others" {
-  tab = open_still(1)
-  drag(tab, 1, Cell { q: 1, r: 1 }, Cell { q: -2, r: 1 })
+  tab = open_still(three_walls)
+  drag(tab, three_walls, Cell { q: 1, r: 1 }, Cell { q: -2, r: 1 })
   a_to_b = center_of(Cell { q: -1, r: 1 }) + Point { x: 30.0, y: -7.5 }
   for (keys, expected) in [("h h", 255), ("down", 180)] {
     press_all(tab, keys)
     wait(200ms)
-    expect color_at(tab, 1, a_to_b).r == expected
+    expect color_at(tab, three_walls, a_to_b).r == expected
   }
 }
 
-fn shade_at(tab: BrowserTab, level: Size, cell: Cell) -> (Int, Int, Int) {
+fn shade_at(tab: BrowserTab, level: Level, cell: Cell) -> (Int, Int, Int) {
   color = color_of(tab, level, cell)
   (color.r, color.g, color.b)
 }
 
 test "a drag shows where chains could go, and then what the one that it picks would do" {
-  tab = open_still(1)
+  tab = open_still(three_walls)
   (toward_c, toward_b, beside_b) = (Cell { q: 2, r: 0 }, Cell { q: 0, r: 1 }, Cell { q: -1, r: 0 })
-  point_to(tab, 1, Cell { q: 1, r: 1 })
+  point_to(tab, three_walls, center_of(Cell { q: 1, r: 1 }))
   tab.pointer_down()
-  point_to(tab, 1, Cell { q: 1, r: 2 })
+  point_to(tab, three_walls, center_of(Cell { q: 1, r: 2 }))
   wait(200ms)
-  expect color_of(tab, 1, toward_c).a > 60 and color_of(tab, 1, beside_b).a == 0
+  expect color_of(tab, three_walls, toward_c).a > 60 and color_of(tab, three_walls, beside_b).a == 0
 
   // This chain takes every ant that there is.
-  point_to(tab, 1, Cell { q: -2, r: 1 })
+  point_to(tab, three_walls, center_of(Cell { q: -2, r: 1 }))
   wait(200ms)
-  expect color_of(tab, 1, beside_b).a > 0
-  expect shade_at(tab, 1, toward_b) == (255, 194, 102)
+  expect color_of(tab, three_walls, beside_b).a > 0
+  expect shade_at(tab, three_walls, toward_b) == (255, 194, 102)
 }
 
 test "a drag is drawn in coral if there are too few ants for it" {
-  tab = open_still(5)
-  point_to(tab, 5, Cell { q: -2, r: -1 })
+  tab = open_still(the_anchor)
+  point_to(tab, the_anchor, center_of(Cell { q: -2, r: -1 }))
   tab.pointer_down()
-  point_to(tab, 5, Cell { q: 4, r: -1 })
+  point_to(tab, the_anchor, center_of(Cell { q: 4, r: -1 }))
   wait(200ms)
-  expect shade_at(tab, 5, Cell { q: -1, r: -1 }) == (255, 132, 104)
+  expect shade_at(tab, the_anchor, Cell { q: -1, r: -1 }) == (255, 132, 104)
 }
 
 test "a leaf that's hauled beyond the others stays on a phone's canvas" {
   set_time_limit(120s)
-  tab = open_still(11)
+  tab = open_still(tug_of_war)
   tab.resize(844, 390)
   press_all(tab, "s right right h h s right right right right right right right h h h")
   wait(200ms)
 
   // Leaf C's base has gone two rows above any leaf that grew.
   base = Cell { q: 5, r: -5 }
-  expect pixel_of(tab, 11, center_of(base)).y > 0.0 and is_leaf(color_of(tab, 11, base))
+  expect pixel_of(tab, tug_of_war, center_of(base)).y > 0.0
+    and is_leaf(color_of(tab, tug_of_war, base))
 }
 
 // Whether the dark ground of a tag is there, just under its words.
 fn has_tag(tab: BrowserTab, middle: Point) -> Bool {
   wait(200ms)
-  color = color_at(tab, 0, middle + Point { y: 8.0 })
+  color = color_at(tab, first_seam, middle + Point { y: 8.0 })
   color.a > 220 and color.g < 60
 }
 
 test "a drag has a tag while it picks a chain, and a chamber while the ants hold it" {
-  tab = open_still(0)
+  tab = open_still(first_seam)
   (gap, heart) = (center_of(Cell { q: 1, r: -1 }), center_of(Cell { q: 1 }) + Point { x: 30.0 })
-  point_to(tab, 0, Cell { q: -1, r: -1 })
+  point_to(tab, first_seam, center_of(Cell { q: -1, r: -1 }))
   tab.pointer_down()
   expect not has_tag(tab, gap)
-  point_to(tab, 0, Cell { q: 3, r: -1 })
+  point_to(tab, first_seam, center_of(Cell { q: 3, r: -1 }))
   expect has_tag(tab, gap)
 
   tab.pointer_up()

@@ -1,19 +1,9 @@
 import codec
 import sha256
-import ./levels
 import ./model { every_stop }
+import ./samples { first_hundred }
 import ./survey { check_against_model }
 import ./wild_name { Scale }
-
-// Numbers 1 to 100 of a size.
-pub fn first_hundred(scale: Scale) -> List<Level> {
-  List.filled_by(100, i => grow(WildName { scale, number: i + 1 }))
-}
-
-// The 15, and a wild branch of each size.
-pub fn some_levels() -> List<Level> {
-  levels.all + Scale.all.map(scale => grow(WildName { scale, number: 1 }))
-}
 
 // The ticket's rules, judged by the plain model.
 fn check_puzzle(name: WildName) {

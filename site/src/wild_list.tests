@@ -4,6 +4,7 @@ import ./helpers {
   choose_level, figures, heading, notice, open_game, open_level, open_wild, press_all,
 }
 import ./hints { follow_hints }
+import ./samples { first_seam, royal_chamber }
 import ./saved { is_at_start, position }
 import ./wild
 
@@ -105,7 +106,7 @@ test "Today goes by the local date, and midnight doesn't change an open game"
 
 test "on a phone, the wild branches are a tap away wherever the list opens" {
   set_time_limit(120s)
-  tab = open_level(each(0, 14))
+  tab = open_level(each(first_seam, royal_chamber))
   tab.resize(320, 600)
   tab.click("Branches")
   jump = tab.bounding_box(role(:button, "Wild"))
@@ -162,7 +163,7 @@ test "a branch that's left before it has grown isn't listed, and Next lists anot
   tab = open_game()
   type_name(tab, "Large", "40")
   expect notice(tab) == "Large 40 is growing…"
-  choose_level(tab, 0)
+  choose_level(tab, first_seam)
   wait(10s)
   expect heading(tab).ends_with("First Seam") and is_at_start(tab)
 

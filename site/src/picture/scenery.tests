@@ -7,7 +7,8 @@ import ../leaf { Age }
 import ../levels
 import ../model { every_position }
 import ../point { heading }
-import ../wild { first_hundred }
+import ../samples { first_hundred, first_seam }
+import ../wild
 import ../wild_name { Scale, WildName }
 import ./foliage { colors_of }
 
@@ -39,7 +40,7 @@ fn edge_of(cell: Cell, way: Direction) -> Point { center_of(cell) + heading(way)
 const plain = 25
 
 test "the cells of the first gap can be counted on a phone" {
-  phone = on_phone(open_level(0), levels.all[0])
+  phone = on_phone(open_level(first_seam), first_seam)
   for q in 0..=2 {
     cell = Cell { q, r: -1 }
     expect phone.brightness_at(edge_of(cell, :east)) - phone.brightness_at(center_of(cell)) >= plain
@@ -53,8 +54,8 @@ fn leaf_brightness(age: Age) -> Int {
 
 test "on a phone, the grid is plain wherever a leaf can go, and quieter than any leaf" {
   set_time_limit(300s)
-  number: Size = each(0..levels.all.size)
-  check_grid(open_level(number), levels.all[number])
+  level = levels.all[each(0..levels.all.size)]
+  check_grid(open_level(level), level)
 }
 
 test "the same goes for wild branches" {

@@ -3,7 +3,8 @@ import ../camera { Frame }
 import ../hex { Cell, Direction }
 import ../level { Level }
 import ../levels
-import ../wild { first_hundred }
+import ../samples { first_hundred }
+import ../wild
 import ../wild_name { Scale, WildName }
 import ./scenery { Scenery }
 
