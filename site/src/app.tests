@@ -1,6 +1,6 @@
 import test_tabs { BrowserTab, css, role }
 import ./game { Game, Move }
-import ./helpers { click_at, drag, figures, notice, open_game, open_level, press_all }
+import ./helpers { Figures, click_at, drag, figures, notice, open_game, open_level, press_all }
 import ./keys
 import ./level { Level }
 import ./levels
@@ -140,7 +140,13 @@ test "each level can be finished at par by dragging and tapping" {
   level = levels.all[number]
   tab = play_through(level)
   expect notice(tab).starts_with("The queen moves in!")
-  expect figures(tab) == ["{level.colony.ants}", "0", "{level.colony.room}", "{level.par}"]
+  expect figures(tab) == Figures {
+    ants: "{level.colony.ants}",
+    silk: "0",
+    chamber: "{level.colony.room}",
+    hauls: "{level.par}",
+  }
+
   expect tab.count(css(".result .earned")) == 3
   expect tab.texts(css(".moves button")) == [if number == 14 { "Scores" } else { "Next" }]
 }

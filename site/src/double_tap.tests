@@ -1,6 +1,7 @@
 import test_tabs { BrowserTab, css, wait }
 import ./helpers {
-  choose_level, figures, heading, notice, open_game, open_level, open_phone, pixel_of, press_all,
+  Figures, choose_level, figures, heading, notice, open_game, open_level, open_phone, pixel_of,
+  press_all,
 }
 import ./hex { Cell }
 import ./point { Point, center_of }
@@ -50,13 +51,14 @@ test "a double tap on a tile doesn't stitch the game that it opens, but a later 
   tab.click("Branches")
   (notes, place) = (Speaker.pluck.calls.size, Point { x: 236.0, y: 361.0 })
   hit_twice(tab, :finger, place)
-  expect heading(tab).ends_with("Three Walls") and figures(tab) == ["0", "1", "0", "2"]
+  expect heading(tab).ends_with("Three Walls")
+    and figures(tab) == Figures { ants: "0", silk: "1", chamber: "0", hauls: "2" }
   expect notice(tab) == "The edges meet. Stitch them, or they'll spring back."
   expect Speaker.pluck.calls.size == notes
 
   wait(1s)
   hit(tab, :finger, place)
-  expect figures(tab)[1] == "0"
+  expect figures(tab).silk == "0"
 }
 
 test "a double click on a tile doesn't haul, but one on a chain hauls twice" {
@@ -72,7 +74,7 @@ test "a double click on a tile doesn't haul, but one on a chain hauls twice" {
   tab.double_click(target)
   for _ in 0..2 {
     expect notice(tab).starts_with("The chain runs from D northwest to C.")
-    expect figures(tab)[3] == "0"
+    expect figures(tab).hauls == "0"
     tab.reload()
   }
 
@@ -81,7 +83,7 @@ test "a double click on a tile doesn't haul, but one on a chain hauls twice" {
   middle = pixel_of(tab, first_seam, center_of(Cell { q: 1, r: -1 }))
   tab.point_at(css("#branch"), middle.x, middle.y)
   tab.double_click(css("#branch"))
-  expect figures(tab)[3] == "2"
+  expect figures(tab).hauls == "2"
 }
 
 fn middle_of(tab: BrowserTab, target: Str) -> Point {
@@ -163,7 +165,7 @@ test "a second tap counts if it's over half a second later, or somewhere else" {
   hit(tab, :mouse, haul)
   wait(pause)
   hit(tab, :mouse, haul + Point { x: aside })
-  expect figures(tab)[3] == hauls
+  expect figures(tab).hauls == hauls
 }
 
 test "keys work straight after a double tap, and so does a tap after a key closes a dialog" {
@@ -172,7 +174,7 @@ test "keys work straight after a double tap, and so does a tap after a key close
   hit_twice(tab, :finger, haul)
   tab.press("h")
   tab.press_in("Haul", "enter")
-  expect figures(tab)[3] == "2"
+  expect figures(tab).hauls == "2"
 
   wait(600ms)
   hit(tab, :mouse, haul)
@@ -180,5 +182,5 @@ test "keys work straight after a double tap, and so does a tap after a key close
   tab.press("escape")
   tab.press("z")
   hit(tab, :mouse, haul)
-  expect figures(tab)[3] == "3"
+  expect figures(tab).hauls == "3"
 }

@@ -60,8 +60,18 @@ pub fn has_leaves_of(tab: BrowserTab, level: Level) -> Bool {
 
 pub fn notice(tab: BrowserTab) -> Text { tab.texts(css(".notice [role=status]")).join("") }
 
-// The figures for ants, silk, the chamber and hauls.
-pub fn figures(tab: BrowserTab) -> List<Text> { tab.texts(css(".supplies b")) }
+// What the panel says about each of the four things that it counts.
+pub data Figures { ants: Text, silk: Text, chamber: Text, hauls: Text }
+
+fn figures_in(tab: BrowserTab, selector: Str) -> Figures {
+  [ants, silk, chamber, hauls] = tab.texts(css(selector)) else panic("there aren't four figures")
+  Figures { ants, silk, chamber, hauls }
+}
+
+pub fn figures(tab: BrowserTab) -> Figures { figures_in(tab, ".supplies b") }
+
+// The small words beside each figure, such as "par 3".
+pub fn captions(tab: BrowserTab) -> Figures { figures_in(tab, ".supplies small") }
 
 // Presses each of the keys, which are separated by spaces.
 pub fn press_all(tab: BrowserTab, keys: Str) {

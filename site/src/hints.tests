@@ -111,7 +111,7 @@ test "a chain that's replaced is one press of Undo, and one that's let go is two
 test "a hint counts a Haul all as one press of Undo" {
   tab = open_level(three_walls)
   press_all(tab, "s t right right a")
-  expect figures(tab)[3] == "2" and hint(tab).ends_with("Undo 3 times, or restart.")
+  expect figures(tab).hauls == "2" and hint(tab).ends_with("Undo 3 times, or restart.")
 }
 
 test "a search doesn't follow the player to another level" {

@@ -1,5 +1,5 @@
 import test_tabs { BrowserTab, css, role }
-import ./helpers { drag, figures, open_game, open_level, press_all }
+import ./helpers { Figures, drag, figures, open_game, open_level, press_all }
 import ./hex { Cell }
 import ./samples { royal_chamber, three_walls }
 
@@ -30,7 +30,7 @@ test "Next opens the next level, with nothing to undo, and a reload stays there"
   tab = open_game()
   press_all(tab, "right h h h s enter")
   expect tab.has_text(css("h2"), "Three Walls") and tab.is_disabled("Undo")
-  expect figures(tab) == ["4", "1", "0", "0"]
+  expect figures(tab) == Figures { ants: "4", silk: "1", chamber: "0", hauls: "0" }
   tab.reload()
   expect tab.has_text(css("h2"), "Branch 2 of 15")
 }
@@ -41,7 +41,7 @@ test "the list leaves a game alone, unless another level is chosen" {
   tab.click("Branches")
   expect first_tile(tab) == ("0 of 3 stars", "Par 3")
   press_all(tab, "h enter")
-  expect not tab.is_visible(role(:dialog)) and figures(tab)[3] == "1"
+  expect not tab.is_visible(role(:dialog)) and figures(tab).hauls == "1"
 }
 
 test "any level can be chosen" {

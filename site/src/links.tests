@@ -1,6 +1,6 @@
 import test_tabs { BrowserTab, css, role, wait }
 import ./helpers {
-  choose_level, figures, has_leaves_of, heading, notice, open_game, open_wild, press_all,
+  Figures, choose_level, figures, has_leaves_of, heading, notice, open_game, open_wild, press_all,
 }
 import ./samples { first_seam, soft_and_stiff, three_walls }
 import ./saved { is_at_start, position }
@@ -33,7 +33,7 @@ test "any other ending leaves the player where they were, and says so" {
   for ending in ["medium-0", "large-1000000", "huge-3", "small-", "%", "branch"] {
     tab = if is_new_tab { open_game(address: "/#{ending}") } else { first }
     if not is_new_tab { tab.visit("/#{ending}") }
-    expect heading(tab).ends_with("First Seam") and figures(tab)[3] == "1" and has_complaint(tab)
+    expect heading(tab).ends_with("First Seam") and figures(tab).hauls == "1" and has_complaint(tab)
     if is_new_tab { tab.close() }
   }
 }
@@ -80,7 +80,8 @@ test "a growing branch takes no moves, for itself or for the one before it" {
   left = position(tab)
   tab.visit("/#large-40")
   press_all(tab, "h a right s l z r t")
-  expect notice(tab) == "Large 40 is growing…" and figures(tab) == ["–", "–", "–", "–"]
+  expect notice(tab) == "Large 40 is growing…"
+    and figures(tab) == Figures { ants: "–", silk: "–", chamber: "–", hauls: "–" }
   expect ["Haul", "Haul all", "Stitch", "Let go", "Undo", "Restart", "Hint"].all(
     it => tab.is_disabled(it)
   )
@@ -112,7 +113,7 @@ test "Haul all works on a wild branch as Haul does" {
   press_all(tab, "h h h h")
   hauled = (figures(tab), tab.name_of(css("#branch")))
   press_all(tab, "r right right a")
-  expect (figures(tab), tab.name_of(css("#branch"))) == hauled and figures(tab)[3] == "3"
+  expect (figures(tab), tab.name_of(css("#branch"))) == hauled and figures(tab).hauls == "3"
   tab.press("z")
   expect position(tab) == before
 }

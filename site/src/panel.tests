@@ -1,5 +1,7 @@
 import test_tabs { BrowserTab, css }
-import ./helpers { choose_level, drag, figures, notice, open_game, open_level, press_all }
+import ./helpers {
+  Figures, captions, choose_level, drag, figures, notice, open_game, open_level, press_all,
+}
 import ./hex { Cell }
 import ./samples { all_together, royal_chamber, the_anchor, three_walls, tug_of_war }
 
@@ -7,8 +9,9 @@ with test_tabs
 
 test "the figures and the notice follow a whole game" {
   tab = open_game()
-  expect figures(tab) == ["6", "1", "0", "0"]
-  expect tab.texts(css(".supplies small")) == ["of 6 free", "of 1 left", "needs 2", "par 3"]
+  expect figures(tab) == Figures { ants: "6", silk: "1", chamber: "0", hauls: "0" }
+  expect captions(tab)
+    == Figures { ants: "of 6 free", silk: "of 1 left", chamber: "needs 2", hauls: "par 3" }
   expect ["Haul", "Stitch", "Let go", "Undo", "Restart"].all(button => tab.is_disabled(button))
 
   tab.press("right")
@@ -21,10 +24,11 @@ test "the figures and the notice follow a whole game" {
   expect notice(tab).ends_with("B gives way next, with stiffness 2 against 3.")
   tab.click("Haul")
   expect notice(tab) == "The edges meet. Stitch them, or they'll spring back."
-  expect figures(tab) == ["0", "1", "2", "3"] and tab.is_disabled("Haul")
+  expect figures(tab) == Figures { ants: "0", silk: "1", chamber: "2", hauls: "3" }
+    and tab.is_disabled("Haul")
 
   tab.click("Stitch A to B")
-  expect figures(tab) == ["6", "0", "2", "3"]
+  expect figures(tab) == Figures { ants: "6", silk: "0", chamber: "2", hauls: "3" }
   expect notice(tab) == "The queen moves in! You closed 2 cells in 3 hauls."
 }
 
@@ -32,18 +36,18 @@ test "letting go opens the chamber again, and the hauls are spent" {
   tab = open_game()
   press_all(tab, "right h h h")
   tab.click("Let go")
-  expect figures(tab) == ["6", "1", "0", "3"]
+  expect figures(tab) == Figures { ants: "6", silk: "1", chamber: "0", hauls: "3" }
 }
 
 test "Undo takes back one move at a time, and a restart too" {
   tab = open_game()
   press_all(tab, "right h h")
   tab.click("Restart")
-  expect figures(tab) == ["6", "1", "0", "0"]
+  expect figures(tab) == Figures { ants: "6", silk: "1", chamber: "0", hauls: "0" }
   tab.click("Undo")
-  expect figures(tab) == ["0", "1", "0", "2"]
+  expect figures(tab) == Figures { ants: "0", silk: "1", chamber: "0", hauls: "2" }
   tab.click("Undo")
-  expect figures(tab) == ["0", "1", "0", "1"]
+  expect figures(tab) == Figures { ants: "0", silk: "1", chamber: "0", hauls: "1" }
 }
 
 test "trying one chain after another is a single step to undo" {
@@ -67,7 +71,7 @@ test "a move that can't be made says why, and costs nothing" {
   expect notice(tab) == "The ants are holding a chain. Stitch it or let go first."
   press_all(tab, "h h h")
   expect notice(tab) == "The edges already meet."
-  expect figures(tab) == ["0", "1", "2", "3"]
+  expect figures(tab) == Figures { ants: "0", silk: "1", chamber: "2", hauls: "3" }
 }
 
 test "a finished nest takes no more moves" {
@@ -87,7 +91,7 @@ test "a stiff side can force a stem to its limit, and the next haul is refused" 
   expect notice(tab).ends_with("B would give way next, but that would overbend the stem of B.")
   tab.click("Haul")
   expect notice(tab) == "The ants won't haul, since that would overbend the stem of B."
-  expect figures(tab) == ["0", "1", "0", "2"]
+  expect figures(tab) == Figures { ants: "0", silk: "1", chamber: "0", hauls: "2" }
 }
 
 test "a chain that can't be stretched or hauled says why" {
@@ -141,13 +145,15 @@ test "once the silk is gone, nothing more is stitched, and the notice says so" {
   drag(tab, three_walls, Cell { q: 1, r: 1 }, Cell { q: -2, r: 1 })
   press_all(tab, "h h")
   expect notice(tab) == "The silk is gone, and ants can't hold a wall forever. Undo, or restart."
-  expect figures(tab) == ["0", "0", "3", "2"] and tab.is_disabled("Stitch")
+  expect figures(tab) == Figures { ants: "0", silk: "0", chamber: "3", hauls: "2" }
+    and tab.is_disabled("Stitch")
 }
 
 test "Undo reopens a finished nest, with its silk and its chain" {
   tab = open_game()
   press_all(tab, "right h h h s z")
-  expect figures(tab) == ["0", "1", "2", "3"] and tab.is_enabled("Stitch A to B")
+  expect figures(tab) == Figures { ants: "0", silk: "1", chamber: "2", hauls: "3" }
+    and tab.is_enabled("Stitch A to B")
 }
 
 test "Stitch joins the two leaves that it names" {
@@ -182,14 +188,14 @@ test "an arrow key doesn't blame the leaves when there are too few ants for any 
 fn hauls_after(tab: BrowserTab, keys: Str) -> List<Text> {
   keys.split(' ').list().map(key => {
     tab.press(key)
-    figures(tab)[3]
+    figures(tab).hauls
   })
 }
 
 test "Haul all goes on until the edges meet, and leaves the stitching to the player" {
   tab = open_game()
   press_all(tab, "right a")
-  expect figures(tab) == ["0", "1", "2", "3"]
+  expect figures(tab) == Figures { ants: "0", silk: "1", chamber: "2", hauls: "3" }
   expect tab.name_of(css("#branch"))
     == "The branch. A: stiffness 3, 1 notch left. B: stiffness 3, 1 notch left."
   expect notice(tab) == "The edges meet. Stitch them, or they'll spring back."
@@ -211,9 +217,9 @@ test "Haul all is enabled just when Haul is" {
   expect tab.is_disabled("Haul all")
   tab.press("right")
   tab.click("Haul all")
-  expect figures(tab)[3] == "3" and tab.is_disabled("Haul all")
+  expect figures(tab).hauls == "3" and tab.is_disabled("Haul all")
   tab.press("z")
-  expect figures(tab)[3] == "0" and tab.is_enabled("Haul all")
+  expect figures(tab).hauls == "0" and tab.is_enabled("Haul all")
 
   // A haul that's snagged can still be pressed, to be told why.
   choose_level(tab, three_walls)
@@ -235,7 +241,7 @@ test "a Haul all with no chain or no gap is refused, and is no step to undo" {
 test "a Haul all that stops short isn't refused, but the next one is" {
   tab = open_level(tug_of_war)
   press_all(tab, "right right right right right right a")
-  expect figures(tab)[3] == "2" and tab.count(css(".notice.refused")) == 0
+  expect figures(tab).hauls == "2" and tab.count(css(".notice.refused")) == 0
   expect tab.name_of(css("#branch")).contains("D: stiffness 4, 0 notches left.")
   expect notice(tab)
     == "The chain runs from D west to E. "
@@ -248,7 +254,7 @@ test "a Haul all that can't make its first notch changes nothing" {
   tab = open_level(three_walls)
   press_all(tab, "right right right right a")
   expect notice(tab) == "The ants won't haul, since leaf C is in the way."
-  expect figures(tab)[3] == "0"
+  expect figures(tab).hauls == "0"
   tab.press("z")
   expect tab.is_disabled("Let go") and tab.is_disabled("Undo")
 }
@@ -259,6 +265,6 @@ test "Undo goes back through a nest of Haul alls a press at a time" {
   expect notice(tab) == "The queen moves in! You closed 5 cells in 5 hauls."
   for hauls_and_silk in [("5", "1"), ("3", "1"), ("3", "1"), ("3", "2"), ("0", "2")] {
     tab.press("z")
-    expect (figures(tab)[3], figures(tab)[1]) == hauls_and_silk
+    expect (figures(tab).hauls, figures(tab).silk) == hauls_and_silk
   }
 }

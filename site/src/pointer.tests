@@ -1,6 +1,6 @@
 import test_tabs { BrowserTab, css }
 import ./helpers {
-  click_at, drag, figures, notice, open_game, open_phone, pixel_of, point_to, press_all,
+  Figures, click_at, drag, figures, notice, open_game, open_phone, pixel_of, point_to, press_all,
 }
 import ./hex { Cell }
 import ./point { center_of }
@@ -21,7 +21,7 @@ test "a level can be finished with the pointer alone" {
   drag(tab, first_seam, a_base, b_tip)
   expect notice(tab).starts_with("The chain runs from A east to B.")
   for _ in 0..3 { click_at(tab, first_seam, top_row(2.0)) }
-  expect figures(tab) == ["0", "1", "2", "3"]
+  expect figures(tab) == Figures { ants: "0", silk: "1", chamber: "2", hauls: "3" }
   click_at(tab, first_seam, top_row(1.5))
   expect notice(tab).starts_with("The queen moves in!")
 }
@@ -32,7 +32,7 @@ test "a tap on each leaf stretches a chain, and Space then hauls it" {
   click_at(tab, first_seam, center_of(a_base))
   expect notice(tab).starts_with("The chain runs from B west to A.")
   tab.press("space")
-  expect figures(tab)[3] == "1"
+  expect figures(tab).hauls == "1"
 }
 
 test "a drag or a tap that ends in the open does nothing" {
@@ -65,7 +65,7 @@ test "pulling at the chain hauls it" {
   tab = open_game()
   tab.press("right")
   drag(tab, first_seam, Cell { q: 1, r: -1 }, Cell { q: 1, r: 1 })
-  expect figures(tab)[3] == "1"
+  expect figures(tab).hauls == "1"
 }
 
 test "a second finger doesn't disturb a drag, and a canceled touch stretches nothing" {
@@ -137,7 +137,7 @@ test "a tap on a leaf can't drop a chain that has been hauled" {
   press_all(tab, "right h")
   click_at(tab, first_seam, center_of(Cell { q: 3, r: 1 }))
   expect notice(tab) == "The ants are holding a chain. Stitch it or let go first."
-  expect figures(tab) == ["0", "1", "0", "1"]
+  expect figures(tab) == Figures { ants: "0", silk: "1", chamber: "0", hauls: "1" }
 }
 
 test "a finished nest takes no drags" {

@@ -1,12 +1,19 @@
 import test_tabs { BrowserTab, css }
-import ./helpers { choose_level, figures, notice, open_game, open_level, press_all }
+import ./helpers { Figures, choose_level, figures, notice, open_game, open_level, press_all }
 import ./samples { first_seam, soft_and_stiff, three_walls }
 
 with test_tabs
 
 // All that the page says about the game.
-pub fn position(tab: BrowserTab) -> List<Text> {
-  figures(tab) + [notice(tab), tab.name_of(css("#branch")), "{tab.is_disabled("Undo")}"]
+pub data Showing { figures: Figures, notice: Text, leaves: Text, can_undo: Bool }
+
+pub fn position(tab: BrowserTab) -> Showing {
+  Showing {
+    figures: figures(tab),
+    notice: notice(tab),
+    leaves: tab.name_of(css("#branch")),
+    can_undo: not tab.is_disabled("Undo"),
+  }
 }
 
 pub fn is_at_start(tab: BrowserTab) -> Bool {
@@ -29,7 +36,7 @@ test "a reload keeps a half-built nest, and of a finished one only the score" {
   press_all(tab, "right h")
   tab.reload()
   expect notice(tab).starts_with("The chain runs from A east to B.")
-  expect figures(tab) == ["0", "1", "0", "1"]
+  expect figures(tab) == Figures { ants: "0", silk: "1", chamber: "0", hauls: "1" }
   expect tab.name_of(css("#branch")).contains("A: stiffness 2,")
 
   press_all(tab, "h h s")
@@ -50,7 +57,8 @@ test "a look at another branch gives back no haul" {
   choose_level(tab, three_walls)
   expect is_at_start(tab) and marked(tab) == ["1. First Seam"]
   choose_level(tab, first_seam)
-  expect tab.name_of(css("#branch")) == as_grown and figures(tab) == ["6", "1", "0", "1"]
+  expect tab.name_of(css("#branch")) == as_grown
+    and figures(tab) == Figures { ants: "6", silk: "1", chamber: "0", hauls: "1" }
   press_all(tab, "right h h h s")
   expect notice(tab) == "The queen moves in! You closed 2 cells in 4 hauls."
   expect tab.count(css(".result .earned")) == 2
@@ -62,13 +70,15 @@ test "Undo goes on after a reload, and is kept too" {
   press_all(tab, "right h h s")
   left = position(tab)
   tab.reload()
-  expect position(tab) == left and figures(tab) == ["4", "1", "0", "2"]
+  expect position(tab) == left
+    and figures(tab) == Figures { ants: "4", silk: "1", chamber: "0", hauls: "2" }
   tab.press("z")
   expect notice(tab).starts_with("The edges meet.") and tab.is_enabled("Stitch A to B")
-  expect figures(tab) == ["0", "2", "0", "2"]
+  expect figures(tab) == Figures { ants: "0", silk: "2", chamber: "0", hauls: "2" }
   tab.reload()
   press_all(tab, "z z z")
-  expect is_at_start(tab) and figures(tab) == ["4", "2", "0", "0"]
+  expect is_at_start(tab)
+    and figures(tab) == Figures { ants: "4", silk: "2", chamber: "0", hauls: "0" }
 }
 
 test "a Haul all is still one step to undo after a reload, or a Restart that's undone" {
@@ -79,7 +89,7 @@ test "a Haul all is still one step to undo after a reload, or a Restart that's u
   tab.press("a")
   left = position(tab)
   tab.reload()
-  expect position(tab) == left and figures(tab)[3] == "3"
+  expect position(tab) == left and figures(tab).hauls == "3"
   press_all(tab, "r z z")
   expect position(tab) == before
 }
@@ -92,7 +102,8 @@ test "a Restart is kept, and so is a nest whose last seam is undone" {
   expect is_at_start(tab) and marked(tab) == []
   press_all(tab, "right h h h s z")
   tab.reload()
-  expect notice(tab).starts_with("The edges meet.") and figures(tab) == ["0", "1", "2", "3"]
+  expect notice(tab).starts_with("The edges meet.")
+    and figures(tab) == Figures { ants: "0", silk: "1", chamber: "2", hauls: "3" }
   tab.click("Branches")
   expect tab.count(css(".listed li:first-child .earned")) == 3
   expect ["Best: 3 hauls", "In progress"].all(
@@ -103,7 +114,7 @@ test "a Restart is kept, and so is a nest whose last seam is undone" {
 test "Undo has the same steps after a reload, whatever was replaced, let go or restarted" {
   set_time_limit(120s)
   tab = open_game()
-  var earlier = List<List<Text>>()
+  var earlier = List<Showing>()
   for keys in ["right right", "l", "left right", "h r z"] {
     earlier.push(position(tab))
     press_all(tab, keys)
@@ -160,7 +171,7 @@ test "two tabs on different branches keep each other's games" {
   expect marked(third) == ["1. First Seam", "3. Soft and Stiff"]
   for level in [first_seam, soft_and_stiff] {
     choose_level(third, level)
-    expect figures(third)[3] == "2"
+    expect figures(third).hauls == "2"
   }
 }
 
@@ -170,13 +181,13 @@ test "two tabs on one branch each play their own game, and the latest change is 
   press_all(first, "right h h")
   expect is_at_start(second)
   press_all(second, "left h")
-  expect figures(first)[3] == "2"
+  expect figures(first).hauls == "2"
 
   // Neither a refusal nor leaving is a change.
   first.press("right")
   choose_level(first, three_walls)
   choose_level(first, first_seam)
-  expect position(first) == position(second) and figures(first)[3] == "1"
+  expect position(first) == position(second) and figures(first).hauls == "1"
 }
 
 test "if the browser refuses to save, play goes on, and the tab still keeps its games" {
@@ -189,7 +200,7 @@ test "if the browser refuses to save, play goes on, and the tab still keeps its 
   tab.press("right")
   expect marked(tab) == ["1. First Seam", "2. Three Walls"]
   choose_level(tab, first_seam)
-  expect figures(tab)[3] == "2"
+  expect figures(tab).hauls == "2"
   press_all(tab, "h s")
   expect notice(tab) == "The queen moves in! You closed 2 cells in 3 hauls."
 
@@ -197,7 +208,7 @@ test "if the browser refuses to save, play goes on, and the tab still keeps its 
   tab.set_storage_full(false)
   tab.press("z")
   tab.reload()
-  expect figures(tab) == ["0", "1", "2", "3"]
+  expect figures(tab) == Figures { ants: "0", silk: "1", chamber: "2", hauls: "3" }
 }
 
 test "a change that couldn't be saved gives way to a later one from another tab" {
@@ -209,7 +220,7 @@ test "a change that couldn't be saved gives way to a later one from another tab"
   press_all(second, "right h h")
   choose_level(first, three_walls)
   choose_level(first, first_seam)
-  expect figures(first)[3] == "2"
+  expect figures(first).hauls == "2"
 }
 
 test "a chain alone is progress, and one that's let go before any haul isn't" {

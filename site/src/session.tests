@@ -16,7 +16,7 @@ test "a growing branch shows nothing of the nest before it, and that nest keeps 
     expect tab.is_visible(button) and tab.is_disabled(button)
   }
 
-  expect heading(tab) == "Large 40" and figures(tab)[3] == "0"
+  expect heading(tab) == "Large 40" and figures(tab).hauls == "0"
   tab.click("Branches")
   expect tab.is_visible("3 of 45 stars")
   expect tab.texts(css(".wild .tile :is(b, small)")) == ["Large 40", "Par 6"]
@@ -40,7 +40,7 @@ test "Undo goes back through each game that a Restart set aside" {
   press_all(tab, "right h r right h h r")
   for hauls in ["2", "1", "0", "0", "1", "0", "0"] {
     tab.press("z")
-    expect figures(tab)[3] == hauls
+    expect figures(tab).hauls == hauls
   }
 
   expect tab.is_disabled("Undo")
@@ -52,12 +52,12 @@ test "a Restart can be undone after choosing the open branch, but not after a lo
   press_all(tab, "right h r")
   choose_level(tab, first_seam)
   tab.press("z")
-  expect figures(tab)[3] == "1"
+  expect figures(tab).hauls == "1"
 
   tab.press("r")
   choose_level(tab, three_walls)
   choose_level(tab, first_seam)
-  expect figures(tab)[3] == "0" and tab.is_disabled("Undo")
+  expect figures(tab).hauls == "0" and tab.is_disabled("Undo")
 }
 
 test "choosing the open branch leaves its finished nest as it is" {

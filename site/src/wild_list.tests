@@ -1,11 +1,12 @@
 import clock { FakeClock }
 import test_tabs { BrowserTab, becomes_true, css, role, wait }
 import ./helpers {
-  choose_level, figures, heading, notice, open_game, open_level, open_wild, press_all,
+  Figures, captions, choose_level, figures, heading, notice, open_game, open_level, open_wild,
+  press_all,
 }
 import ./hints { follow_hints }
 import ./samples { first_seam, royal_chamber }
-import ./saved { is_at_start, position }
+import ./saved { Showing, is_at_start, position }
 import ./wild
 
 with test_tabs
@@ -36,7 +37,7 @@ fn visit(tab: BrowserTab, ending: Str) {
 }
 
 // All that the page says about a branch at its start.
-fn start_of(tab: BrowserTab) -> List<Text> { position(tab) + tab.texts(css(".supplies small")) }
+fn start_of(tab: BrowserTab) -> (Showing, Figures) { (position(tab), captions(tab)) }
 
 test "a typed name opens the same branch as its link does in another browser, on another day" {
   set_time_limit(120s)
@@ -56,7 +57,7 @@ test "a typed name opens the same branch as its link does in another browser, on
   expect heading(second) == "Large 7"
   second.visit("/#MEDIUM-04821")
   expect heading(second) == "Medium 4821" and start_of(second) == start
-  expect figures(second)[3] == "0"
+  expect figures(second).hauls == "0"
 }
 
 test "what isn't a number opens nothing, and typing it makes no move" {
@@ -72,7 +73,7 @@ test "what isn't a number opens nothing, and typing it makes no move" {
   }
 
   tab.click("Close")
-  expect heading(tab).ends_with("First Seam") and figures(tab)[3] == "1"
+  expect heading(tab).ends_with("First Seam") and figures(tab).hauls == "1"
 }
 
 test "each size's button opens another branch of that size" {
@@ -121,12 +122,12 @@ test "the hints lead to each link's nest at par, and the list has their stars ap
   var bests = List<Text>()
   for (ending, leaves) in [("small-1", 4), ("medium-500000", 5), ("large-999999", 6)] {
     visit(tab, ending)
-    expect figures(tab)[2..] == ["0", "0"]
+    expect figures(tab).chamber == "0" and figures(tab).hauls == "0"
     expect tab.name_of(css("#branch")).split(':').list().size == leaves + 1
     expect follow_hints(tab, wild_name.from_ending(ending) else panic("that isn't a link")) >= 2
     expect notice(tab).starts_with("The queen moves in!") and tab.count(css(".result .earned")) == 3
-    expect tab.texts(css(".supplies small"))[3] == "par {figures(tab)[3]}"
-    bests.insert(0, "Best: {figures(tab)[3]} hauls")
+    expect captions(tab).hauls == "par {figures(tab).hauls}"
+    bests.insert(0, "Best: {figures(tab).hauls} hauls")
   }
 
   tab.reload()
