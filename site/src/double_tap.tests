@@ -1,13 +1,12 @@
 import test_tabs { BrowserTab, css, wait }
 import ./helpers {
-  Figures, choose_level, figures, heading, notice, open_game, open_level, open_phone, pixel_of,
-  press_all,
+  Figures, Silence, choose_level, figures, heading, notice, open_game, open_level, open_phone,
+  pixel_of, position, press_all,
 }
 import ./hex { Cell }
 import ./point { Point, center_of }
 import ./samples { first_seam, odd_one_out, three_walls }
-import ./saved { position }
-import ./sound { Silence, Speaker }
+import ./sound { Speaker }
 
 with test_tabs, Speaker = Silence {}
 

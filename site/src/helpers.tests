@@ -5,6 +5,7 @@ import ./hex { Cell }
 import ./level { Level }
 import ./levels
 import ./point { Point, center_of }
+import ./sound { Speaker }
 
 // Every frame has to be drawn, so the tests use a small window and a low rate.
 pub fn open_game(address: Str = "/", browser: Str = "tab", zone: Str = "UTC") -> BrowserTab {
@@ -38,6 +39,12 @@ pub fn open_wild(ending: Str) -> BrowserTab {
   tab
 }
 
+// Follows a link in a tab that's already open, and waits for its branch to grow.
+pub fn visit_wild(tab: BrowserTab, ending: Str) {
+  tab.visit("/#{ending}")
+  _ = heading(tab)
+}
+
 // Where a place in a level's picture is on the canvas.
 pub fn pixel_of(tab: BrowserTab, level: Level, place: Point) -> Point {
   box = tab.bounding_box(css("#branch"))
@@ -60,6 +67,14 @@ pub fn has_leaves_of(tab: BrowserTab, level: Level) -> Bool {
 
 pub fn notice(tab: BrowserTab) -> Text { tab.texts(css(".notice [role=status]")).join("") }
 
+pub fn is_refusal(tab: BrowserTab) -> Bool { tab.count(css(".notice.refused")) == 1 }
+
+// The notice, once the scouts have found a hint.
+pub fn hint(tab: BrowserTab) -> Text {
+  expect becomes_true(30s, () => notice(tab).starts_with("Hint"))
+  notice(tab)
+}
+
 // What the panel says about each of the four things that it counts.
 pub data Figures { ants: Text, silk: Text, chamber: Text, hauls: Text }
 
@@ -73,9 +88,33 @@ pub fn figures(tab: BrowserTab) -> Figures { figures_in(tab, ".supplies b") }
 // The small words beside each figure, such as "par 3".
 pub fn captions(tab: BrowserTab) -> Figures { figures_in(tab, ".supplies small") }
 
+// All that the page says about the game.
+pub data Showing { figures: Figures, notice: Text, leaves: Text, can_undo: Bool }
+
+pub fn position(tab: BrowserTab) -> Showing {
+  Showing {
+    figures: figures(tab),
+    notice: notice(tab),
+    leaves: tab.name_of(css("#branch")),
+    can_undo: not tab.is_disabled("Undo"),
+  }
+}
+
+pub fn is_at_start(tab: BrowserTab) -> Bool {
+  tab.is_disabled("Restart") and tab.is_disabled("Undo")
+}
+
 // Presses each of the keys, which are separated by spaces.
 pub fn press_all(tab: BrowserTab, keys: Str) {
   for key in keys.split(' ') { tab.press(key) }
+}
+
+// Presses the keys, and gives the figure for hauls after each.
+pub fn hauls_after(tab: BrowserTab, keys: Str) -> List<Text> {
+  keys.split(' ').list().map(key => {
+    tab.press(key)
+    figures(tab).hauls
+  })
 }
 
 pub fn point_to(tab: BrowserTab, level: Level, place: Point) {
@@ -106,4 +145,32 @@ pub fn open_level(level: Level) -> BrowserTab {
   tab = open_game()
   choose_level(tab, level)
   tab
+}
+
+// Opens a wild branch by the form in Branches.
+pub fn type_name(tab: BrowserTab, size: Str, number: Str) {
+  tab.click("Branches")
+  tab.type("Size", size)
+  tab.type("Number", number)
+  tab.click("Open")
+}
+
+// The branches that the open list marks as in progress.
+pub fn tiles_in_progress(tab: BrowserTab) -> List<Text> {
+  tab.texts(css(".tile:has(.in-progress) b"))
+}
+
+// Opens the list for a look at which are in progress, and closes it again.
+pub fn look_up_progress(tab: BrowserTab) -> List<Text> {
+  tab.click("Branches")
+  names = tiles_in_progress(tab)
+  tab.click("Close")
+  names
+}
+
+// A speaker that plays nothing, for the tests that count its notes.
+pub data Silence {}
+
+pub Silence is Speaker {
+  fn pluck(self, _frequency: F64, _delay: F64, _ring: F64) {}
 }

@@ -2,7 +2,8 @@ import test_tabs { BrowserTab, becomes_true, wait }
 import ./advice { obey, steps_of }
 import ./game { Game }
 import ./helpers {
-  choose_level, color_at, figures, notice, open_game, open_level, open_wild, point_to, press_all,
+  choose_level, color_at, figures, hint, notice, open_game, open_level, open_wild, point_to,
+  press_all,
 }
 import ./hex { Cell }
 import ./level { Level }
@@ -12,11 +13,6 @@ import ./wild
 import ./wild_name { WildName }
 
 with test_tabs
-
-pub fn hint(tab: BrowserTab) -> Text {
-  expect becomes_true(30s, () => notice(tab).starts_with("Hint"))
-  notice(tab)
-}
 
 // Makes the one step with the pointer. Returns the most leaves that one of its hauls moved.
 fn act_out(tab: BrowserTab, level: Level, before: Game, after: Game) -> Int {

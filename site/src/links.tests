@@ -1,11 +1,10 @@
 import test_tabs { BrowserTab, css, role, wait }
 import ./helpers {
-  Figures, choose_level, figures, has_leaves_of, heading, notice, open_game, open_wild, press_all,
+  Figures, choose_level, figures, has_leaves_of, heading, is_at_start, notice, open_game, open_wild,
+  position, press_all, type_name,
 }
 import ./samples { first_seam, soft_and_stiff, three_walls }
-import ./saved { is_at_start, position }
 import ./wild
-import ./wild_list { type_name }
 import ./wild_name { Scale, WildName }
 
 with test_tabs

@@ -1,6 +1,7 @@
-import test_tabs { BrowserTab, css }
+import test_tabs { css }
 import ./helpers {
-  Figures, captions, choose_level, drag, figures, notice, open_game, open_level, press_all,
+  Figures, captions, choose_level, drag, figures, hauls_after, is_refusal, notice, open_game,
+  open_level, press_all,
 }
 import ./hex { Cell }
 import ./samples { all_together, royal_chamber, the_anchor, three_walls, tug_of_war }
@@ -184,14 +185,6 @@ test "an arrow key doesn't blame the leaves when there are too few ants for any 
   expect notice(tab) == "The ants can't reach across any gap."
 }
 
-// Presses the keys, and gives the figure for hauls after each.
-fn hauls_after(tab: BrowserTab, keys: Str) -> List<Text> {
-  keys.split(' ').list().map(key => {
-    tab.press(key)
-    figures(tab).hauls
-  })
-}
-
 test "Haul all goes on until the edges meet, and leaves the stitching to the player" {
   tab = open_game()
   press_all(tab, "right a")
@@ -241,12 +234,12 @@ test "a Haul all with no chain or no gap is refused, and is no step to undo" {
 test "a Haul all that stops short isn't refused, but the next one is" {
   tab = open_level(tug_of_war)
   press_all(tab, "right right right right right right a")
-  expect figures(tab).hauls == "2" and tab.count(css(".notice.refused")) == 0
+  expect figures(tab).hauls == "2" and not is_refusal(tab)
   expect tab.name_of(css("#branch")).contains("D: stiffness 4, 0 notches left.")
   expect notice(tab)
     == "The chain runs from D west to E. "
       + "D would give way next, but that would overbend the stem of D."
-  expect hauls_after(tab, "a") == ["2"] and tab.count(css(".notice.refused")) == 1
+  expect hauls_after(tab, "a") == ["2"] and is_refusal(tab)
   expect notice(tab) == "The ants won't haul, since that would overbend the stem of D."
 }
 

@@ -1,34 +1,11 @@
-import test_tabs { BrowserTab, css }
-import ./helpers { Figures, choose_level, figures, notice, open_game, open_level, press_all }
+import test_tabs { css }
+import ./helpers {
+  Figures, Showing, choose_level, figures, is_at_start, look_up_progress, notice, open_game,
+  open_level, position, press_all, tiles_in_progress,
+}
 import ./samples { first_seam, soft_and_stiff, three_walls }
 
 with test_tabs
-
-// All that the page says about the game.
-pub data Showing { figures: Figures, notice: Text, leaves: Text, can_undo: Bool }
-
-pub fn position(tab: BrowserTab) -> Showing {
-  Showing {
-    figures: figures(tab),
-    notice: notice(tab),
-    leaves: tab.name_of(css("#branch")),
-    can_undo: not tab.is_disabled("Undo"),
-  }
-}
-
-pub fn is_at_start(tab: BrowserTab) -> Bool {
-  tab.is_disabled("Restart") and tab.is_disabled("Undo")
-}
-
-const marked_tiles = ".tile:has(.in-progress) b"
-
-// The branches that the list marks as in progress.
-fn marked(tab: BrowserTab) -> List<Text> {
-  tab.click("Branches")
-  names = tab.texts(css(marked_tiles))
-  tab.click("Close")
-  names
-}
 
 test "a reload keeps a half-built nest, and of a finished one only the score" {
   set_time_limit(120s)
@@ -44,7 +21,7 @@ test "a reload keeps a half-built nest, and of a finished one only the score" {
   expect tab.count(css(".result .earned")) == 3
   tab.reload()
   expect is_at_start(tab) and tab.stored(:local, "game/First Seam") is none
-  expect marked(tab) == []
+  expect look_up_progress(tab) == []
   tab.click("Branches")
   expect tab.count(css(".listed li:first-child .earned")) == 3
 }
@@ -55,7 +32,7 @@ test "a look at another branch gives back no haul" {
   as_grown = tab.name_of(css("#branch"))
   press_all(tab, "right h l")
   choose_level(tab, three_walls)
-  expect is_at_start(tab) and marked(tab) == ["1. First Seam"]
+  expect is_at_start(tab) and look_up_progress(tab) == ["1. First Seam"]
   choose_level(tab, first_seam)
   expect tab.name_of(css("#branch")) == as_grown
     and figures(tab) == Figures { ants: "6", silk: "1", chamber: "0", hauls: "1" }
@@ -99,7 +76,7 @@ test "a Restart is kept, and so is a nest whose last seam is undone" {
   tab = open_game()
   press_all(tab, "right h r")
   tab.reload()
-  expect is_at_start(tab) and marked(tab) == []
+  expect is_at_start(tab) and look_up_progress(tab) == []
   press_all(tab, "right h h h s z")
   tab.reload()
   expect notice(tab).starts_with("The edges meet.")
@@ -156,7 +133,7 @@ test "a damaged game, or another branch's, is dropped and costs nothing else" {
   choose_level(tab, first_seam)
   tab.reload()
   expect is_at_start(tab) and tab.stored(:local, "scores") == `{"best":{"First Seam":4}}`
-  expect marked(tab) == ["3. Soft and Stiff"]
+  expect look_up_progress(tab) == ["3. Soft and Stiff"]
 }
 
 test "two tabs on different branches keep each other's games" {
@@ -168,7 +145,7 @@ test "two tabs on different branches keep each other's games" {
   first.press("h")
 
   third = open_game()
-  expect marked(third) == ["1. First Seam", "3. Soft and Stiff"]
+  expect look_up_progress(third) == ["1. First Seam", "3. Soft and Stiff"]
   for level in [first_seam, soft_and_stiff] {
     choose_level(third, level)
     expect figures(third).hauls == "2"
@@ -198,7 +175,7 @@ test "if the browser refuses to save, play goes on, and the tab still keeps its 
   press_all(tab, "h h")
   choose_level(tab, three_walls)
   tab.press("right")
-  expect marked(tab) == ["1. First Seam", "2. Three Walls"]
+  expect look_up_progress(tab) == ["1. First Seam", "2. Three Walls"]
   choose_level(tab, first_seam)
   expect figures(tab).hauls == "2"
   press_all(tab, "h s")
@@ -226,16 +203,16 @@ test "a change that couldn't be saved gives way to a later one from another tab"
 test "a chain alone is progress, and one that's let go before any haul isn't" {
   tab = open_game()
   tab.press("right")
-  expect marked(tab) == ["1. First Seam"]
+  expect look_up_progress(tab) == ["1. First Seam"]
   tab.press("l")
-  expect marked(tab) == [] and tab.is_enabled("Undo")
+  expect look_up_progress(tab) == [] and tab.is_enabled("Undo")
 }
 
 test "an open list follows another tab's game" {
   (first, second) = (open_game(), open_level(three_walls))
   second.click("Branches")
   first.press("right")
-  expect second.texts(css(marked_tiles)) == ["1. First Seam"]
+  expect tiles_in_progress(second) == ["1. First Seam"]
   first.press("z")
-  expect second.texts(css(marked_tiles)) == []
+  expect tiles_in_progress(second) == []
 }

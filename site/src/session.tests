@@ -1,5 +1,7 @@
-import test_tabs { BrowserTab, css }
-import ./helpers { choose_level, figures, heading, notice, open_game, press_all }
+import test_tabs { css }
+import ./helpers {
+  choose_level, figures, hauls_after, heading, is_refusal, notice, open_game, press_all,
+}
 import ./samples { first_seam, three_walls }
 
 with test_tabs
@@ -22,8 +24,6 @@ test "a growing branch shows nothing of the nest before it, and that nest keeps 
   expect tab.texts(css(".wild .tile :is(b, small)")) == ["Large 40", "Par 6"]
 }
 
-fn is_refusal(tab: BrowserTab) -> Bool { tab.count(css(".notice.refused")) == 1 }
-
 test "a refusal doesn't follow the player to a growing branch" {
   set_time_limit(120s)
   tab = open_game()
@@ -38,11 +38,7 @@ test "a refusal doesn't follow the player to a growing branch" {
 test "Undo goes back through each game that a Restart set aside" {
   tab = open_game()
   press_all(tab, "right h r right h h r")
-  for hauls in ["2", "1", "0", "0", "1", "0", "0"] {
-    tab.press("z")
-    expect figures(tab).hauls == hauls
-  }
-
+  expect hauls_after(tab, "z z z z z z z") == ["2", "1", "0", "0", "1", "0", "0"]
   expect tab.is_disabled("Undo")
 }
 

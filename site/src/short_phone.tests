@@ -1,8 +1,8 @@
 import test_tabs { BoundingBox, BrowserTab, css, wait }
 import ./app { play_through }
 import ./attempt { Attempt }
-import ./helpers { has_leaves_of, heading, notice, open_phone, press_all }
-import ./hints { follow_hints, hint }
+import ./helpers { has_leaves_of, heading, hint, notice, open_phone, press_all }
+import ./hints { follow_hints }
 import ./kept
 import ./levels
 import ./model { every_position }

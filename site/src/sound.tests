@@ -1,13 +1,8 @@
 import test_tabs { BrowserTab, css }
-import ./helpers { choose_level, notice, open_game, open_level, open_phone, press_all }
-import ./hints { hint }
-import ./samples { first_seam, soft_and_stiff, three_walls, tug_of_war }
-
-pub data Silence {}
-
-pub Silence is Speaker {
-  fn pluck(self, _frequency: F64, _delay: F64, _ring: F64) {}
+import ./helpers {
+  Silence, choose_level, hint, notice, open_game, open_level, open_phone, press_all,
 }
+import ./samples { first_seam, soft_and_stiff, three_walls, tug_of_war }
 
 with test_tabs, Speaker = Silence {}
 

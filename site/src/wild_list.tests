@@ -1,12 +1,11 @@
 import clock { FakeClock }
 import test_tabs { BrowserTab, becomes_true, css, role, wait }
 import ./helpers {
-  Figures, captions, choose_level, figures, heading, notice, open_game, open_level, open_wild,
-  press_all,
+  Figures, Showing, captions, choose_level, figures, heading, is_at_start, notice, open_game,
+  open_level, open_wild, position, press_all, tiles_in_progress, type_name, visit_wild,
 }
 import ./hints { follow_hints }
 import ./samples { first_seam, royal_chamber }
-import ./saved { Showing, is_at_start, position }
 import ./wild
 
 with test_tabs
@@ -17,23 +16,11 @@ fn press_wild(tab: BrowserTab, button: Str) -> Text {
   heading(tab)
 }
 
-pub fn type_name(tab: BrowserTab, size: Str, number: Str) {
-  tab.click("Branches")
-  tab.type("Size", size)
-  tab.type("Number", number)
-  tab.click("Open")
-}
-
 // Opens Branches, and gives the wild ones that it lists once they've all grown.
 fn listed(tab: BrowserTab) -> List<Text> {
   tab.click("Branches")
   expect becomes_true(2s, () => tab.count(css(".wild .stars")) == tab.count(css(".wild .tile")))
   tab.texts(css(".wild .tile b"))
-}
-
-fn visit(tab: BrowserTab, ending: Str) {
-  tab.visit("/#{ending}")
-  _ = heading(tab)
 }
 
 // All that the page says about a branch at its start.
@@ -99,7 +86,7 @@ test "Today goes by the local date, and midnight doesn't change an open game"
   expect heading(tokyo) == "Medium 270109" and notice(tokyo).starts_with("The chain runs")
   expect press_wild(tokyo, "Today") == "Medium 270110"
   expect listed(tokyo) == ["Medium 270110", "Medium 270109"]
-  expect tokyo.texts(css(".tile:has(.in-progress) b")) == ["Medium 270109"]
+  expect tiles_in_progress(tokyo) == ["Medium 270109"]
 
   london = open_game(browser: "other", zone: "Europe/London")
   expect press_wild(london, "Today") == "Medium 270109"
@@ -121,7 +108,7 @@ test "the hints lead to each link's nest at par, and the list has their stars ap
   tab = open_game()
   var bests = List<Text>()
   for (ending, leaves) in [("small-1", 4), ("medium-500000", 5), ("large-999999", 6)] {
-    visit(tab, ending)
+    visit_wild(tab, ending)
     expect figures(tab).chamber == "0" and figures(tab).hauls == "0"
     expect tab.name_of(css("#branch")).split(':').list().size == leaves + 1
     expect follow_hints(tab, wild_name.from_ending(ending) else panic("that isn't a link")) >= 2
@@ -144,9 +131,9 @@ test "a game outlasts its place in the list, and damage to the list" {
   name = WildName { scale: :small, number: 7 }
   _ = follow_hints(tab, name, stops_at_seam: true)
   left = position(tab)
-  visit(tab, "medium-7")
+  visit_wild(tab, "medium-7")
   expect is_at_start(tab)
-  for number in 11..=19 { visit(tab, "small-{number}") }
+  for number in 11..=19 { visit_wild(tab, "small-{number}") }
   expect listed(tab) == List.filled_by(9, i => "Small {19 - i}") + ["Medium 7"]
   tab.click("Close")
 
@@ -183,7 +170,7 @@ test "two tabs share the list, and keep each other's wild games" {
   (first, second) = (open_wild("small-1"), open_wild("small-11"))
   expect listed(first) == ["Small 11", "Small 1"]
   second.press("right")
-  expect first.texts(css(".tile:has(.in-progress) b")) == ["Small 11"]
+  expect tiles_in_progress(first) == ["Small 11"]
   first.click(css(".wild li:nth-child(2) button"))
   press_all(first, "left")
   expect listed(second) == ["Small 1", "Small 11"] and second.count(css(".in-progress")) == 2
@@ -200,5 +187,5 @@ test "if the browser refuses to save, wild branches still open, and the tab keep
   tab.press("right")
   type_name(tab, "Small", "2")
   expect heading(tab) == "Small 2" and listed(tab) == ["Small 2", "Small 1"]
-  expect tab.texts(css(".tile:has(.in-progress) b")) == ["Small 1"]
+  expect tiles_in_progress(tab) == ["Small 1"]
 }
