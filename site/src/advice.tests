@@ -1,6 +1,7 @@
 import ./branch { Spot }
 import ./levels
 import ./model { detours, every_position }
+import ./player { moves_for, steps_of }
 import ./samples { some_levels }
 
 fn advice_on(attempt: Attempt) -> Advice {
@@ -28,39 +29,6 @@ test "a hint says to let go of a wrong chain, and has no arrow until the leaves 
   expect advice_for(game) == Advice { text, chain: none }
 }
 
-// A player who has only the hint's words, and takes the first chain or seam that fits them.
-pub fn obey(edit game: Game, step: Str) {
-  match step.words().list() {
-    ["let", "go"] => game.play(:release)
-    ["stretch", "a", "chain", "from", from, way, "to", to] => {
-      named = chain.all_from(game.branch, leaf_named(from)).first_where(lane => {
-        lane.direction.name == way
-          and lane.to.leaf == leaf_named(to)
-          and lane.ants <= game.colony.ants
-      })
-
-      lane = named else panic("there's no chain for: {step}")
-      game.play(:stretch(lane.from, lane.direction))
-    }
-    ["haul", "once"] => game.play(:haul)
-    ["haul", "twice"] => for _ in 0..2 { game.play(:haul) }
-    ["haul", count, "times"] => for _ in 0..(count.to_int() else 0) { game.play(:haul) }
-    ["stitch", a, "to", b] => {
-      named = choices.seams(game)
-        .first_where(seam => seam.a.leaf == leaf_named(a) and seam.b.leaf == leaf_named(b))
-      game.play(:stitch(named else panic("there's no seam for: {step}")))
-    }
-    else => panic("a player wouldn't understand: {step}")
-  }
-}
-
-fn leaf_named(letter: Str) -> Size { "ABCDEF".bytes.find(letter[0]) else panic("no such leaf") }
-
-pub fn steps_of(hint: Advice) -> List<Text> {
-  sentence = hint.text.strip_prefix("Hint: ")?.strip_suffix(".") else panic("that isn't a hint")
-  sentence.split_text(", then ").map(step => Text(step))
-}
-
 // An arrow goes with each hint for a new chain, unless the leaves have to spring back first.
 fn check_arrow(game: Game, hint: Advice) {
   is_at_rest = game.branch.leaves.all(leaf => leaf.bend == leaf.held_bend)
@@ -83,10 +51,10 @@ test "from anywhere, doing as the hints say ends in a nest in the fewest hauls" 
         if game.nest() is not none { break }
         hint = advice_for(game)
         check_arrow(game, hint)
-        steps = steps_of(hint)
+        steps = steps_of(hint.text)
         if steps[0] == "let go" { let_go += 1 }
         for step in steps[..if asks_after_each_step { 1 } else { steps.size }] {
-          obey(edit game, step)
+          for move in moves_for(game, step) { game.play(move) }
         }
       }
 

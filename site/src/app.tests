@@ -1,11 +1,8 @@
-import test_tabs { BrowserTab, css, role }
-import ./game { Game, Move }
-import ./helpers { Figures, click_at, drag, figures, notice, open_game, open_level, press_all }
+import test_tabs { css, role }
+import ./helpers { Figures, figures, notice, open_game, press_all }
 import ./keys
-import ./level { Level }
 import ./levels
-import ./point { center_of }
-import ./solver
+import ./player { play_through }
 
 with test_tabs
 
@@ -101,37 +98,6 @@ test "the sound stays off after a reload" {
   tab.click("Sound")
   tab.reload()
   expect tab.attribute("Sound", "aria-pressed") == "false"
-}
-
-fn act_out(tab: BrowserTab, level: Level, move: Move, before: Game, after: Game) {
-  branch = before.branch
-  match move {
-    :stretch(from, _) =>
-      drag(tab, level, branch.cell_of(from), branch.cell_of(after.chain?.to else from))
-    :haul => tab.click("Haul")
-    :haul_all => panic("the solver hauls a notch at a time")
-    :release => tab.click("Let go")
-    :stitch(seam) => {
-      click_at(
-        tab,
-        level,
-        center_of(branch.cell_of(seam.a)).toward(center_of(branch.cell_of(seam.b)), 0.5),
-      )
-    }
-  }
-}
-
-pub fn play_through(level: Level) -> BrowserTab {
-  tab = open_level(level)
-  var game = level.start()
-  :solved(moves) = solver.solve(game) else panic("the level can't be solved")
-  for move in moves {
-    before = copy game
-    game.play(move) catch _ { panic("the solver's move was refused") }
-    act_out(tab, level, move, before, game)
-  }
-
-  tab
 }
 
 test "each level can be finished at par by dragging and tapping" {

@@ -1,64 +1,13 @@
 import test_tabs { BrowserTab, becomes_true, wait }
-import ./advice { obey, steps_of }
-import ./game { Game }
 import ./helpers {
-  choose_level, color_at, figures, hint, notice, open_game, open_level, open_wild, point_to,
-  press_all,
+  choose_level, color_at, figures, hint, notice, open_game, open_level, open_wild, press_all,
 }
 import ./hex { Cell }
 import ./level { Level }
 import ./point { center_of, pitch }
 import ./samples { first_seam, royal_chamber, three_walls }
-import ./wild
-import ./wild_name { WildName }
 
 with test_tabs
-
-// Makes the one step with the pointer. Returns the most leaves that one of its hauls moved.
-fn act_out(tab: BrowserTab, level: Level, before: Game, after: Game) -> Int {
-  if before.chain is none and after.chain is some(held) {
-    point_to(tab, level, center_of(after.branch.cell_of(held.from)))
-    tab.pointer_down()
-    point_to(tab, level, center_of(after.branch.cell_of(held.to)))
-    tab.pointer_up()
-  }
-
-  var game = copy before, most_moved = 0
-  while game.hauls < after.hauls {
-    leaves = copy game.branch.leaves
-    game.play(:haul)
-    most_moved = max(most_moved, game.branch.leaves.count(leaf => not leaves.has(leaf)))
-    tab.click("Haul")
-  }
-
-  for seam in after.branch.seams[before.branch.seams.size..] {
-    ends = [seam.a, seam.b].map(end => center_of(after.branch.cell_of(end)))
-    point_to(tab, level, ends[0].toward(ends[1], 0.5))
-    tab.pointer_down()
-    tab.pointer_up()
-  }
-
-  most_moved
-}
-
-// Follows the hints from a wild branch's start to its nest, or only as far as the first seam.
-// Returns the most leaves that one haul moved.
-pub fn follow_hints(tab: BrowserTab, name: WildName, stops_at_seam: Bool = false) -> Int {
-  level = wild.grow(name)
-  var game = level.start(), most_moved = 0
-  while game.nest() is none {
-    tab.click("Hint")
-    for step in steps_of(Advice { text: hint(tab) }) {
-      before = copy game
-      obey(edit game, step)
-      most_moved = max(most_moved, act_out(tab, level, before, game))
-    }
-
-    if stops_at_seam { break }
-  }
-
-  most_moved
-}
 
 test "a hint keeps up with the player until the seam is stitched" {
   tab = open_game()

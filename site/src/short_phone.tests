@@ -1,11 +1,10 @@
 import test_tabs { BoundingBox, BrowserTab, css, wait }
-import ./app { play_through }
 import ./attempt { Attempt }
 import ./helpers { has_leaves_of, heading, hint, notice, open_phone, press_all }
-import ./hints { follow_hints }
 import ./kept
 import ./levels
 import ./model { every_position }
+import ./player { follow_hints, play_through }
 import ./saved
 import ./wild
 import ./wild_name { Scale, WildName }

@@ -4,7 +4,7 @@ import ./helpers {
   Figures, Showing, captions, choose_level, figures, heading, is_at_start, notice, open_game,
   open_level, open_wild, position, press_all, tiles_in_progress, type_name, visit_wild,
 }
-import ./hints { follow_hints }
+import ./player { follow_hints }
 import ./samples { first_seam, royal_chamber }
 import ./wild
 
