@@ -1,5 +1,5 @@
 import ./levels
-import ./model { every_position }
+import ./model { reachable_cells }
 import ./samples { first_hundred }
 import ./survey
 import ./wild_name { Scale }
@@ -7,11 +7,7 @@ import ./wild_name { Scale }
 test "every leaf is in view wherever it can be hauled, on a phone and on a desktop" {
   set_time_limit(120s)
   level = levels.all[each(0..levels.all.size)]
-  cells = Set.of(
-    every_position(level)
-      .flat_map(position => position.game.branch.leaves.flat_map(leaf => leaf.cells()))
-  )
-  check_in_view(level, cells)
+  check_in_view(level, reachable_cells(level))
 }
 
 // survey.tests checks that a survey finds the same cells as the model.

@@ -4,7 +4,7 @@ import ./branch { Seam, Spot }
 import ./chamber
 import ./choices
 import ./game { Game, Move, Refusal }
-import ./hex { Direction }
+import ./hex { Cell, Direction }
 import ./level { Level }
 import ./levels
 import ./samples { some_levels }
@@ -364,6 +364,12 @@ fn work_back(edit hauls_left: List<Int?>, steps: [Step]) {
 
     if hauls_left == before { return }
   }
+}
+
+// Every cell that a leaf can reach.
+pub fn reachable_cells(level: Level) -> Set<Cell> {
+  leaves = every_position(level).flat_map(position => position.game.branch.leaves)
+  Set.of(leaves.flat_map(leaf => leaf.cells()))
 }
 
 test "from every position of every level, the solver finds the fewest hauls" {

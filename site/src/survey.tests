@@ -1,6 +1,6 @@
 import ./level { Level }
 import ./levels
-import ./model { Stop, every_position, every_stop }
+import ./model { Stop, every_stop, reachable_cells }
 
 fn stop_at(level: Level, rest: Rest, hauls: Int) -> Stop {
   cells = List.filled_by(level.leaves.size, i => {
@@ -20,9 +20,7 @@ pub fn check_against_model(level: Level) {
   loose = found.rests.filter_map(rest => rest.loose_hauls.map(hauls => stop_at(level, rest, hauls)))
   expect in_order(loose) == in_order(every_stop(level, may_haul_stitched: false))
 
-  covered = every_position(level)
-    .flat_map(position => position.game.branch.leaves.flat_map(leaf => leaf.cells()))
-  expect Set.of(found.cells) == Set.of(covered)
+  expect Set.of(found.cells) == reachable_cells(level)
 }
 
 test "a survey finds the model's positions, chambers, hauls and cells" {

@@ -5,7 +5,7 @@ import ../helpers { open_level, open_wild }
 import ../hex { Direction }
 import ../leaf { Age }
 import ../levels
-import ../model { every_position }
+import ../model { reachable_cells }
 import ../point { heading }
 import ../samples { first_hundred, first_seam }
 import ../wild
@@ -65,10 +65,7 @@ test "the same goes for wild branches" {
 }
 
 fn check_grid(tab: BrowserTab, level: Level) {
-  cells = Set.of(
-    every_position(level)
-      .flat_map(position => position.game.branch.leaves.flat_map(leaf => leaf.cells()))
-  )
+  cells = reachable_cells(level)
   phone = on_phone(tab, level)
   for cell in cells {
     ground = phone.brightness_at(center_of(cell))
