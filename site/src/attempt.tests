@@ -1,6 +1,6 @@
 import ./choices
 import ./levels
-import ./model { is_accepted, random_move }
+import ./samples { is_accepted, random_move }
 
 test "Undo goes back through each game that was shown, but for a chain that another replaced" {
   start = levels.all[each(0..levels.all.size)].start()

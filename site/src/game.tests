@@ -1,4 +1,8 @@
+import ./chamber
 import ./leaf { Age, Leaf }
+import ./levels
+import ./model { every_position, model_of }
+import ./samples { is_accepted, random_move, some_levels }
 
 // Short leaves in a row. Each is given by its age and its column.
 fn row_of(leaves: [(Age, Int)], ants: Size = 8, silk: Size = 2) -> Game {
@@ -96,4 +100,46 @@ test "a chamber is a nest only once it's stitched, and only if it's large enough
   game.play(:stitch(Seam { a: base(0), b: Spot { leaf: 1, part: 2 } }))
   expect game.nest()
     == if room <= 1 { some(Chamber { cells: [Cell { q: 0, r: 1 }] }) } else { none }
+}
+
+test "random games go as the model says" {
+  set_time_limit(120s)
+  level = levels.all[each(0..levels.all.size)]
+  var hauls = 0
+  for _ in 0..40 {
+    var game = level.start(), model = model_of(level)
+    for _ in 0..80 {
+      move = random_move(game)
+      expected = model.after(move)
+      expect is_accepted(edit game, move) == (expected is not none)
+      model = expected else continue
+      for i, leaf in game.branch.leaves {
+        expect leaf.cells().map(cell => (cell.q, cell.r)) == model.pieces[i].cells
+        expect game.branch.stiffness(i) == model.stiffness(i)
+      }
+
+      expect (chamber.largest(game.branch)?.cells.size else 0) == model.largest_room()
+      expect (game.nest() is not none) == model.has_nest()
+    }
+
+    hauls += game.hauls
+  }
+
+  expect hauls > 100
+}
+
+// Makes the move, or says why it's refused.
+fn refusal_of(edit game: Game, move: Move) -> Refusal? {
+  game.play(move) catch reason { return reason }
+  none
+}
+
+test "from every position, Haul all does what pressing Haul until it's refused does" {
+  set_time_limit(300s)
+  for position in every_position(some_levels()[each(0..levels.all.size + 3)]) {
+    var at_once = copy position.game, by_notches = copy position.game
+    expect refusal_of(edit at_once, :haul_all) == refusal_of(edit by_notches, :haul)
+    while is_accepted(edit by_notches, :haul) {}
+    expect at_once == by_notches
+  }
 }

@@ -1,6 +1,6 @@
 import ./choices
 import ./levels
-import ./model { random_move }
+import ./samples { random_move }
 
 const stretch = `{"stretch":[{"leaf":0,"part":0},"east"]}`
 const stitch = `{"stitch":{"a":{"leaf":0,"part":0},"b":{"leaf":1,"part":3}}}`

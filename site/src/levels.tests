@@ -1,4 +1,5 @@
 import ./chamber
+import ./model { model_of }
 import ./solver
 
 test "each level can be finished in its par, and in no fewer hauls" {
@@ -8,6 +9,12 @@ test "each level can be finished in its par, and in no fewer hauls" {
   :solved(moves) = solver.solve(game) else panic("{level.name} can't be solved")
   for move in moves { game.play(move) }
   expect game.nest() is not none and game.hauls == level.par
+}
+
+test "each level's par is the fewest hauls that any moves can do it in" {
+  set_time_limit(300s)
+  level = all[each(0..all.size)]
+  expect model_of(level).fewest_hauls() == level.par
 }
 
 test "no colony has the ants for a gap that's wider than a chain can be cast" {

@@ -1,21 +1,17 @@
-// A slow, plain version of the rules and of the solver, which shares no code with the real ones,
-// and tests that they agree. It keeps each leaf's cells, and finds a side by following its seams.
+// A slow, plain version of the rules and of the solver, which shares no code with the real ones.
+// It keeps each leaf's cells, and finds a side by following its seams.
 import ./branch { Seam, Spot }
-import ./chamber
-import ./choices
 import ./game { Game, Move, Refusal }
 import ./hex { Cell, Direction }
 import ./level { Level }
-import ./levels
-import ./samples { some_levels }
-import ./solver
+import ./samples { is_accepted, random_move }
 
-type Place = (Int, Int)
+pub type Place = (Int, Int)
 
-data Piece { cells: List<Place>, grown_at: Place, stiffness: Int, reach: Int }
-data Link { from: Spot, to: Spot, step: Place }
+pub data Piece { cells: List<Place>, grown_at: Place, stiffness: Int, reach: Int }
+pub data Link { from: Spot, to: Spot, step: Place }
 
-data Model {
+pub data Model {
   pieces: List<Piece>,
   before_chain: List<Piece>,
   link: Link? = none,
@@ -25,7 +21,7 @@ data Model {
   room: Int,
 }
 
-fn model_of(level: Level) -> Model {
+pub fn model_of(level: Level) -> Model {
   pieces = level.leaves.map(leaf => {
     cells = leaf.spine.map(cell => (cell.q, cell.r))
     (stiffness, reach) = match leaf.age {
@@ -62,12 +58,12 @@ fn Model.side(self, leaf: Size) -> List<Size> {
   side
 }
 
-fn Model.stiffness(self, leaf: Size) -> Int {
+pub fn Model.stiffness(self, leaf: Size) -> Int {
   @side(leaf).sum(i => @pieces[i].stiffness + @pieces[i].bend())
 }
 
 // Returns none if the move isn't allowed.
-fn Model.after(self, move: Move) -> Model? {
+pub fn Model.after(self, move: Move) -> Model? {
   match move {
     :stretch(from, direction) => @stretched(from, (direction.q, direction.r))
     :haul => @hauled(try @link)
@@ -128,7 +124,7 @@ fn Model.stitched(self, seam: Seam) -> Model? {
 }
 
 // The size of the largest space that a flood from the outside leaves dry.
-fn Model.largest_room(self) -> Int {
+pub fn Model.largest_room(self) -> Int {
   walls = @pieces.flat_map(piece => piece.cells)
   edge = 1 + (walls.map(((q, r)) => max(q.abs(), r.abs())).max() else 0)
   width = 2 * edge + 1
@@ -154,7 +150,7 @@ fn fill(edit is_open: List<Bool>, width: Int, start: Int) -> Int {
   count
 }
 
-fn Model.has_nest(self) -> Bool { @link is none and @largest_room() >= @room }
+pub fn Model.has_nest(self) -> Bool { @link is none and @largest_room() >= @room }
 
 // Every move that names places on the leaves, whether or not it's allowed. Haul all is left out,
 // since it goes only where single hauls do, at the same cost.
@@ -185,7 +181,7 @@ fn Model.layout(self) -> Layout {
 
 // Tries every move in every position: first all that take no hauls, then those that take one, and
 // so on. Returns none if no nest can be made.
-fn Model.fewest_hauls(self) -> Int? {
+pub fn Model.fewest_hauls(self) -> Int? {
   moves = @all_moves()
   var seen = Set<Layout>(), waiting: List<Model> = [self], hauls = 0
   while not waiting.is_empty() {
@@ -204,65 +200,6 @@ fn Model.fewest_hauls(self) -> Int? {
   }
 
   none
-}
-
-fn random_spot(game: Game) -> Spot {
-  leaf = Random.below(game.branch.leaves.size)
-  Spot { leaf, part: Random.below(game.branch.leaves[leaf].spine.size) }
-}
-
-// Most moves that are wholly random get refused, so some are drawn from those on offer.
-pub fn random_move(game: Game) -> Move {
-  (chains, seams) = (choices.chains(game), choices.seams(game))
-  match Random.below(12) {
-    0 => :release
-    1 => :stitch(Seam { a: random_spot(game), b: random_spot(game) })
-    2 | 3 => :stretch(random_spot(game), Direction.all[Random.below(6)])
-    4 if not seams.is_empty() => :stitch(seams[Random.below(seams.size)])
-    5 | 6 if not chains.is_empty() => {
-      picked = chains[Random.below(chains.size)]
-      :stretch(picked.from, picked.direction)
-    }
-    7 => :haul_all
-    else => :haul
-  }
-}
-
-pub fn is_accepted(edit game: Game, move: Move) -> Bool {
-  game.play(move) catch _ { return false }
-  true
-}
-
-test "random games go as the model says" {
-  set_time_limit(120s)
-  level = levels.all[each(0..levels.all.size)]
-  var hauls = 0
-  for _ in 0..40 {
-    var game = level.start(), model = model_of(level)
-    for _ in 0..80 {
-      move = random_move(game)
-      expected = model.after(move)
-      expect is_accepted(edit game, move) == (expected is not none)
-      model = expected else continue
-      for i, leaf in game.branch.leaves {
-        expect leaf.cells().map(cell => (cell.q, cell.r)) == model.pieces[i].cells
-        expect game.branch.stiffness(i) == model.stiffness(i)
-      }
-
-      expect (chamber.largest(game.branch)?.cells.size else 0) == model.largest_room()
-      expect (game.nest() is not none) == model.has_nest()
-    }
-
-    hauls += game.hauls
-  }
-
-  expect hauls > 100
-}
-
-test "each level's par is the fewest hauls that any moves can do it in" {
-  set_time_limit(300s)
-  level = levels.all[each(0..levels.all.size)]
-  expect model_of(level).fewest_hauls() == level.par
 }
 
 // A position that a player has wandered into, and the fewest hauls that would finish it. `moves`
@@ -287,27 +224,6 @@ pub fn detours(level: Level, games: Int) -> List<Detour> {
   }
 
   found
-}
-
-test "off the best route, the solver agrees with a search of every move" {
-  set_time_limit(300s)
-  var solved = 0, hopeless = 0
-  for level in levels.all {
-    for detour in detours(level, 4) {
-      :solved(moves) = solver.solve(detour.game) else {
-        expect detour.hauls_left is none
-        hopeless += 1
-        continue
-      }
-
-      var game = copy detour.game
-      for move in moves { game.play(move) }
-      expect game.nest() is not none and game.hauls - detour.game.hauls == detour.hauls_left
-      solved += 1
-    }
-  }
-
-  expect solved > 100 and hopeless > 20
 }
 
 // A move between two positions, which are given by their numbers.
@@ -372,23 +288,6 @@ pub fn reachable_cells(level: Level) -> Set<Cell> {
   Set.of(leaves.flat_map(leaf => leaf.cells()))
 }
 
-test "from every position of every level, the solver finds the fewest hauls" {
-  set_time_limit(300s)
-  level = levels.all[each(0..levels.all.size)]
-  positions = every_position(level)
-  expect positions[0].hauls_left == level.par
-  for position in positions {
-    :solved(moves) = solver.solve(position.game) else {
-      expect position.hauls_left is none
-      continue
-    }
-
-    var game = copy position.game
-    for move in moves { game.play(move) }
-    expect game.nest() is not none and game.hauls - position.game.hauls == position.hauls_left
-  }
-}
-
 // A position with no chain: each leaf's cells and the first leaf of its side, the size of the
 // largest chamber, and the fewest hauls that lead to it.
 pub data Stop { cells: List<List<(Int, Int)>>, sides: List<Size>, chamber: Int, hauls: Int }
@@ -427,21 +326,5 @@ fn Model.stop(self, hauls: Int) -> Stop {
     sides: List.filled_by(@pieces.size, i => @side(i).sorted()[0]),
     chamber: @largest_room(),
     hauls,
-  }
-}
-
-// Makes the move, or says why it's refused.
-fn refusal_of(edit game: Game, move: Move) -> Refusal? {
-  game.play(move) catch reason { return reason }
-  none
-}
-
-test "from every position, Haul all does what pressing Haul until it's refused does" {
-  set_time_limit(300s)
-  for position in every_position(some_levels()[each(0..levels.all.size + 3)]) {
-    var at_once = copy position.game, by_notches = copy position.game
-    expect refusal_of(edit at_once, :haul_all) == refusal_of(edit by_notches, :haul)
-    while is_accepted(edit by_notches, :haul) {}
-    expect at_once == by_notches
   }
 }

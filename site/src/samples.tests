@@ -1,4 +1,8 @@
-// Levels for the tests to play.
+// Levels and moves for the tests to play.
+import ./branch { Seam, Spot }
+import ./choices
+import ./game { Game, Move }
+import ./hex { Direction }
 import ./level { Level }
 import ./levels
 import ./wild
@@ -25,4 +29,32 @@ pub fn first_hundred(scale: Scale) -> List<Level> {
 // The 15, and a wild branch of each size.
 pub fn some_levels() -> List<Level> {
   levels.all + Scale.all.map(scale => wild.grow(WildName { scale, number: 1 }))
+}
+
+fn random_spot(game: Game) -> Spot {
+  leaf = Random.below(game.branch.leaves.size)
+  Spot { leaf, part: Random.below(game.branch.leaves[leaf].spine.size) }
+}
+
+// Most moves that are wholly random get refused, so some are drawn from those on offer.
+pub fn random_move(game: Game) -> Move {
+  (chains, seams) = (choices.chains(game), choices.seams(game))
+  match Random.below(12) {
+    0 => :release
+    1 => :stitch(Seam { a: random_spot(game), b: random_spot(game) })
+    2 | 3 => :stretch(random_spot(game), Direction.all[Random.below(6)])
+    4 if not seams.is_empty() => :stitch(seams[Random.below(seams.size)])
+    5 | 6 if not chains.is_empty() => {
+      picked = chains[Random.below(chains.size)]
+      :stretch(picked.from, picked.direction)
+    }
+    7 => :haul_all
+    else => :haul
+  }
+}
+
+// Makes the move, if it's allowed.
+pub fn is_accepted(edit game: Game, move: Move) -> Bool {
+  game.play(move) catch _ { return false }
+  true
 }
