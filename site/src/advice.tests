@@ -1,6 +1,6 @@
 import ./branch { Spot }
 import ./levels
-import ./model { detours, every_position }
+import ./model_search { every_position, random_positions }
 import ./player { moves_for, steps_of }
 import ./samples { some_levels }
 
@@ -44,9 +44,9 @@ test "from anywhere, doing as the hints say ends in a nest in the fewest hauls" 
   asks_after_each_step = each(false, true)
   var followed = 0, let_go = 0
   for level in some_levels() {
-    for detour in detours(level, 2) + every_position(level) {
-      var game = copy detour.game
-      hauls_left = detour.hauls_left else continue
+    for position in random_positions(level, 2) + every_position(level) {
+      var game = copy position.game
+      hauls_left = position.hauls_left else continue
       for _ in 0..30 {
         if game.nest() is not none { break }
         hint = advice_for(game)
@@ -58,7 +58,7 @@ test "from anywhere, doing as the hints say ends in a nest in the fewest hauls" 
         }
       }
 
-      expect game.nest() is not none and game.hauls == detour.game.hauls + hauls_left
+      expect game.nest() is not none and game.hauls == position.game.hauls + hauls_left
       followed += 1
     }
   }
@@ -69,10 +69,10 @@ test "from anywhere, doing as the hints say ends in a nest in the fewest hauls" 
 test "from every dead end, a hint gives the fewest presses of Undo that get out of it" {
   set_time_limit(1200s)
   level = some_levels()[each(0..levels.all.size + 3)]
-  for detour in detours(level, 2) + every_position(level) {
-    if detour.hauls_left is not none { continue }
-    attempt = Attempt.replay(level.start(), detour.moves) else panic("a move was refused")
-    count = ["once", "twice"].get(detour.undos - 1) else "{detour.undos} times"
+  for position in random_positions(level, 2) + every_position(level) {
+    if position.hauls_left is not none { continue }
+    attempt = Attempt.replay(level.start(), position.moves) else panic("a move was refused")
+    count = ["once", "twice"].get(position.undos - 1) else "{position.undos} times"
     expect advice_on(attempt)
       == Advice { text: "Hint: no nest can be made from here. Undo {count}, or restart." }
   }

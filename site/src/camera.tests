@@ -1,5 +1,5 @@
 import ./levels
-import ./model { reachable_cells }
+import ./model_search { reachable_cells }
 import ./samples { first_hundred }
 import ./survey
 import ./wild_name { Scale }

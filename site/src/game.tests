@@ -1,7 +1,8 @@
 import ./chamber
 import ./leaf { Age, Leaf }
 import ./levels
-import ./model { every_position, model_of }
+import ./model { model_of }
+import ./model_search { every_position }
 import ./samples { is_accepted, random_move, some_levels }
 
 // Short leaves in a row. Each is given by its age and its column.

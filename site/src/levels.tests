@@ -1,5 +1,6 @@
 import ./chamber
 import ./model { model_of }
+import ./model_search { fewest_hauls }
 import ./solver
 
 test "each level can be finished in its par, and in no fewer hauls" {
@@ -14,7 +15,7 @@ test "each level can be finished in its par, and in no fewer hauls" {
 test "each level's par is the fewest hauls that any moves can do it in" {
   set_time_limit(300s)
   level = all[each(0..all.size)]
-  expect model_of(level).fewest_hauls() == level.par
+  expect fewest_hauls(model_of(level)) == level.par
 }
 
 test "no colony has the ants for a gap that's wider than a chain can be cast" {

@@ -1,10 +1,9 @@
-// A slow, plain version of the rules and of the solver, which shares no code with the real ones.
-// It keeps each leaf's cells, and finds a side by following its seams.
+// A slow, plain version of the rules, which shares no code with the real ones. It keeps each leaf's
+// cells, and finds a side by following its seams.
 import ./branch { Seam, Spot }
-import ./game { Game, Move, Refusal }
-import ./hex { Cell, Direction }
+import ./game { Move }
+import ./hex { Direction }
 import ./level { Level }
-import ./samples { is_accepted, random_move }
 
 pub type Place = (Int, Int)
 
@@ -45,7 +44,7 @@ fn distance(a: Place, b: Place) -> Int {
 fn Piece.bend(self) -> Int { distance(@cells[0], @grown_at) }
 fn Model.place(self, spot: Spot) -> Place { @pieces[spot.leaf].cells[spot.part] }
 
-fn Model.side(self, leaf: Size) -> List<Size> {
+pub fn Model.side(self, leaf: Size) -> List<Size> {
   var side: List<Size> = [leaf]
   for _ in @seams {
     for (a, b) in @seams {
@@ -154,7 +153,7 @@ pub fn Model.has_nest(self) -> Bool { @link is none and @largest_room() >= @room
 
 // Every move that names places on the leaves, whether or not it's allowed. Haul all is left out,
 // since it goes only where single hauls do, at the same cost.
-fn Model.all_moves(self) -> List<Move> {
+pub fn Model.all_moves(self) -> List<Move> {
   var spots = List<Spot>(), moves: List<Move> = [:haul, :release]
   for leaf, piece in @pieces {
     for part in 0..piece.cells.size { spots.push(Spot { leaf, part }) }
@@ -169,162 +168,12 @@ fn Model.all_moves(self) -> List<Move> {
 }
 
 // All that sets one game apart from another, but for the hauls and just where the seams are.
-type Layout = (List<(Place, List<Size>)>, Link?, List<Place>)
+pub type Layout = (List<(Place, List<Size>)>, Link?, List<Place>)
 
-fn Model.layout(self) -> Layout {
+pub fn Model.layout(self) -> Layout {
   (
     List.filled_by(@pieces.size, i => (@pieces[i].cells[0], @side(i).sorted())),
     @link,
     if @link is none { [] } else { @before_chain.map(piece => piece.cells[0]) },
   )
-}
-
-// Tries every move in every position: first all that take no hauls, then those that take one, and
-// so on. Returns none if no nest can be made.
-pub fn Model.fewest_hauls(self) -> Int? {
-  moves = @all_moves()
-  var seen = Set<Layout>(), waiting: List<Model> = [self], hauls = 0
-  while not waiting.is_empty() {
-    var hauled = List<Model>()
-    while waiting.pop() is some(model) {
-      if not seen.add(model.layout()) { continue }
-      if model.has_nest() { return hauls }
-      for move in moves {
-        next = model.after(move) else continue
-        if move == :haul { hauled.push(next) } else { waiting.push(next) }
-      }
-    }
-
-    waiting = hauled
-    hauls += 1
-  }
-
-  none
-}
-
-// A position that a player has wandered into, and the fewest hauls that would finish it. `moves`
-// led to it, and taking back the last `undos` of them, and no fewer, would leave a nest to be made.
-pub data Detour { game: Game, hauls_left: Int?, moves: List<Move>, undos: Int }
-
-// Each position of a few random games, as long as there's silk and no nest.
-pub fn detours(level: Level, games: Int) -> List<Detour> {
-  var found = List<Detour>()
-  for _ in 0..games {
-    var game = level.start(), model = model_of(level), moves = List<Move>(), undos = 0
-    for _ in 0..40 {
-      move = random_move(game)
-      model = model.after(move) else continue
-      expect is_accepted(edit game, move)
-      if game.silk_left() == 0 or model.has_nest() { break }
-      hauls_left = model.fewest_hauls()
-      moves.push(move)
-      undos = if hauls_left is none { undos + 1 } else { 0 }
-      found.push(Detour { game, hauls_left, moves, undos })
-    }
-  }
-
-  found
-}
-
-// A move between two positions, which are given by their numbers.
-data Step { from: Size, to: Size, hauls: Int }
-
-// Every position that a player can reach, but for the hauls spent and just where the seams are.
-pub fn every_position(level: Level) -> List<Detour> {
-  var models: List<Model> = [model_of(level)], games: List<Game> = [level.start()]
-  var numbers = Map<Layout, Size>(), steps = List<Step>(), hauls_left = List<Int?>()
-  var arrivals = List<(Size, Move)>()
-  numbers[models[0].layout()] = 0
-  moves = models[0].all_moves()
-  while hauls_left.size < models.size {
-    from = hauls_left.size
-    hauls_left.push(if models[from].has_nest() { 0 } else { none })
-    if hauls_left[from] == 0 { continue }
-    for move in moves {
-      next = models[from].after(move) else continue
-      to = copy numbers.get_or_insert(next.layout(), models.size)
-      steps.push(Step { from, to, hauls: if move == :haul { 1 } else { 0 } })
-      if to < models.size { continue }
-      var game = copy games[from]
-      expect is_accepted(edit game, move)
-      games.push(game)
-      models.push(next)
-      arrivals.push((from, move))
-    }
-  }
-
-  work_back(edit hauls_left, steps)
-  var found: List<Detour> = [
-    Detour { game: games[0], hauls_left: hauls_left[0], moves: [], undos: 0 },
-  ]
-  for i, (from, move) in arrivals {
-    found.push(Detour {
-      game: games[i + 1],
-      hauls_left: hauls_left[i + 1],
-      moves: copy found[from].moves + [move],
-      undos: if hauls_left[i + 1] is none { found[from].undos + 1 } else { 0 },
-    })
-  }
-
-  found
-}
-
-// Counts the hauls back from the nests, until no position's count can be bettered.
-fn work_back(edit hauls_left: List<Int?>, steps: [Step]) {
-  loop {
-    before = copy hauls_left
-    for step in steps {
-      hauls = step.hauls + (hauls_left[step.to] else continue)
-      hauls_left[step.from] = min(hauls, hauls_left[step.from] else hauls)
-    }
-
-    if hauls_left == before { return }
-  }
-}
-
-// Every cell that a leaf can reach.
-pub fn reachable_cells(level: Level) -> Set<Cell> {
-  leaves = every_position(level).flat_map(position => position.game.branch.leaves)
-  Set.of(leaves.flat_map(leaf => leaf.cells()))
-}
-
-// A position with no chain: each leaf's cells and the first leaf of its side, the size of the
-// largest chamber, and the fewest hauls that lead to it.
-pub data Stop { cells: List<List<(Int, Int)>>, sides: List<Size>, chamber: Int, hauls: Int }
-
-// Every such position that a player can reach, or can reach without moving a stitched side.
-pub fn every_stop(level: Level, may_haul_stitched: Bool = true) -> List<Stop> {
-  var seen = Set<Layout>(), waiting: List<Model> = [model_of(level)], hauls = 0
-  var stops = List<Stop>()
-  moves = waiting[0].all_moves()
-  while not waiting.is_empty() {
-    var hauled = List<Model>()
-    while waiting.pop() is some(model) {
-      if not seen.add(model.layout()) { continue }
-      if model.link is none { stops.push(model.stop(hauls)) }
-      if model.has_nest() { continue }
-      for move in moves {
-        next = model.after(move) else continue
-        if move != :haul {
-          waiting.push(next)
-        } else if may_haul_stitched or next.pieces.count(it => not model.pieces.has(it)) == 1 {
-          hauled.push(next)
-        }
-      }
-    }
-
-    waiting = hauled
-    hauls += 1
-  }
-
-  stops
-}
-
-fn Model.stop(self, hauls: Int) -> Stop {
-  Stop {
-    cells: @pieces.map(piece => piece.cells),
-    sides: List.filled_by(@pieces.size, i => @side(i).sorted()[0]),
-    chamber: @largest_room(),
-    hauls,
-  }
 }

@@ -3,7 +3,7 @@ import ./attempt { Attempt }
 import ./helpers { has_leaves_of, heading, hint, notice, open_phone, press_all }
 import ./kept
 import ./levels
-import ./model { every_position }
+import ./model_search { every_position }
 import ./player { follow_hints, play_through }
 import ./saved
 import ./wild

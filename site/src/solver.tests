@@ -2,7 +2,7 @@ import ./branch { Branch, Spot }
 import ./game { Colony }
 import ./leaf { Leaf }
 import ./levels
-import ./model { detours, every_position }
+import ./model_search { every_position, random_positions }
 
 // Two curved leaves, which enclose one cell when they've come two notches together.
 fn clam(ants: Size = 4, silk: Size = 1, room: Size = 1) -> Game {
@@ -40,7 +40,7 @@ fn check_answer(game: Game, hauls_left: Int?) {
 
 test "off the best route, the solver agrees with a search of every move" {
   set_time_limit(300s)
-  positions = levels.all.flat_map(level => detours(level, 4))
+  positions = levels.all.flat_map(level => random_positions(level, 4))
   for position in positions { check_answer(position.game, position.hauls_left) }
   expect positions.count(position => position.hauls_left is not none) > 100
   expect positions.count(position => position.hauls_left is none) > 20

@@ -1,6 +1,6 @@
 import ./level { Level }
 import ./levels
-import ./model { Stop, every_stop, reachable_cells }
+import ./model_search { Stop, every_stop, reachable_cells }
 
 fn stop_at(level: Level, rest: Rest, hauls: Int) -> Stop {
   cells = List.filled_by(level.leaves.size, i => {

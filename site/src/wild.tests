@@ -1,6 +1,6 @@
 import codec
 import sha256
-import ./model { every_stop }
+import ./model_search { every_stop }
 import ./samples { first_hundred }
 import ./survey { check_against_model }
 import ./wild_name { Scale }

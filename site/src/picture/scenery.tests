@@ -5,7 +5,7 @@ import ../helpers { open_level, open_wild }
 import ../hex { Direction }
 import ../leaf { Age }
 import ../levels
-import ../model { reachable_cells }
+import ../model_search { reachable_cells }
 import ../point { heading }
 import ../samples { first_hundred, first_seam }
 import ../wild
