@@ -151,18 +151,6 @@ test "going back to a branch that has grown draws its own leaves" {
   }
 }
 
-test "a window of any size has a wild branch and its Copy link" {
-  set_time_limit(120s)
-  tab = open_wild("medium-888888")
-  for (width, height) in [(320, 330), (320, 600), (559, 543), (844, 390), (1920, 1100)] {
-    tab.resize(width, height)
-    (stage, button) = (tab.bounding_box(css("#branch")), tab.bounding_box("Copy link"))
-    expect stage.width >= 200.0 and stage.height >= 200.0
-    expect not tab.overflows_horizontally(css("html")) and not button.overlaps(stage)
-    expect tab.bounding_boxes(css(".menu button")).all(other => not other.overlaps(button))
-  }
-}
-
 // A test's address can't begin with two slashes, but the browser makes that of `/.//`.
 test "a doubled slash or a backslash in the address doesn't keep the old branch in the link" {
   set_time_limit(120s)

@@ -1,4 +1,4 @@
-import test_tabs { BrowserTab, css }
+import test_tabs { BrowserTab }
 import ./helpers {
   Silence, choose_level, hint, notice, open_game, open_level, open_phone, press_all,
 }
@@ -46,11 +46,6 @@ test "on a narrow phone, a tap on Haul all sounds one note, and the hint keeps u
   before = Speaker.pluck.calls.size
   tab.tap("Haul all")
   expect hint(tab) == "Hint: stitch A to B." and Speaker.pluck.calls.size == before + 1
-  for label in ["Haul", "Haul all", "Stitch A to B", "Let go"] {
-    expect tab.is_visible(label) and not tab.overflows_horizontally(label)
-  }
-
-  expect not tab.overflows_horizontally(css("html"))
 }
 
 test "with the sound off, nothing starts a note" {

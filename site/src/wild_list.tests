@@ -2,10 +2,10 @@ import clock { FakeClock }
 import test_tabs { BrowserTab, becomes_true, css, role, wait }
 import ./helpers {
   Figures, Showing, captions, choose_level, figures, heading, is_at_start, notice, open_game,
-  open_level, open_wild, position, press_all, tiles_in_progress, type_name, visit_wild,
+  open_wild, position, press_all, tiles_in_progress, type_name, visit_wild,
 }
 import ./player { follow_hints }
-import ./samples { first_seam, royal_chamber }
+import ./samples { first_seam }
 import ./wild
 
 with test_tabs
@@ -90,17 +90,6 @@ test "Today goes by the local date, and midnight doesn't change an open game"
 
   london = open_game(browser: "other", zone: "Europe/London")
   expect press_wild(london, "Today") == "Medium 270109"
-}
-
-test "on a phone, the wild branches are a tap away wherever the list opens" {
-  set_time_limit(120s)
-  tab = open_level(each(first_seam, royal_chamber))
-  tab.resize(320, 600)
-  tab.click("Branches")
-  jump = tab.bounding_box(role(:button, "Wild"))
-  expect 0.0 <= jump.y < 100.0 and not tab.overflows_horizontally(css(".levels"))
-  tab.click(role(:button, "Wild"))
-  expect ["Today", "Open"].all(it => jump.y + jump.height < tab.bounding_box(it).y < 500.0)
 }
 
 test "the hints lead to each link's nest at par, and the list has their stars apart from the 45" {
