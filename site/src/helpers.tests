@@ -155,6 +155,12 @@ pub fn type_name(tab: BrowserTab, size: Str, number: Str) {
   tab.click("Open")
 }
 
+// The stars and the small words on First Seam's tile in the open list.
+pub fn first_tile(tab: BrowserTab) -> (Text, Text) {
+  tile = ".listed li:first-child"
+  (tab.name_of(css("{tile} .stars")), tab.texts(css("{tile} small")).join(""))
+}
+
 // The branches that the open list marks as in progress.
 pub fn tiles_in_progress(tab: BrowserTab) -> List<Text> {
   tab.texts(css(".tile:has(.in-progress) b"))

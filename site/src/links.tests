@@ -1,11 +1,8 @@
-import test_tabs { BrowserTab, css, role, wait }
+import test_tabs { BrowserTab, role }
 import ./helpers {
-  Figures, choose_level, figures, has_leaves_of, heading, is_at_start, notice, open_game, open_wild,
-  position, press_all, type_name,
+  choose_level, figures, heading, is_at_start, notice, open_game, open_wild, press_all, type_name,
 }
 import ./samples { first_seam, soft_and_stiff, three_walls }
-import ./wild
-import ./wild_name { Scale, WildName }
 
 with test_tabs
 
@@ -72,63 +69,6 @@ test "a link wins over the branch chosen last, which is otherwise the one that o
   expect heading(third) == "Small 3" and third.address() == "/#small-3"
 }
 
-test "a growing branch takes no moves, for itself or for the one before it" {
-  set_time_limit(120s)
-  tab = open_game()
-  press_all(tab, "right h")
-  left = position(tab)
-  tab.visit("/#large-40")
-  press_all(tab, "h a right s l z r t")
-  expect notice(tab) == "Large 40 is growing…"
-    and figures(tab) == Figures { ants: "–", silk: "–", chamber: "–", hauls: "–" }
-  expect ["Haul", "Haul all", "Stitch", "Let go", "Undo", "Restart", "Hint"].all(
-    it => tab.is_disabled(it)
-  )
-  expect heading(tab) == "Large 40" and is_at_start(tab) and notice(tab).starts_with("Drag")
-  choose_level(tab, first_seam)
-  expect position(tab) == left
-}
-
-test "the last choice is the one that opens" {
-  set_time_limit(120s)
-  tab = open_game()
-  tab.visit("/#large-40")
-  expect notice(tab) == "Large 40 is growing…"
-  choose_level(tab, first_seam)
-  wait(10s)
-  expect heading(tab).ends_with("First Seam") and is_at_start(tab) and tab.address() == "/"
-
-  tab.visit("/#large-40")
-  tab.visit("/#small-2")
-  wait(1s)
-  expect heading(tab) == "Small 2" and not tab.name_of(css("#branch")).contains("E:")
-}
-
-test "Haul all works on a wild branch as Haul does" {
-  set_time_limit(120s)
-  tab = open_wild("small-7")
-  press_all(tab, "right right")
-  before = position(tab)
-  press_all(tab, "h h h h")
-  hauled = (figures(tab), tab.name_of(css("#branch")))
-  press_all(tab, "r right right a")
-  expect (figures(tab), tab.name_of(css("#branch"))) == hauled and figures(tab).hauls == "3"
-  tab.press("z")
-  expect position(tab) == before
-}
-
-test "a wild game is kept, and it's no other branch's" {
-  set_time_limit(120s)
-  tab = open_wild("small-7")
-  press_all(tab, "right h")
-  left = position(tab)
-  tab.visit("/#medium-7")
-  expect heading(tab) == "Medium 7" and is_at_start(tab)
-  tab.visit("/#small-7")
-  tab.reload()
-  expect heading(tab) == "Small 7" and position(tab) == left
-}
-
 test "Copy link copies the whole address, with no moves, and only a wild branch has it" {
   set_time_limit(120s)
   tab = open_wild("Small-007")
@@ -139,16 +79,6 @@ test "Copy link copies the whole address, with no moves, and only a wild branch 
   expect tab.is_visible("Link copied.")
   choose_level(tab, first_seam)
   expect not tab.is_visible("Copy link")
-}
-
-test "going back to a branch that has grown draws its own leaves" {
-  set_time_limit(120s)
-  tab = open_wild("large-1")
-  for (ending, scale) in [("small-1", Scale.small), ("large-1", :large), ("small-1", :small)] {
-    tab.visit("/#{ending}")
-    wait(300ms)
-    expect has_leaves_of(tab, wild.grow(WildName { scale, number: 1 }))
-  }
 }
 
 // A test's address can't begin with two slashes, but the browser makes that of `/.//`.

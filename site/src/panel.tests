@@ -1,7 +1,7 @@
 import test_tabs { css }
 import ./helpers {
   Figures, captions, choose_level, drag, figures, hauls_after, is_refusal, notice, open_game,
-  open_level, press_all,
+  open_level, open_wild, position, press_all,
 }
 import ./hex { Cell }
 import ./samples { all_together, royal_chamber, the_anchor, three_walls, tug_of_war }
@@ -260,4 +260,17 @@ test "Undo goes back through a nest of Haul alls a press at a time" {
     tab.press("z")
     expect (figures(tab).hauls, figures(tab).silk) == hauls_and_silk
   }
+}
+
+test "Haul all works on a wild branch as Haul does" {
+  set_time_limit(120s)
+  tab = open_wild("small-7")
+  press_all(tab, "right right")
+  before = position(tab)
+  press_all(tab, "h h h h")
+  hauled = (figures(tab), tab.name_of(css("#branch")))
+  press_all(tab, "r right right a")
+  expect (figures(tab), tab.name_of(css("#branch"))) == hauled and figures(tab).hauls == "3"
+  tab.press("z")
+  expect position(tab) == before
 }

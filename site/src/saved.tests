@@ -1,8 +1,9 @@
 import test_tabs { css }
 import ./helpers {
-  Figures, Showing, choose_level, figures, is_at_start, look_up_progress, notice, open_game,
-  open_level, position, press_all, tiles_in_progress,
+  Figures, Showing, choose_level, drag, figures, first_tile, heading, is_at_start, look_up_progress,
+  notice, open_game, open_level, open_wild, position, press_all,
 }
+import ./hex { Cell }
 import ./samples { first_seam, soft_and_stiff, three_walls }
 
 with test_tabs
@@ -39,6 +40,18 @@ test "a look at another branch gives back no haul" {
   press_all(tab, "right h h h s")
   expect notice(tab) == "The queen moves in! You closed 2 cells in 4 hauls."
   expect tab.count(css(".result .earned")) == 2
+}
+
+test "a wild game is kept, and it's no other branch's" {
+  set_time_limit(120s)
+  tab = open_wild("small-7")
+  press_all(tab, "right h")
+  left = position(tab)
+  tab.visit("/#medium-7")
+  expect heading(tab) == "Medium 7" and is_at_start(tab)
+  tab.visit("/#small-7")
+  tab.reload()
+  expect heading(tab) == "Small 7" and position(tab) == left
 }
 
 test "Undo goes on after a reload, and is kept too" {
@@ -200,19 +213,84 @@ test "a change that couldn't be saved gives way to a later one from another tab"
   expect figures(first).hauls == "2"
 }
 
-test "a chain alone is progress, and one that's let go before any haul isn't" {
+test "a nest earns its stars, and only the best game is kept" {
+  set_time_limit(120s)
   tab = open_game()
-  tab.press("right")
-  expect look_up_progress(tab) == ["1. First Seam"]
-  tab.press("l")
-  expect look_up_progress(tab) == [] and tab.is_enabled("Undo")
+  press_all(tab, "right h l right h h h s")
+  expect tab.name_of(css(".result .stars")) == "2 of 3 stars"
+  press_all(tab, "r right h h h s")
+  expect tab.count(css(".result .earned")) == 3
+  press_all(tab, "r right h h h l right h h h s")
+  expect tab.count(css(".result .earned")) == 1
+
+  tab.reload()
+  tab.click("Branches")
+  expect first_tile(tab) == ("3 of 3 stars", "Best: 3 hauls")
+  expect tab.is_visible("3 of 45 stars")
 }
 
-test "an open list follows another tab's game" {
-  (first, second) = (open_game(), open_level(three_walls))
+test "saved data that makes no sense is passed over" {
+  tab = open_game()
+  tab.store(:local, "level", `"No Such Branch"`)
+  tab.store(:local, "scores", "[1, 2")
+  tab.reload()
+  tab.click("Branches")
+  expect tab.is_visible("0 of 45 stars") and tab.has_text(css(".heading"), "First Seam")
+}
+
+test "two tabs keep each other's scores" {
+  set_time_limit(120s)
+  (first, second) = (open_game(), open_game())
+  press_all(first, "right h h h s")
+  press_all(second, "right h l right h h h s")
   second.click("Branches")
-  first.press("right")
-  expect tiles_in_progress(second) == ["1. First Seam"]
-  first.press("z")
-  expect tiles_in_progress(second) == []
+  expect first_tile(second) == ("3 of 3 stars", "Best: 3 hauls")
+}
+
+test "a saved score that no game could earn is passed over, and a real one replaces it" {
+  set_time_limit(120s)
+  impossible = each(-5, 0, 2)
+  tab = open_game()
+  tab.store(:local, "scores", `{"best":{"Three Walls":2,"First Seam":` + "{impossible}" + `}}`)
+  tab.reload()
+  tab.click("Branches")
+  expect first_tile(tab) == ("0 of 3 stars", "Par 3") and tab.is_visible("3 of 45 stars")
+
+  press_all(tab, "escape right h l right h h h s")
+  tab.reload()
+  tab.click("Branches")
+  expect first_tile(tab) == ("2 of 3 stars", "Best: 4 hauls") and tab.is_visible("5 of 45 stars")
+}
+
+test "a saved score of any size can be shown" {
+  tab = open_game()
+  tab.store(:local, "scores", `{"best":{"First Seam":9223372036854775807}}`)
+  tab.reload()
+  tab.click("Branches")
+  expect first_tile(tab) == ("1 of 3 stars", "Best: 9,223,372,036,854,775,807 hauls")
+}
+
+test "a game that isn't finished saves no score, and Undo doesn't take a saved one back" {
+  tab = open_game()
+  press_all(tab, "right h h h l")
+  expect tab.stored(:local, "scores") is none
+  press_all(tab, "z s z")
+  expect tab.stored(:local, "scores") == `{"best":{"First Seam":3}}`
+}
+
+test "one damaged score costs no other its stars, even after the next nest is saved" {
+  set_time_limit(120s)
+  tab = open_level(three_walls)
+  tab.store(:local, "scores", `{"best":{"First Seam":3,"Three Walls":"two","Soft and Stiff":5}}`)
+  tab.reload()
+  tab.click("Branches")
+  expect tab.texts(css(".levels header p")) == ["5 of 45 stars"]
+  expect [1, 2, 3].map(n => tab.count(css(".listed li:nth-child({n}) .earned"))) == [3, 0, 2]
+
+  tab.press("escape")
+  drag(tab, three_walls, Cell { q: 1, r: 1 }, Cell { q: -2, r: 1 })
+  press_all(tab, "h h s")
+  tab.reload()
+  tab.click("Branches")
+  expect tab.is_visible("8 of 45 stars")
 }

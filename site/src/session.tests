@@ -1,6 +1,7 @@
-import test_tabs { css }
+import test_tabs { css, wait }
 import ./helpers {
-  choose_level, figures, hauls_after, heading, is_refusal, notice, open_game, press_all,
+  Figures, choose_level, figures, hauls_after, heading, is_at_start, is_refusal, notice, open_game,
+  position, press_all,
 }
 import ./samples { first_seam, three_walls }
 
@@ -24,6 +25,23 @@ test "a growing branch shows nothing of the nest before it, and that nest keeps 
   expect tab.texts(css(".wild .tile :is(b, small)")) == ["Large 40", "Par 6"]
 }
 
+test "a growing branch takes no moves, for itself or for the one before it" {
+  set_time_limit(120s)
+  tab = open_game()
+  press_all(tab, "right h")
+  left = position(tab)
+  tab.visit("/#large-40")
+  press_all(tab, "h a right s l z r t")
+  expect notice(tab) == "Large 40 is growing…"
+    and figures(tab) == Figures { ants: "–", silk: "–", chamber: "–", hauls: "–" }
+  expect ["Haul", "Haul all", "Stitch", "Let go", "Undo", "Restart", "Hint"].all(
+    it => tab.is_disabled(it)
+  )
+  expect heading(tab) == "Large 40" and is_at_start(tab) and notice(tab).starts_with("Drag")
+  choose_level(tab, first_seam)
+  expect position(tab) == left
+}
+
 test "a refusal doesn't follow the player to a growing branch" {
   set_time_limit(120s)
   tab = open_game()
@@ -33,6 +51,21 @@ test "a refusal doesn't follow the player to a growing branch" {
   expect notice(tab) == "Large 40 is growing…" and not is_refusal(tab)
   expect heading(tab) == "Large 40"
   expect notice(tab) == "Drag from one leaf to another to stretch a chain of ants."
+}
+
+test "the last choice is the one that opens" {
+  set_time_limit(120s)
+  tab = open_game()
+  tab.visit("/#large-40")
+  expect notice(tab) == "Large 40 is growing…"
+  choose_level(tab, first_seam)
+  wait(10s)
+  expect heading(tab).ends_with("First Seam") and is_at_start(tab) and tab.address() == "/"
+
+  tab.visit("/#large-40")
+  tab.visit("/#small-2")
+  wait(1s)
+  expect heading(tab) == "Small 2" and not tab.name_of(css("#branch")).contains("E:")
 }
 
 test "Undo goes back through each game that a Restart set aside" {
@@ -63,4 +96,13 @@ test "choosing the open branch leaves its finished nest as it is" {
   expect notice(tab) == "The queen moves in! You closed 2 cells in 3 hauls."
   expect ["Next", "Undo", "Restart"].all(button => tab.is_enabled(button))
   expect tab.is_disabled("Hint")
+}
+
+test "Next opens the next level, with nothing to undo, and a reload stays there" {
+  tab = open_game()
+  press_all(tab, "right h h h s enter")
+  expect tab.has_text(css("h2"), "Three Walls") and tab.is_disabled("Undo")
+  expect figures(tab) == Figures { ants: "4", silk: "1", chamber: "0", hauls: "0" }
+  tab.reload()
+  expect tab.has_text(css("h2"), "Branch 2 of 15")
 }

@@ -55,6 +55,14 @@ test "with the sound off, nothing starts a note" {
   expect notice(tab).starts_with("The queen moves in!")
 }
 
+test "the sound stays off after a reload" {
+  tab = open_game()
+  expect tab.attribute("Sound", "aria-pressed") == "true"
+  tab.click("Sound")
+  tab.reload()
+  expect tab.attribute("Sound", "aria-pressed") == "false"
+}
+
 test "a kept game opens without a sound" {
   tab = open_game()
   expect notes_of(tab, "right h") == [3, 1]

@@ -1,10 +1,15 @@
 import test_tabs { BrowserTab, TestColor, wait }
-import ./helpers { color_at, color_of, drag, open_game, open_level, pixel_of, point_to, press_all }
+import ./helpers {
+  color_at, color_of, drag, has_leaves_of, open_game, open_level, open_wild, pixel_of, point_to,
+  press_all,
+}
 import ./hex { Cell }
 import ./level { Level }
 import ./picture/blade { Blade }
 import ./point { center_of }
 import ./samples { first_seam, soft_and_stiff, the_anchor, three_walls, tug_of_war }
+import ./wild
+import ./wild_name { Scale, WildName }
 
 with test_tabs
 
@@ -25,6 +30,16 @@ test "the leaves are drawn where they're hauled to, and spring back when they're
   expect top_row(tab) == [1, 2, 3]
   tab.press("l")
   expect top_row(tab) == [-1, 3, 4]
+}
+
+test "going back to a branch that has grown draws its own leaves" {
+  set_time_limit(120s)
+  tab = open_wild("large-1")
+  for (ending, scale) in [("small-1", Scale.small), ("large-1", :large), ("small-1", :small)] {
+    tab.visit("/#{ending}")
+    wait(300ms)
+    expect has_leaves_of(tab, wild.grow(WildName { scale, number: 1 }))
+  }
 }
 
 test "with reduced motion, a leaf is in its new place on the next frame" {

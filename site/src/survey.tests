@@ -1,6 +1,8 @@
+import random
 import ./level { Level }
 import ./levels
 import ./model_search { Stop, every_stop, reachable_cells }
+import ./scatter
 
 fn stop_at(level: Level, rest: Rest, hauls: Int) -> Stop {
   cells = List.filled_by(level.leaves.size, i => {
@@ -12,7 +14,7 @@ fn stop_at(level: Level, rest: Rest, hauls: Int) -> Stop {
 
 fn in_order(stops: [Stop]) -> List<Stop> { stops.sorted_by(stop => (stop.cells, stop.sides)) }
 
-pub fn check_against_model(level: Level) {
+fn check_against_model(level: Level) {
   found = of(level.leaves, level.colony, 100_000) else panic("there are too many positions")
   expect in_order(found.rests.map(rest => stop_at(level, rest, rest.hauls)))
     == in_order(every_stop(level))
@@ -26,6 +28,16 @@ pub fn check_against_model(level: Level) {
 test "a survey finds the model's positions, chambers, hauls and cells" {
   set_time_limit(300s)
   check_against_model(levels.all[each(0..levels.all.size)])
+}
+
+test "a survey agrees with the model on leaves that may make no puzzle" (seed: u32) {
+  set_time_limit(300s)
+  var rng = random.new(seed)
+  colony = Colony { ants: 2 * rng.between(2, 3), silk: rng.between(1, 4), room: rng.between(4, 20) }
+  loop {
+    leaves = scatter.leaves(rng.between(4, 5), edit rng) else continue
+    return check_against_model(Level { name: "Scattered", lesson: "", colony, par: 0, leaves })
+  }
 }
 
 test "a survey gives up just when there are too many positions" {

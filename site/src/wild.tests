@@ -2,7 +2,6 @@ import codec
 import sha256
 import ./model_search { every_stop }
 import ./samples { first_hundred }
-import ./survey { check_against_model }
 import ./wild_name { Scale }
 
 // The ticket's rules, judged by the plain model.
@@ -41,16 +40,6 @@ test "a wild branch is a good puzzle, and its par is the fewest hauls" {
 test "so is any other" (name: WildName) {
   set_time_limit(300s)
   check_puzzle(name)
-}
-
-test "a survey agrees with the model on leaves that may make no puzzle" (seed: u32) {
-  set_time_limit(300s)
-  var rng = random.new(seed)
-  colony = Colony { ants: 2 * rng.between(2, 3), silk: rng.between(1, 4), room: rng.between(4, 20) }
-  loop {
-    leaves = scatter.leaves(rng.between(4, 5), edit rng) else continue
-    return check_against_model(Level { name: "Scattered", lesson: "", colony, par: 0, leaves })
-  }
 }
 
 type Outline = List<List<(Int, Int)>>
