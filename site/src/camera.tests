@@ -11,7 +11,7 @@ test "every leaf is in view wherever it can be hauled, on a phone and on a deskt
 }
 
 // survey.tests checks that a survey finds the same cells as the model.
-test "the same goes for wild branches" {
+test "a wild branch's leaves are in view wherever they can be hauled" {
   set_time_limit(300s)
   for level in first_hundred(Scale.all[each(0..3)]) {
     found =

@@ -75,7 +75,7 @@ test "the largest level's hint arrives within two seconds" {
   expect becomes_true(2s, () => notice(tab).starts_with("Hint: stretch a chain"))
 }
 
-test "so does a large wild branch's" {
+test "a large wild branch's hint arrives within two seconds" {
   set_time_limit(120s)
   tab = open_wild("large-{each(1, 999_999)}")
   tab.set_frame_rate(60)

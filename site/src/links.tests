@@ -21,7 +21,7 @@ test "a link opens in a tab that's already open, whatever its capitals and zeros
   expect tab.address() == "/?from=friend" and notice(tab).starts_with("The chain runs")
 }
 
-test "any other ending leaves the player where they were, and says so" {
+test "an ending that names no branch leaves the player where they were, and says so" {
   set_time_limit(120s)
   is_new_tab = each(false, true)
   first = open_game()

@@ -4,7 +4,8 @@ import ./model_search { every_stop }
 import ./samples { first_hundred }
 import ./wild_name { Scale }
 
-// The ticket's rules, judged by the plain model.
+// Judges a branch by the plain model. It has its size's leaves, par and queen, and no chamber
+// before a haul. Par takes hauling a stitched side, and there's another nest that takes longer.
 fn check_puzzle(name: WildName) {
   level = grow(name)
   (leaves, least_par, most_par, least_room) = match name.scale {
@@ -37,7 +38,7 @@ test "a wild branch is a good puzzle, and its par is the fewest hauls" {
   })
 }
 
-test "so is any other" (name: WildName) {
+test "a wild branch of any name is a good puzzle, with the right par" (name: WildName) {
   set_time_limit(300s)
   check_puzzle(name)
 }

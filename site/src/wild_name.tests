@@ -5,7 +5,7 @@ test "a name has a title and an ending" {
   expect name.title() == "Medium 4821" and name.ending() == "medium-4821"
 }
 
-test "a name reads back from each of them" (name: WildName) {
+test "a name reads back from its title and from its ending" (name: WildName) {
   expect from_title(name.title()) == name and from_ending(name.ending()) == name
 }
 
@@ -18,7 +18,7 @@ test "a link's capitals and leading zeros don't matter" {
   expect from_ending("Large-{"0".repeat(40)}999999") == WildName { scale: :large, number: 999_999 }
 }
 
-test "no other ending is a branch" {
+test "an ending that isn't a size, a hyphen and a number in range is no branch" {
   ending = each(
     "medium-0",
     "large-1000000",
@@ -43,7 +43,7 @@ test "a typed number may have leading zeros and surrounding spaces" {
     == [some(4821), some(1), some(999_999), some(7), some(12)]
 }
 
-test "nothing else is a number" {
+test "typed text that isn't just digits from 1 to 999999 is no number" {
   text = each("0", "1000000", "-3", "+3", "1.5", "12a", "", " ", "1 2", "1,000", "1_0", "1e3")
   expect typed_number(text) is none
 }

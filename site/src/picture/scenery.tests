@@ -58,7 +58,7 @@ test "on a phone, the grid is plain wherever a leaf can go, and quieter than any
   check_grid(open_level(level), level)
 }
 
-test "the same goes for wild branches" {
+test "on a phone, a wild branch's grid is plain wherever a leaf can go, and quieter than any leaf" {
   set_time_limit(300s)
   name = WildName { scale: Scale.all[each(0..3)], number: each(1, 270_109) }
   check_grid(open_wild(name.ending()), wild.grow(name))

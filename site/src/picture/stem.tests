@@ -44,18 +44,18 @@ test "at each level's start, each stem runs from the bough to its leaf, and touc
   expect tangled_among(levels.all) == Set<Text>()
 }
 
-test "the same goes for wild branches" {
+test "no two stems touch on a size's first hundred wild branches" {
   set_time_limit(300s)
   expect tangled_among(first_hundred(Scale.all[each(0..3)])) == Set<Text>()
 }
 
-test "the same goes for any other name" (name: WildName) {
+test "no two stems touch on a wild branch of any name" (name: WildName) {
   set_time_limit(300s)
   expect tangled_among([wild.grow(name)]) == Set<Text>()
 }
 
 // On each, B's nearest wood is also C's, and it has none of its own on either side.
-test "the same goes where a stem is hemmed in at the end of the bough" {
+test "a stem that's hemmed in at the end of the bough touches no other" {
   level = wild.grow(WildName { scale: :large, number: each(2866, 11_438, 23_210) })
   expect tangled_among([level]) == Set<Text>()
 }
