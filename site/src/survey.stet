@@ -2,7 +2,7 @@
 // and the solver is too slow for that, so this plays by the same rules on a board of plain numbers.
 import ./game { Colony }
 import ./hex { Cell, Direction }
-import ./leaf { Leaf }
+import ./leaf { Age, Leaf }
 
 // A position with no chain. `chamber` is the cells in its largest one. `hauls` is the fewest that
 // lead here, and `loose_hauls` the fewest that do so without ever moving a stitched side.
@@ -18,16 +18,22 @@ pub data Rest {
 // `cells` has each one that a leaf can ever cover.
 pub data Survey { rests: List<Rest>, cells: List<Cell> }
 
-// The board is a square of cells, row after row, with the origin in its middle. It has room for a
-// leaf to bend, and for a chain to be cast from there.
-const farthest_leaf = 8
+// What a survey can take. No leaf may grow more than `farthest_leaf` notches from the origin.
+const most_leaves = 6
 const most_ants = 8
-const middle = farthest_leaf + 3 + most_ants / 2 + 1
+const farthest_leaf = 8
+
+const longest_reach: Int = Age.all.map(age => age.reach).max() else 0
+const farthest_hauled = farthest_leaf + longest_reach
+
+// The board is a square of cells, row after row, with the origin in its middle. From the farthest
+// that a leaf can be hauled, it has room for the widest gap and for the cell beyond that.
+const middle = farthest_hauled + most_ants / 2 + 1
 const width = 2 * middle + 1
 const steps: List<Int> = Direction.all.map(way => way.q + way.r * width)
 
 const is_beyond_leaves: List<Bool> =
-  List.filled_by(width * width, square => cell_at(square).notches() > farthest_leaf + 3)
+  List.filled_by(width * width, square => cell_at(square).notches() > farthest_hauled)
 
 // What a square holds, if it isn't a leaf's number.
 const open = -1
@@ -55,7 +61,7 @@ type Surveyor {
 
 // Returns none if there are more than `most_rests` positions.
 pub fn of(leaves: [Leaf], colony: Colony, most_rests: Size) -> Survey? {
-  require leaves.size <= 6 and colony.ants <= most_ants
+  require leaves.size <= most_leaves and colony.ants <= most_ants
   require leaves.all(leaf => leaf.spine.all(cell => cell.notches() <= farthest_leaf))
 
   bends = leaves.map(_ => Cell {})
@@ -204,7 +210,7 @@ fn Surveyor.stitch(edit self, from: Rest, a: Size, b: Size, hauls: Int, loose_ha
   for i, side in from.sides {
     is_held = side == a or side == b
     bend = if is_held { @bends[i] } else { from.bends[i] }
-    key = ((key * 7 + bend.q + 3) * 7 + bend.r + 3) * 6 + if is_held { kept } else { side }
+    key = key_with(key, bend, if is_held { kept } else { side })
   }
 
   number = @numbers.get(key) else {
@@ -219,6 +225,16 @@ fn Surveyor.stitch(edit self, from: Rest, a: Size, b: Size, hauls: Int, loose_ha
   edit known = @rests[number]
   known.hauls = min(known.hauls, hauls)
   if loose_hauls is some(count) { known.loose_hauls = min(count, known.loose_hauls else count) }
+}
+
+// A bend's q or r is anywhere from `-longest_reach` to `longest_reach`.
+const bend_values = 2 * longest_reach + 1
+
+// Adds a leaf to a position's key, as three digits: its bend's q, its bend's r and its side. Each
+// digit's base is the number of values that it can have, so no two positions share a key.
+fn key_with(key: Int, bend: Cell, side: Size) -> Int {
+  (q, r) = (bend.q + longest_reach, bend.r + longest_reach)
+  ((key * bend_values + q) * bend_values + r) * most_leaves + side
 }
 
 // A chamber's first square has leaves to its west, northwest and northeast.

@@ -84,15 +84,37 @@ fn has_slower_nest(nests: [Rest], par: Int) -> Bool {
 
 fn shape(rest: Rest) -> List<Cell> { rest.bends.map(bend => bend.minus(rest.bends[0])) }
 
-// The box round the cells has to suit a phone. The bough and the grid are an oval round that box,
-// so no cell may be far into a corner of it. A column is half of a cell wide.
+// The picture is measured in rows, and in columns half of a cell wide, since each row is shifted by
+// that much from the last.
+fn column_of(cell: Cell) -> Int { 2 * cell.q + cell.r }
+
+// In a larger box, the cells would be too small on a phone.
+const most_columns = 21
+const most_rows = 10
+
+// The bough is an oval that's 1.75 cells outside the box on each side, as picture/bough.stet draws
+// it. Both sides together come to 7 columns, or about 4 rows.
+const bough_columns = 7
+const bough_rows = 4
+
+// The box round the cells has to suit a phone. The grid fades out toward the bough, so no cell may
+// be far into a corner of that box.
 fn fit_the_picture(cells: [Cell]) -> Bool {
-  columns = cells.map(cell => 2 * cell.q + cell.r).sorted()
+  columns = cells.map(column_of).sorted()
   rows = cells.map(cell => cell.r).sorted()
   (left, right, top, bottom) = (columns[0], columns[cells.size - 1], rows[0], rows[cells.size - 1])
-  (width, height) = (right - left + 7, bottom - top + 4)
-  right - left <= 21 and bottom - top <= 10 and cells.all(cell => {
-    (x, y) = (2 * (2 * cell.q + cell.r) - left - right, 2 * cell.r - top - bottom)
-    4 * ((x * height).pow(2) + (y * width).pow(2)) <= 3 * (width * height).pow(2)
+  if right - left > most_columns or bottom - top > most_rows { return false }
+
+  (width, height) = (right - left + bough_columns, bottom - top + bough_rows)
+  cells.all(cell => {
+    // These are twice its distances from the middle, which may lie between columns or rows.
+    (x, y) = (2 * column_of(cell) - left - right, 2 * cell.r - top - bottom)
+    is_well_inside_oval(x, y, width, height)
   })
+}
+
+// (x / width)² + (y / height)² is 0 at the oval's middle, and 1 on its rim. This asks that it be at
+// most 3/4, with both sides multiplied by 4 (width × height)² to keep to whole numbers.
+fn is_well_inside_oval(x: Int, y: Int, width: Int, height: Int) -> Bool {
+  4 * ((x * height).pow(2) + (y * width).pow(2)) <= 3 * (width * height).pow(2)
 }
