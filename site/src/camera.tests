@@ -1,7 +1,6 @@
 import ./levels
 import ./model_search { reachable_cells }
-import ./samples { first_hundred }
-import ./survey
+import ./samples { first_hundred, surveyed_cells }
 import ./wild_name { Scale }
 
 test "every leaf is in view wherever it can be hauled, on a phone and on a desktop" {
@@ -10,17 +9,14 @@ test "every leaf is in view wherever it can be hauled, on a phone and on a deskt
   check_in_view(level, reachable_cells(level))
 }
 
-// survey.tests checks that a survey finds the same cells as the model.
 test "a wild branch's leaves are in view wherever they can be hauled" {
   set_time_limit(300s)
-  for level in first_hundred(Scale.all[each(0..3)]) {
-    found =
-      survey.of(level.leaves, level.colony, 100_000) else panic("there are too many positions")
-    check_in_view(level, Set.of(found.cells))
-  }
+  for level in first_hundred(Scale.all[each(0..3)]) { check_in_view(level, surveyed_cells(level)) }
 }
 
 fn check_in_view(level: Level, cells: Set<Cell>) {
+  expect level.outskirts.size <= 4 and level.outskirts.all(cell => cells.has(cell))
+  expect frame_of(level) == Frame(cells.keys())
   for (width, height) in [
     (320.0, 300.0), (390.0, 500.0), (208.0, 320.0), (492.0, 256.0), (1560.0, 1000.0),
   ] {

@@ -11,9 +11,9 @@ pub data Level {
   // The fewest hauls that can make a nest.
   par: Int,
   leaves: List<Leaf>,
-  // The farthest cells that hauls can take a leaf to, in each way that they can take one beyond
-  // where any grew. The picture leaves room for them, and camera.tests fails if one is missing.
-  // A wild branch just lists every cell that a leaf can cover.
+  // Up to four cells that a leaf can reach. With the leaves as they grew, they mark how far any can
+  // go to the west, east, north and south. The picture leaves room for them, and camera.tests fails
+  // if one is missing.
   outskirts: List<Cell> = [],
 }
 

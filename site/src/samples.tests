@@ -2,9 +2,10 @@
 import ./branch { Seam, Spot }
 import ./choices
 import ./game { Game, Move }
-import ./hex { Direction }
+import ./hex { Cell, Direction }
 import ./level { Level }
 import ./levels
+import ./survey
 import ./wild
 import ./wild_name { Scale, WildName }
 
@@ -29,6 +30,13 @@ pub fn first_hundred(scale: Scale) -> List<Level> {
 // The 15, and a wild branch of each size.
 pub fn some_levels() -> List<Level> {
   levels.all + Scale.all.map(scale => wild.grow(WildName { scale, number: 1 }))
+}
+
+// Every cell that a leaf can reach, for tests of more levels than the model has time for.
+// survey.tests checks that the two find the same cells.
+pub fn surveyed_cells(level: Level) -> Set<Cell> {
+  found = survey.of(level.leaves, level.colony, 100_000) else panic("there are too many positions")
+  Set.of(found.cells)
 }
 
 fn random_spot(game: Game) -> Spot {

@@ -70,7 +70,8 @@ fn puzzle(name: WildName, leaves: [Leaf], ants: Size) -> Level? {
     found = try survey.of(leaves, colony, most_rests)
     if not has_slower_nest(found.rests.filter(rest => rest.chamber >= room), par) { continue }
     if not fit_the_picture(found.cells) { continue }
-    return Level { name: name.title(), lesson, colony, par, leaves, outskirts: found.cells }
+    outskirts = outermost(found.cells)
+    return Level { name: name.title(), lesson, colony, par, leaves, outskirts }
   }
 
   none
@@ -87,6 +88,12 @@ fn shape(rest: Rest) -> List<Cell> { rest.bends.map(bend => bend.minus(rest.bend
 // The picture is measured in rows, and in columns half of a cell wide, since each row is shifted by
 // that much from the last.
 fn column_of(cell: Cell) -> Int { 2 * cell.q + cell.r }
+
+// The farthest of the cells to the west, the east, the north and the south.
+fn outermost(cells: [Cell]) -> List<Cell> {
+  (by_column, by_row) = (cells.sorted_by(column_of), cells.sorted_by(cell => cell.r))
+  [by_column[0], by_column[cells.size - 1], by_row[0], by_row[cells.size - 1]]
+}
 
 // In a larger box, the cells would be too small on a phone.
 const most_columns = 21

@@ -7,7 +7,7 @@ import ../leaf { Age }
 import ../levels
 import ../model_search { reachable_cells }
 import ../point { heading }
-import ../samples { first_hundred, first_seam }
+import ../samples { first_hundred, first_seam, surveyed_cells }
 import ../wild
 import ../wild_name { Scale, WildName }
 import ./foliage { colors_of }
@@ -81,8 +81,8 @@ fn check_grid(tab: BrowserTab, level: Level) {
 test "the grid is at full strength wherever a wild branch's leaves can go" {
   set_time_limit(300s)
   for level in first_hundred(Scale.all[each(0..3)]) {
-    frame = frame_of(level)
-    expect level.outskirts.all(cell => cell.q.abs() <= 12 and cell.r.abs() <= 8)
-    expect level.outskirts.all(cell => grid_strength(frame, center_of(cell)) == 1.0)
+    (frame, cells) = (frame_of(level), surveyed_cells(level))
+    expect cells.all(cell => cell.q.abs() <= 12 and cell.r.abs() <= 8)
+    expect cells.all(cell => grid_strength(frame, center_of(cell)) == 1.0)
   }
 }
