@@ -15,32 +15,50 @@ fn Stem.new(bough: Bough, blade: Blade, sweep: F64) -> Stem {
   Stem { root, base, lead: way * min(pitch * 0.9, root.distance(base) * 0.4) }
 }
 
-// A stem for each blade, and no two cross. Those that crowd each other are straightened until
-// they're clear or straight, and two that each take the shortest way to the bough can't cross.
+// A stem for each blade, and no two cross.
 pub fn grow(bough: Bough, blades: [Blade]) -> List<Stem> {
   var stems = blades.map(blade => Stem(bough, blade, 1.0))
-
-  // One that's made straight may come to crowd another, so each gets a round in which to follow.
-  for sweep in [0.8, 0.6, 0.4, 0.2] + List.filled(blades.size, 0.0) {
-    crowded = crowded_among(stems)
-    if crowded.is_empty() { return stems }
-    for i in crowded { stems[i] = Stem(bough, blades[i], sweep) }
-  }
-
-  // They can still want the same piece of wood, and then one of them moves along it. One that's
-  // hemmed in lets its neighbors try, before it goes across the picture.
-  for longest in [pitch * 7.0, F64.max_value()] {
-    for i in crowded_among(stems) {
-      others = (stems[..i] + stems[i + 1..]).map(stem => stem.dots())
-      if is_clear(stems[i], others) { continue }
-      moved = bough.roots_near(stems[i].base)
-        .filter(root => root.distance(stems[i].base) < longest)
-        .map(root => Stem { ..stems[i], root })
-      if moved.first_where(stem => is_clear(stem, others)) is some(stem) { stems[i] = stem }
-    }
+  are_all_clear = straighten(edit stems, bough, blades)
+  if not are_all_clear {
+    // A stem that's hemmed in lets its neighbors move first, before it goes across the picture.
+    move_roots(edit stems, bough, may_go_far: false)
+    move_roots(edit stems, bough, may_go_far: true)
   }
 
   stems
+}
+
+// How many rounds take a stem from its full sweep to none.
+const rounds_to_straight = 5
+
+// Straightens the stems that crowd each other, a little in each round, since two that each take the
+// shortest way to the bough can't cross. Returns whether a round found them all clear.
+fn straighten(edit stems: List<Stem>, bough: Bough, blades: [Blade]) -> Bool {
+  // One that's made straight may come to crowd another, so each gets a round in which to follow.
+  for round in 1..rounds_to_straight + blades.size {
+    crowded = crowded_among(stems)
+    if crowded.is_empty() { return true }
+    sweep = F64(max(rounds_to_straight - round, 0)) / F64(rounds_to_straight)
+    for i in crowded { stems[i] = Stem(bough, blades[i], sweep) }
+  }
+
+  false
+}
+
+// A root this far from its leaf is about half of the picture away.
+const far = pitch * 7.0
+
+// Straight stems can still want the same piece of wood. This moves each crowded one along the
+// bough, to the nearest root from which it's clear, if there is one.
+fn move_roots(edit stems: List<Stem>, bough: Bough, may_go_far: Bool) {
+  for i in crowded_among(stems) {
+    others = (stems[..i] + stems[i + 1..]).map(stem => stem.dots())
+    if is_clear(stems[i], others) { continue }
+    moved = bough.roots_near(stems[i].base)
+      .filter(root => may_go_far or root.distance(stems[i].base) < far)
+      .map(root => Stem { ..stems[i], root })
+    if moved.first_where(stem => is_clear(stem, others)) is some(stem) { stems[i] = stem }
+  }
 }
 
 fn crowded_among(stems: [Stem]) -> List<Int> {
