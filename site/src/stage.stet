@@ -58,22 +58,36 @@ fn size_of(canvas: HTMLCanvasElement) -> Point {
   Point { x: F64(canvas.client_width), y: F64(canvas.client_height) }
 }
 
-// How often the browser has lost the canvas behind, and given it back empty.
-var wipe_count = 0
+// All that decides what the canvas behind should show.
+data Painting { picked: Pick, size: Point, pixel_ratio: F64 }
+
+fn painting_for(canvas: HTMLCanvasElement) -> Painting {
+  Painting { picked: session.picked, size: size_of(canvas), pixel_ratio: window.device_pixel_ratio }
+}
+
+view Backdrop() {
+  var painted: Painting? = none
+
+  fn keep_painted(canvas: HTMLCanvasElement) {
+    // If the browser loses the canvas, it gives it back empty.
+    canvas.on_contextrestored(_ => @painted = none)
+    loop {
+      wanted = painting_for(canvas)
+      if @painted != wanted {
+        paint_scenery(canvas)
+        @painted = wanted
+      }
+
+      _ = await Window.next_frame()
+    }
+  }
+
+  <canvas aria-hidden="true" on.mount={await keep_painted(element)}></canvas>
+}
 
 fn paint_scenery(canvas: HTMLCanvasElement) {
-  canvas.on_contextrestored(_ => @wipe_count += 1)
-  var painted: (Pick, Point, F64, Int)? = none
-  loop {
-    wanted = (session.picked, size_of(canvas), window.device_pixel_ratio, @wipe_count)
-    if painted != wanted
-        and @scenery is some(scenery)
-        and fresh_pen(canvas, scenery.frame) is some(pen) {
-      scenery.draw(pen, @scenery_seed, Camera(scenery.frame, size_of(canvas)).zoom)
-    }
-
-    painted = wanted
-    _ = await Window.next_frame()
+  if @scenery is some(scenery) and fresh_pen(canvas, scenery.frame) is some(pen) {
+    scenery.draw(pen, @scenery_seed, Camera(scenery.frame, size_of(canvas)).zoom)
   }
 }
 
@@ -141,7 +155,7 @@ pub view Stage() {
 }
 
 view Canvases(game: Game, frame: Frame) {
-  <canvas aria-hidden="true" on.mount={await paint_scenery(element)}></canvas>
+  <Backdrop/>
   <canvas
     id="branch"
     role="img"
