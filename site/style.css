@@ -11,9 +11,17 @@
   --ink: #eef3e2;
   --faint: #a3bba9;
   --amber: #f5ad4e;
+  --refusal-edge: #ff8468;
+  --refusal-ink: #ffc4b5;
 }
 
 body { background: var(--panel) }
+
+/* An ordinary button is raised from the panel. */
+.wild-title button, .moves button:not(.primary), .levels button:not(.primary, .ghost, .tile) {
+  border-color: var(--edge);
+  background: var(--raised);
+}
 
 /* The stage fills the window, with a panel down its side. */
 .game {
@@ -48,10 +56,10 @@ body { background: var(--panel) }
   translate: -50%;
   margin: 0;
   padding: 0.3rem 0.8rem;
-  border: 1px solid #ff8468;
+  border: 1px solid var(--refusal-edge);
   border-radius: var(--radius);
   background: var(--panel);
-  color: #ffc4b5;
+  color: var(--refusal-ink);
   white-space: nowrap;
   pointer-events: none;
 }
@@ -81,11 +89,6 @@ body { background: var(--panel) }
 }
 
 .wild-title { display: flex; flex-wrap: wrap; align-items: baseline; column-gap: 0.6rem }
-.wild-title button, .levels button:not(.primary, .ghost, .tile) {
-  border-color: var(--edge);
-  background: var(--raised);
-}
-
 .wild-title + p { margin-top: 0.25rem }
 
 .supplies {
@@ -124,7 +127,7 @@ body { background: var(--panel) }
   font-size: 1.05rem;
 }
 
-.notice.refused p { border-color: #ff8468; color: #ffc4b5 }
+.notice.refused p { border-color: var(--refusal-edge); color: var(--refusal-ink) }
 
 .controls {
   grid-area: controls;
@@ -147,8 +150,6 @@ body { background: var(--panel) }
   line-height: 1.15;
   white-space: normal;
 }
-
-.moves button:not(.primary) { border-color: var(--edge); background: var(--raised) }
 
 .tools {
   display: grid;
@@ -209,15 +210,6 @@ dialog.levels {
 .levels > header > :not(p) { flex: none }
 .levels > header p { font-size: 0.85rem; line-height: 1.1 }
 .levels h3 { margin: 1.2rem 0 0.5rem; color: var(--amber); font: 700 1.2rem var(--font-heading) }
-.wild h3 { margin-block: 0.3rem 0 }
-.wild > p { margin: 0.1rem 0 0.7rem; color: var(--faint); font-size: 0.85rem }
-.wild .ways { display: flex; flex-wrap: wrap; align-items: start; gap: 0.6rem 1.5rem }
-.wild .ways > * { flex: 1 1 18rem; display: grid; gap: 0.4rem; margin: 0 }
-.wild .draws { grid-template-columns: repeat(4, auto) }
-.wild .draws button { justify-content: center; padding-inline: 0.3rem }
-.wild form { grid-template-columns: auto minmax(0, 1fr) auto }
-.levels .wild ol { margin-top: 0.8rem }
-.wild form p { grid-column: 1 / -1; margin: 0; color: #ffc4b5 }
 
 .levels ol {
   display: grid;
@@ -229,6 +221,17 @@ dialog.levels {
 }
 
 .levels li { margin: 0 }
+
+/* The part of that list for wild branches. */
+.wild h3 { margin-block: 0.3rem 0 }
+.wild > p { margin: 0.1rem 0 0.7rem; color: var(--faint); font-size: 0.85rem }
+.wild .ways { display: flex; flex-wrap: wrap; align-items: start; gap: 0.6rem 1.5rem }
+.wild .ways > * { flex: 1 1 18rem; display: grid; gap: 0.4rem; margin: 0 }
+.wild .draws { grid-template-columns: repeat(4, auto) }
+.wild .draws button { justify-content: center; padding-inline: 0.3rem }
+.wild form { grid-template-columns: auto minmax(0, 1fr) auto }
+.wild form p { grid-column: 1 / -1; margin: 0; color: var(--refusal-ink) }
+.wild ol { margin-top: 0.8rem }
 
 .tile {
   display: grid;
