@@ -290,14 +290,31 @@ dialog.help { width: 42rem; max-width: calc(100vw - 1.5rem) }
 .legend small { color: var(--faint) }
 .game > .legend { grid-area: legend; margin: 0 1.5rem 1rem }
 
-/* The help has the legend too, so a short window can do without it. */
-@media (height < 44rem) {
+/* A window gets just one of four layouts:
+
+   wide           the rules above, with the panel beside the stage
+   on its side    at least 35rem wide and under 34rem high, with a tighter panel
+   upright        under 35rem wide, or under 52rem and portrait, with no room for the panel
+   short upright  in place of upright, if it's under 35rem wide and under 42rem high
+
+   The two upright layouts share one arrangement, and each has its own sizes. No block below
+   overrides another. */
+
+/* What a small window does without, in any layout. The help has the legend too. */
+@media (height < 44rem), (width < 35rem), (width < 52rem) and (orientation: portrait) {
   .game > .legend { display: none }
 }
 
-/* A phone on its side keeps the panel, with less in it. */
+@media (height < 34rem), (width < 35rem) and (height < 42rem) {
+  .heading h1 { display: none }
+}
+
 @media (height < 34rem) {
-  .heading h1, .heading h2 small { display: none }
+  .heading h2 small { display: none }
+}
+
+/* On its side. */
+@media (width >= 35rem) and (height < 34rem) {
   .heading { padding-top: 0.5rem }
   .heading h2 { margin: 0; font-size: 1.25rem }
   .heading p, .notice p { font-size: 0.85rem }
@@ -310,27 +327,22 @@ dialog.help { width: 42rem; max-width: calc(100vw - 1.5rem) }
   .menu { padding-block: 0 }
 }
 
-/* On an upright phone, or wherever the panel would leave too little beside it, the stage goes between
-   the figures and the buttons. The notice's row has a set height, so that the picture doesn't jump
-   when its words change. */
-@media (width < 52rem) and (orientation: portrait), (width < 35rem) {
+/* The arrangement of both upright layouts. The stage goes between the figures and the buttons. The
+   notice's row has a set height, so that the picture doesn't jump when its words change. */
+@media (width < 35rem), (width < 52rem) and (orientation: portrait) {
   .game {
     grid-template:
       "heading menu" auto
       "supplies supplies" auto
       "stage stage" 1fr
-      "notice notice" 4.9rem
+      "notice notice" var(--notice-height)
       "controls controls" auto / 1fr auto;
   }
 
-  .game > .legend { display: none }
-  .help .shortcuts { grid-template-columns: 1fr }
-  .heading { min-width: 0; padding: 0.6rem 0 0 0.8rem }
-  .heading h1 { font-size: 0.9rem }
-  .heading h2 { margin: 0.3rem 0 0.15rem; font-size: 1.4rem }
+  .heading { min-width: 0 }
   .heading h2 small { margin: 0 }
-  .heading p { width: calc(100vw - 1.6rem); font-size: 0.85rem }
-  .menu { align-self: start; padding: 0.4rem; border: 0 }
+  .heading p { width: calc(100vw - 1.6rem) }
+  .menu { align-self: start; border: 0 }
   .menu button { padding-inline: 0.55rem }
 
   .menu span {
@@ -341,22 +353,32 @@ dialog.help { width: 42rem; max-width: calc(100vw - 1.5rem) }
     clip-path: inset(50%);
   }
 
+  .notice { align-self: center; margin: 0 0.8rem }
+  .help .shortcuts { grid-template-columns: 1fr }
+}
+
+/* Upright. */
+@media (width < 35rem) and (height >= 42rem),
+  (width >= 35rem) and (width < 52rem) and (orientation: portrait) {
+  .game { --notice-height: 4.9rem }
+  .heading { padding: 0.6rem 0 0 0.8rem }
+  .heading h1 { font-size: 0.9rem }
+  .heading h2 { margin: 0.3rem 0 0.15rem; font-size: 1.4rem }
+  .heading p { font-size: 0.85rem }
+  .menu { padding: 0.4rem }
   .supplies { margin: 0.5rem 0.8rem 0.6rem }
   .supplies div { padding-block: 0.25rem }
   .supplies b { font-size: 1.2rem }
-  .notice { align-self: center; margin: 0 0.8rem }
   .notice p { font-size: 0.92rem; line-height: 1.35 }
   .toasts { --toasts-inset: auto 0.8rem 11rem auto }
   .controls { gap: 0.2rem; padding: 0 0.8rem 0.4rem }
 }
 
-/* A short phone does without the game's title, and the rest closes up, so that it's all in view. The
-   notice still has room for four lines. */
+/* Short upright. It all closes up so as to stay in view, but the notice has room for four lines. */
 @media (width < 35rem) and (height < 42rem) {
-  .game { grid-template-rows: auto auto 1fr 4.4rem auto }
+  .game { --notice-height: 4.4rem }
   .stage { min-height: 200px }
-  .heading { padding-top: 0.2rem }
-  .heading h1 { display: none }
+  .heading { padding: 0.2rem 0 0 0.8rem }
   .heading h2 { margin: 0; font-size: 1.1rem }
   .heading h2 small { font-size: 0.65rem }
   .heading > h2, .wild-title { min-height: 2.75rem; align-content: center }
@@ -364,11 +386,11 @@ dialog.help { width: 42rem; max-width: calc(100vw - 1.5rem) }
   .wild-title { align-items: center; column-gap: 0.4rem }
   .wild-title button { padding-inline: 0.4rem; font-size: 0.8rem }
   .menu { padding: 0.2rem 0.2rem 0 0 }
-  .supplies { margin-block: 0.3rem 0.4rem }
+  .supplies { margin: 0.3rem 0.8rem 0.4rem }
   .supplies div { padding-block: 0.2rem; line-height: 1.2 }
   .supplies b { font-size: 1.1rem }
   .notice p { font-size: 0.85rem; line-height: 1.25 }
   .toasts { --toasts-inset: auto 0.8rem 10rem auto }
-  .controls { gap: 0.1rem; padding-bottom: 0.2rem }
+  .controls { gap: 0.1rem; padding: 0 0.8rem 0.2rem }
   .moves button { min-height: 2.75rem }
 }
