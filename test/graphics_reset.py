@@ -7,9 +7,11 @@ import json
 from chromium import open_game, skip_without_chromium
 
 # Only an accelerated canvas is lost, so these ask for a GPU that's drawn in software. With reduced
-# motion, nothing in the picture moves by itself.
+# motion, nothing in the picture moves by itself. With stencil buffers, a new GPU process now and
+# then shades the edges of the very same drawing a little differently, so they're left out.
 FLAGS = """--enable-gpu --use-gl=angle --use-angle=swiftshader --ignore-gpu-blocklist
-  --enable-unsafe-swiftshader --enable-gpu-rasterization --force-prefers-reduced-motion""".split()
+  --enable-unsafe-swiftshader --enable-gpu-rasterization --force-prefers-reduced-motion
+  --avoid_stencil_buffers""".split()
 
 
 def picture(tab):
